@@ -1,0 +1,14 @@
+# Notes
+
+## Open questions
+- **Should a run of blank lines survive as it is?** SPEC.md only asks to keep paragraph breaks. Each run becomes one blank line, and those before the first paragraph and after the last are dropped. That way, refilling gives the same lines whether or not the caller ended the last one with a line feed.
+- **What should refilling do with a line that lacks the prefix?** It keeps all of the line's words and doesn't fail, so they come out behind the prefix like the rest.
+
+## Rules that must always hold
+1. Every word comes out intact, once and in order.
+2. No line is wider than the width, counting its prefix and indent, unless it holds a single word that can't fit beside them.
+3. A line takes as many words as will fit before the next begins.
+4. Justifying only widens the gaps between words, and leaves a paragraph's last line alone.
+5. Paragraphs are never joined or split.
+6. Refilling the output with the same settings changes nothing.
+7. The work is linear in the text read and written.
