@@ -2,36 +2,46 @@
 
 pub module
 
-import ./lines { count_for_line, write_line }
-import ./words { Word, first_paragraph }
+import ./lines { LineStart, wrap_paragraph }
+import ./words { first_paragraph, measure }
 
 // A width in any unit that you like, such as columns or printer dots.
 pub type Width = words.Width
 
-pub data Layout { width: Width }
+// Text that goes before a line's words. It's written just as it is, and counts toward the width.
+pub type Margin = Text where not it.has('\n') and not it.has('\r'), "can't have a line break"
+
+// A line is the prefix, then an indent, and then its words.
+pub data Layout {
+  width: Width,
+  prefix: Margin = "",
+  first_indent: Margin = "",    // For the first line of each paragraph.
+  hanging_indent: Margin = "",  // For its other lines.
+}
 
 // Fills each line with as many words as will fit, and returns the lines without line endings. A
 // word that's too wide gets a line to itself. A blank line in the text ends a paragraph, and one
 // blank line comes out between each paragraph and the next.
 pub fn wrap(text: Str, layout: Layout, char_width: pure fn(Char) -> Width) -> List<Text> {
+  // These are measured once, and not for each line or paragraph.
+  first = LineStart.of("{layout.prefix}{layout.first_indent}", layout.width, char_width)
+  hanging = LineStart.of("{layout.prefix}{layout.hanging_indent}", layout.width, char_width)
+  separator = blank_line(layout, char_width)
   space_width = char_width(' ')
+
   var lines = List<Text>(), rest = text
   loop {
     (words, after) = first_paragraph(rest, char_width)
     if words.is_empty() { return lines }
-    if not lines.is_empty() { lines.push("") }
-    lines.append(wrap_paragraph(words, layout, space_width))
+    if not lines.is_empty() { lines.push(separator) }
+    lines.append(wrap_paragraph(words, first, hanging, space_width))
     rest = after
   }
 }
 
-fn wrap_paragraph(words: [Word], layout: Layout, space_width: Width) -> List<Text> {
-  var lines = List<Text>(), start = 0
-  while start < words.size {
-    end = start + count_for_line(words[start..], layout.width, space_width)
-    lines.push(write_line(words[start..end]))
-    start = end
-  }
-
-  lines
+// The line between two paragraphs has the prefix without its trailing whitespace. But only a word
+// may make a line too wide, so it's left empty if even that doesn't fit.
+fn blank_line(layout: Layout, char_width: pure fn(Char) -> Width) -> Str {
+  mark = layout.prefix.trim_end()
+  if measure(mark, char_width) <= layout.width { mark } else { "" }
 }

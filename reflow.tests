@@ -48,3 +48,29 @@ test "the largest widths don't overflow" {
   expect wrap("aaa b c", layout, _ => Int.max_value()) == ["aaa", "b", "c"]
   expect wrap("aaa b c", layout, _ => 1) == ["aaa b c"]
 }
+
+test "the prefix and the indent count toward the width" {
+  layout = Layout { width: 9, prefix: "> ", first_indent: "- ", hanging_indent: "    " }
+  expect columns("aa bb cc d e f", layout) == ["> - aa bb", ">     cc", ">     d e", ">     f"]
+}
+
+test "each paragraph starts with the first indent" {
+  layout = Layout { width: 5, first_indent: "  " }
+  expect columns("a b c d e\n\nf g h", layout) == ["  a b", "c d e", "", "  f g", "h"]
+}
+
+test "a margin is measured by the caller's function, even a tab" {
+  layout = Layout { width: 11, prefix: "\t" }
+  expect wrap("a b c", layout, c => if c == '\t' { 8 } else { 1 }) == ["\ta b", "\tc"]
+}
+
+test "a margin that leaves no room gets one word on each line" {
+  expect columns("a b", Layout { width: 2, prefix: ">>> " }) == [">>> a", ">>> b"]
+}
+
+test "a blank line has the prefix only if that fits" {
+  expect columns("a\n\nb", Layout { width: 3, prefix: ">>> " }) == [">>> a", ">>>", ">>> b"]
+  expect columns("a\n\nb", Layout { width: 2, prefix: ">>> " }) == [">>> a", "", ">>> b"]
+}
+
+test "a margin can't have a line break" { expect Margin.of(each(">\n", "\r> ")) is none }
