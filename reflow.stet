@@ -17,6 +17,7 @@ pub data Layout {
   prefix: Margin = "",
   first_indent: Margin = "",    // For the first line of each paragraph.
   hanging_indent: Margin = "",  // For its other lines.
+  justify: Bool = false,        // Widens the gaps with spaces, on all but a paragraph's last line.
 }
 
 // Fills each line with as many words as will fit, and returns the lines without line endings. A
@@ -34,7 +35,7 @@ pub fn wrap(text: Str, layout: Layout, char_width: pure fn(Char) -> Width) -> Li
     (words, after) = first_paragraph(rest, char_width)
     if words.is_empty() { return lines }
     if not lines.is_empty() { lines.push(separator) }
-    lines.append(wrap_paragraph(words, first, hanging, space_width))
+    lines.append(wrap_paragraph(words, first, hanging, space_width, layout.justify))
     rest = after
   }
 }

@@ -74,3 +74,26 @@ test "a blank line has the prefix only if that fits" {
 }
 
 test "a margin can't have a line break" { expect Margin.of(each(">\n", "\r> ")) is none }
+
+test "justifying shares the padding evenly, and the leftmost gaps get what's left over" {
+  expect columns("a b c d enormous", Layout { width: 10, justify: true })
+    == ["a  b  c  d", "enormous"]
+  expect columns("a b c d enormous", Layout { width: 12, justify: true })
+    == ["a   b   c  d", "enormous"]
+}
+
+test "justifying leaves a lone word and each paragraph's last line alone" {
+  layout = Layout { width: 8, prefix: "> ", justify: true }
+  expect columns("aaaaa b c dddd e\n\nf g", layout)
+    == ["> aaaaa", "> b    c", "> dddd e", ">", "> f g"]
+}
+
+test "justifying adds only the whole spaces that fit" {
+  expect wrap("i i mm", Layout { width: 15, justify: true }, dots) == ["i   i", "mm"]
+  expect wrap("i i mm", Layout { width: 16, justify: true }, dots) == ["i    i", "mm"]
+}
+
+test "spaces that have no width aren't added" {
+  lines = wrap("a b ccc", Layout { width: 4, justify: true }, c => if c == ' ' { 0 } else { 1 })
+  expect lines == ["a b", "ccc"]
+}
