@@ -3,6 +3,7 @@
 pub module
 
 import ./lines { LineStart, wrap_paragraph }
+import ./margins
 import ./words { first_paragraph, measure }
 
 // A width in any unit that you like, such as columns or printer dots.
@@ -38,6 +39,18 @@ pub fn wrap(text: Str, layout: Layout, char_width: pure fn(Char) -> Width) -> Li
     lines.append(wrap_paragraph(words, first, hanging, space_width, layout.justify))
     rest = after
   }
+}
+
+// Wraps afresh a text whose lines already have the layout's prefix and indents. To change those,
+// pass `wrap` the result of `strip_margins` with the old layout.
+pub fn refill(text: Str, layout: Layout, char_width: pure fn(Char) -> Width) -> List<Text> {
+  wrap(strip_margins(text, layout), layout, char_width)
+}
+
+// Takes the layout's prefix and indent off each line, once, and keeps the line endings. A line that
+// lacks one keeps what it has.
+pub fn strip_margins(text: Str, layout: Layout) -> Text {
+  margins.strip(text, layout.prefix, layout.first_indent, layout.hanging_indent)
 }
 
 // The line between two paragraphs has the prefix without its trailing whitespace. But only a word

@@ -97,3 +97,35 @@ test "spaces that have no width aren't added" {
   lines = wrap("a b ccc", Layout { width: 4, justify: true }, c => if c == ' ' { 0 } else { 1 })
   expect lines == ["a b", "ccc"]
 }
+
+fn refilled(text: Str, layout: Layout) -> List<Text> { refill(text, layout, unicode.char_width) }
+
+test "refilling strips the prefix and keeps paragraph breaks" {
+  end = each("\n", "\r\n")
+  blank = each(">", "> ", ">\t", "")
+  text = "> aa{end}> bb  cc dd{end}{blank}{end}> ee{end}"
+  expect refilled(text, Layout { width: 7, prefix: "> " }) == ["> aa bb", "> cc dd", ">", "> ee"]
+}
+
+test "refilling strips the indents too" {
+  layout = Layout { width: 9, prefix: "# ", first_indent: "* ", hanging_indent: "| " }
+  expect refilled("# * a\n# | b\n#\n# * c", layout) == ["# * a b", "#", "# * c"]
+}
+
+test "a word that looks like a margin survives refilling" {
+  layout = Layout { width: 5, prefix: "> ", first_indent: "- " }
+  lines = columns("- > - >", layout)
+  expect lines == ["> - -", "> > -", "> >"]
+  expect refilled(lines.join("\n"), layout) == lines
+}
+
+test "a line without the prefix keeps all of its words" {
+  layout = Layout { width: 30, prefix: "REM " }
+  expect refilled("REM a\nREMOVE b\nREM\tc", layout) == ["REM a REMOVE b c"]
+}
+
+test "stripping the old margins lets a text take new ones" {
+  bare = strip_margins("> a\r\n>\n> b c", Layout { width: 72, prefix: "> " })
+  expect bare == "a\r\n\nb c"
+  expect columns(bare, Layout { width: 5, prefix: ">> " }) == [">> a", ">>", ">> b", ">> c"]
+}
