@@ -129,3 +129,7 @@ test "stripping the old margins lets a text take new ones" {
   expect bare == "a\r\n\nb c"
   expect columns(bare, Layout { width: 5, prefix: ">> " }) == [">> a", ">>", ">> b", ">> c"]
 }
+
+test "a last line that's only the prefix is blank" {
+  expect refilled("> a\n>", Layout { width: 9, prefix: "> " }) == ["> a"]
+}

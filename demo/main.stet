@@ -1,0 +1,39 @@
+// A program that uses the package, as a mail client and as a label printer would.
+
+import reflow { Layout }
+import unicode
+
+const mail = """
+  > Shall we meet on Thursday? The room on the
+  > second floor is free
+  > after three.
+  >
+  > Bring the samples from 東京, if they've come.
+  """
+
+const ingredients = """
+  wheat flour, water, whole milk (12\u{a0}%), sunflower oil, millet, yeast, sea salt,
+  vitamin\u{a0}B1
+  """
+
+// A proportional font, in printer dots.
+table dots(c: Char) -> Int {
+  'i' or 'l' or ',' => 3
+  ' '               => 4
+  'm' or 'w'        => 10
+  else              => 7
+}
+
+fn print_lines(title: Str, lines: [Text]) { Console.print("{title}\n{lines.join("\n")}\n") }
+
+fn main() {
+  quoted = Layout { width: 32, prefix: "> " }
+  print_lines("Refilled:", reflow.refill(mail, quoted, unicode.char_width))
+
+  bare = reflow.strip_margins(mail, quoted)
+  deeper = Layout { width: 32, prefix: "> > ", justify: true }
+  print_lines("Quoted again, and justified:", reflow.wrap(bare, deeper, unicode.char_width))
+
+  label = Layout { width: 220, first_indent: "Contains: ", hanging_indent: "    " }
+  print_lines("A label that's 220 dots wide:", reflow.wrap(ingredients, label, dots))
+}

@@ -1,0 +1,30 @@
+import system { FakeStdout }
+
+test "the demo prints two replies and a label" {
+  var stdout = FakeStdout.new()
+  with Console = edit stdout { main() }
+  expect stdout.out.utf8_lossy() == """
+    Refilled:
+    > Shall we meet on Thursday? The
+    > room on the second floor is
+    > free after three.
+    >
+    > Bring the samples from 東京,
+    > if they've come.
+
+    Quoted again, and justified:
+    > > Shall  we  meet on Thursday?
+    > > The room on the second floor
+    > > is free after three.
+    > >
+    > > Bring the samples from 東京,
+    > > if they've come.
+
+    A label that's 220 dots wide:
+    Contains: wheat flour, water,
+        whole milk (12\u{a0}%), sunflower oil,
+        millet, yeast, sea salt, vitamin\u{a0}B1
+
+
+    """
+}
