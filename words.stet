@@ -1,18 +1,39 @@
 // Finds the words and paragraphs of a text, and measures them.
 
+import ./terms { is_gap_code, is_word, width_of, words_in }
+
 // A width in the caller's unit, such as columns or printer dots.
 pub type Width = Int where 0 <= it
 
 // A run of characters that a line can't break in. Its width is an i128, since a sum of Widths may
 // not fit in an Int.
 pub type Word { pub readonly text: Str, pub readonly width: i128 }
+  claim is_word(utf8_chars(@text))
+
+pub spec fn codes_of(words: [Word]) -> List<List<Int>> { words.map(word => utf8_chars(word.text)) }
+
+pub spec fn are_measured(words: [Word], char_width: fn(Char) -> Width) -> Bool {
+  every word in words { word.width == width_of(utf8_chars(word.text), char_width) }
+}
 
 // Whether a line may break at this character. That's any whitespace but the three no-break spaces.
-pub fn is_gap(c: Char) -> Bool { c.is_space() and c is not '\u{a0}' | '\u{2007}' | '\u{202f}' }
+pub fn is_gap(c: Char) -> Bool {
+  claim result == is_gap_code(Int(c))
+
+  c.is_space() and c is not '\u{a0}' | '\u{2007}' | '\u{202f}'
+}
 
 pub fn measure(text: Str, char_width: pure fn(Char) -> Width) -> i128 {
+  claim result == width_of(utf8_chars(text), char_width)
+
   var total: i128 = 0
-  for c in text.chars { total += char_width(c) }
+  for c in text.chars {
+    invariant total + width_of(utf8_chars(_rest), char_width)
+      == width_of(utf8_chars(text), char_width)
+
+    total += char_width(c)
+  }
+
   total
 }
 
@@ -20,12 +41,30 @@ pub fn measure(text: Str, char_width: pure fn(Char) -> Width) -> i128 {
 // blank line. There are no words only if the whole text is blank.
 pub fn first_paragraph(text: Str, char_width: pure fn(Char) -> Width) -> (List<Word>, Str) {
   from text
+  claim codes_of(result.0) + words_in(utf8_chars(result.1)) == words_in(utf8_chars(text))
+  claim are_measured(result.0, char_width)
+  claim if result.0.is_empty() { result.1.is_empty() } else { result.1.size < text.size }
 
-  var words = List<Word>(), rest = cut_run(text, of_gaps: true).1
+  (indent, unindented) = cut_run(text, of_gaps: true)
+  proof terms.words_after_gap(utf8_chars(indent), utf8_chars(unindented))
+
+  var words = List<Word>(), rest = unindented
   while not rest.is_empty() {
+    invariant codes_of(words) + words_in(utf8_chars(rest)) == words_in(utf8_chars(text))
+    invariant are_measured(words, char_width)
+    invariant rest.is_empty() or starts_run(rest, of_gaps: false)
+    invariant rest.size + words.size <= text.size
+    decreases rest.size
+
     (word, after_word) = cut_run(rest, of_gaps: false)
     (gap, after_gap) = cut_run(after_word, of_gaps: true)
+    proof terms.words_of_one(utf8_chars(word))
+    proof terms.words_around_gap(utf8_chars(word), utf8_chars(gap), utf8_chars(after_gap))
+    prove utf8_chars(rest) == utf8_chars(word) + utf8_chars(gap) + utf8_chars(after_gap)
+    prove words_in(utf8_chars(rest)) == [utf8_chars(word)] + words_in(utf8_chars(after_gap))
+    spec before = codes_of(words)
     words.push(Word { text: word, width: measure(word, char_width) })
+    prove codes_of(words) == before + [utf8_chars(word)]
     rest = after_gap
     if gap.bytes.count(byte => byte == '\n') > 1 { break }
   }
@@ -34,12 +73,32 @@ pub fn first_paragraph(text: Str, char_width: pure fn(Char) -> Width) -> (List<W
 }
 
 // Cuts a text after the gap characters that it starts with, or after the other characters.
-inline fn cut_run(text: Str, of_gaps: Bool) -> (Str, Str) {
+fn cut_run(text: Str, of_gaps: Bool) -> (Str, Str) {
+  claim result.0 + result.1 == text
+  claim utf8_chars(result.0) + utf8_chars(result.1) == utf8_chars(text)
+  claim every code in utf8_chars(result.0) { is_gap_code(code) == of_gaps }
+  claim result.1.is_empty() or starts_run(result.1, not of_gaps)
+  claim if starts_run(text, of_gaps) { result.0.size > 0 and utf8_chars(result.0).size > 0 }
+
   var size = 0
   for c in text.chars {
+    invariant 0 <= size <= text.size and text.is_boundary(size) and _rest == text.bytes[size..]
+    invariant every code in utf8_chars(text.bytes[..size]) { is_gap_code(code) == of_gaps }
+
     if is_gap(c) != of_gaps { break }
+    proof utf8_chars_cut(text, size)
+    proof utf8_chars_cut(text, size + c.utf8_size())
+    prove utf8_chars(text.bytes[size..])
+      == [Int(c)] + utf8_chars(text.bytes[size + c.utf8_size()..])
+    prove utf8_chars(text.bytes[..size + c.utf8_size()])
+      == utf8_chars(text.bytes[..size]) + [Int(c)]
     size += c.utf8_size()
   }
 
+  proof utf8_chars_cut(text, size)
   (text[..size], text[size..])
+}
+
+spec fn starts_run(text: [u8], of_gaps: Bool) -> Bool {
+  utf8_chars(text).size > 0 and is_gap_code(utf8_chars(text)[0]) == of_gaps
 }
