@@ -1,51 +1,109 @@
 // Decides which words go on a line, and writes them out.
 
-import ./words { Width, Word, measure }
+import ./reflow { Layout }
+import ./rules { Frame, body, unpadded_width }
+import ./terms { is_word, width_of, words_in }
+import ./words { Width, Word, are_measured, codes_of, measure }
 
-// What goes before a line's words, and the room that it leaves for them, which may be negative.
-pub type LineStart { margin: Text, room: i128 }
+// A prefix and an indent together. It's measured once for a whole text, and not for each paragraph.
+type LineStart { text: Text, width: i128 }
 
-pub fn LineStart.of(
-  take margin: Text,
-  width: Width,
-  char_width: pure fn(Char) -> Width,
-) -> LineStart {
-  room = width - measure(margin, char_width)
-  LineStart { margin, room }
+fn LineStart.of(text: Str, char_width: pure fn(Char) -> Width) -> LineStart {
+  LineStart { text, width: measure(text, char_width) }
 }
 
-pub fn wrap_paragraph(
-  words: [Word],
-  first: LineStart,
-  hanging: LineStart,
-  space_width: Width,
-  justify: Bool,
-) -> List<Text> {
+pub type Filler { first: LineStart, hanging: LineStart, width: Width, justify: Bool }
+
+pub fn Filler.new(layout: Layout, char_width: pure fn(Char) -> Width) -> Filler {
+  claim result.frame() == rules.frame_of(layout) and result.is_measured(char_width)
+
+  Filler {
+    first: LineStart.of("{layout.prefix}{layout.first_indent}", char_width),
+    hanging: LineStart.of("{layout.prefix}{layout.hanging_indent}", char_width),
+    width: layout.width,
+    justify: layout.justify,
+  }
+}
+
+pub spec fn Filler.frame(self) -> Frame {
+  Frame { first: @first.text.bytes, hanging: @hanging.text.bytes, width: @width, justify: @justify }
+}
+
+pub spec fn Filler.is_measured(self, char_width: fn(Char) -> Width) -> Bool {
+  @first.width == width_of(utf8_chars(@first.text), char_width)
+    and @hanging.width == width_of(utf8_chars(@hanging.text), char_width)
+}
+
+// Returns the lines of one paragraph.
+pub fn Filler.fill(self, words: [Word], char_width: pure fn(Char) -> Width) -> List<Text> {
+  proved require @is_measured(char_width) and are_measured(words, char_width)
+  claim @frame().words_on(result) == codes_of(words)
+  claim @frame().is_wrapped(result, char_width)
+
   var lines = List<Text>(), done = 0
   while done < words.size {
-    start = if done == 0 { first } else { hanging }
-    end = done + count_for_line(words[done..], start.room, space_width)
-    on_line = words[done..end]
-    padding = if justify and end < words.size {
-      spare_spaces(on_line, start.room, space_width)
-    } else {
-      0
-    }
+    invariant 0 <= done <= words.size and (done == 0) == lines.is_empty()
+    invariant @frame().words_on(lines) == codes_of(words[..done])
+    invariant @frame().is_wrapped_before(lines, codes_at(words, done), char_width)
+    decreases words.size - done
 
-    lines.push(write_line(start.margin, on_line, padding))
-    done = end
+    (line, count) = @next_line(words[done..], is_first: done == 0, char_width)
+    prove words[done..][..count] == words[done..done + count]
+    prove words[..done + count] == words[..done] + words[done..done + count]
+    prove codes_of(words[..done + count])
+      == codes_of(words[..done]) + codes_of(words[done..done + count])
+    prove codes_of(words[done..done + count]).first() == codes_at(words, done)
+    prove codes_at(words[done..], count) == codes_at(words, done + count)
+    proof rules.one_more_line(@frame(), lines, line, codes_at(words, done + count), char_width)
+    lines.push(line)
+    done += count
   }
 
   lines
+}
+
+// Returns the line that starts with these words, and how many of them it took.
+fn Filler.next_line(
+  self,
+  words: [Word],
+  is_first: Bool,
+  char_width: pure fn(Char) -> Width,
+) -> (Text, Size) {
+  require not words.is_empty()
+  proved require @is_measured(char_width) and are_measured(words, char_width)
+  spec margin = if is_first { @frame().first } else { @frame().hanging }
+  claim 1 <= result.1 <= words.size
+  claim words_in(body(result.0, margin)) == codes_of(words[..result.1])
+  claim @frame().is_good_line(result.0, margin, codes_at(words, result.1), char_width)
+
+  start = if is_first { @first } else { @hanging }
+  room = @width - start.width
+  space_width = char_width(' ')
+  count = count_for_line(words, room, space_width)
+  is_justified = @justify and count < words.size
+  padding = if is_justified { spare_spaces(words[..count], room, space_width) } else { 0 }
+  line = write_line(start.text, words[..count], padding)
+  proof line_reads_back(line, start.text, words[..count], padding, char_width)
+  (line, count)
+}
+
+spec fn codes_at(words: [Word], at: Int) -> List<Int>? {
+  if 0 <= at < words.size { utf8_chars(words[at].text) } else { none }
 }
 
 // Returns how many of the words go on a line that has this much room for them. The first always
 // does, even if it doesn't fit.
 fn count_for_line(words: [Word], room: i128, space_width: Width) -> Size {
   require not words.is_empty()
+  claim 1 <= result <= words.size
+  claim result == 1 or span(words[..result], space_width) <= room
+  claim result == words.size
+    or span(words[..result], space_width) + space_width + words[result].width > room
 
   var used = words[0].width
   for count in 1..words.size {
+    invariant used == span(words[..count], space_width) and (count == 1 or used <= room)
+
     used += space_width + words[count].width
     if used > room { return count }
   }
@@ -56,6 +114,14 @@ fn count_for_line(words: [Word], room: i128, space_width: Width) -> Size {
 // Returns how many more spaces would fit between the words. A lone word has no gap to widen, and
 // spaces that have no width can't widen one.
 fn spare_spaces(words: [Word], room: i128, space_width: Width) -> Int {
+  proved require words.size < 2 or span(words, space_width) <= room
+  claim result >= 0
+  claim if words.size < 2 or space_width == 0 {
+    result == 0
+  } else {
+    room - space_width < span(words, space_width) + result * space_width <= room
+  }
+
   if words.size < 2 or space_width == 0 { return 0 }
   used = words.sum(word => word.width) + i128(words.size - 1) * space_width
   Int((room - used) / space_width)
@@ -64,14 +130,148 @@ fn spare_spaces(words: [Word], room: i128, space_width: Width) -> Int {
 // Returns the margin and then the words. Each gap has one space and an even share of the padding,
 // and the leftmost gaps take what's left over.
 fn write_line(margin: Str, words: [Word], padding: Int) -> Text {
+  proved require words.size > 0 and padding >= 0
+  claim result == margin + spaced(words, words.size - 1, padding)
+
   gaps = words.size - 1
   var line: Text = margin
   line.add(words[0].text)
   for gap, word in words[1..] {
+    invariant line == margin + spaced(words[..gap + 1], gaps, padding)
+
     spaces = 1 + padding / gaps + Int(gap < padding % gaps)
-    for _ in 0..spaces { line.push(' ') }
+    spec before = line.bytes
+    for added in 0..spaces {
+      invariant line == before + repeated_byte(' ', added)
+
+      line.push(' ')
+    }
+
     line.add(word.text)
+    prove words[..gap + 2][..gap + 1] == words[..gap + 1]
+    prove spaced(words[..gap + 2], gaps, padding)
+      == spaced(words[..gap + 1], gaps, padding) + repeated_byte(' ', spaces) + word.text
   }
 
   line
+}
+
+spec fn span(words: [Word], space_width: Int) -> Int {
+  words.sum(word => word.width) + (words.size - 1) * space_width
+}
+
+spec fn share(padding: Int, gaps: Int, gap: Int) -> Int {
+  claim result >= 0
+
+  if gaps <= 0 or padding < 0 {
+    0
+  } else {
+    padding / gaps + if gap < padding % gaps { 1 } else { 0 }
+  }
+}
+
+// The padding that the first `count` gaps get.
+spec fn shares(padding: Int, gaps: Int, count: Int) -> Int {
+  if gaps <= 0 or padding < 0 { 0 } else { count * (padding / gaps) + min(count, padding % gaps) }
+}
+
+// What `write_line` has put after the margin once it has written these words.
+spec fn spaced(words: [Word], gaps: Int, padding: Int) -> [u8] {
+  if words.size == 0 { return [] }
+  last = words.size - 1
+  if last == 0 { return words[0].text.bytes }
+  spaced(words[..last], gaps, padding)
+    + repeated_byte(' ', 1 + share(padding, gaps, last - 1))
+    + words[last].text.bytes
+}
+
+proof fn spaces_read_back(count: Int, char_width: fn(Char) -> Width) {
+  require count >= 0
+  decreases count
+
+  spec codes = utf8_chars(repeated_byte(' ', count))
+  claim is_utf8(repeated_byte(' ', count))
+  claim codes.size == count and every code in codes { code == ' ' }
+  claim width_of(codes, char_width) == count * char_width(' ')
+
+  utf8_ascii(repeated_byte(' ', count))
+  if count > 0 {
+    spaces_read_back(count - 1, char_width)
+    prove repeated_byte(' ', count)[1..] == repeated_byte(' ', count - 1)
+    prove codes == [32] + utf8_chars(repeated_byte(' ', count - 1))
+    prove terms.code_width(32, char_width) == char_width(' ')
+  }
+}
+
+proof fn spaced_reads_back(words: [Word], gaps: Int, padding: Int, char_width: fn(Char) -> Width) {
+  require words.size > 0
+  decreases words.size
+
+  spec written = spaced(words, gaps, padding)
+  claim is_utf8(written)
+  claim words_in(utf8_chars(written)) == codes_of(words)
+  claim width_of(utf8_chars(written), char_width)
+    == unpadded_width(codes_of(words), char_width)
+      + shares(padding, gaps, words.size - 1) * char_width(' ')
+
+  last = words.size - 1
+  word = utf8_chars(words[last].text)
+  terms.words_of_one(word)
+  if last > 0 {
+    front = spaced(words[..last], gaps, padding)
+    count = 1 + share(padding, gaps, last - 1)
+    gap = repeated_byte(' ', count)
+    spaced_reads_back(words[..last], gaps, padding, char_width)
+    spaces_read_back(count, char_width)
+    utf8_join(front, gap)
+    utf8_join(front + gap, words[last].text)
+    utf8_chars_join(front, gap)
+    utf8_chars_join(front + gap, words[last].text)
+    prove utf8_chars(written) == utf8_chars(front) + utf8_chars(gap) + word
+    terms.words_around_gap(utf8_chars(front), utf8_chars(gap), word)
+    prove codes_of(words) == codes_of(words[..last]) + [word]
+    prove width_of(utf8_chars(written), char_width)
+      == width_of(utf8_chars(front), char_width)
+        + count * char_width(' ')
+        + width_of(word, char_width)
+    prove unpadded_width(codes_of(words), char_width)
+      == unpadded_width(codes_of(words[..last]), char_width)
+        + char_width(' ')
+        + width_of(word, char_width)
+    prove shares(padding, gaps, last) == shares(padding, gaps, last - 1) + count - 1
+  } else {
+    prove codes_of(words) == [word]
+  }
+}
+
+proof fn span_is_width(words: [Word], char_width: fn(Char) -> Width) {
+  require are_measured(words, char_width)
+  claim span(words, char_width(' ')) == unpadded_width(codes_of(words), char_width)
+}
+
+proof fn line_reads_back(
+  line: [u8],
+  margin: [u8],
+  words: [Word],
+  padding: Int,
+  char_width: fn(Char) -> Width,
+) {
+  require is_utf8(margin), words.size > 0, are_measured(words, char_width)
+  require padding >= 0, words.size > 1 or padding == 0
+  require line == margin + spaced(words, words.size - 1, padding)
+  claim margin.is_prefix_of(line)
+  claim words_in(body(line, margin)) == codes_of(words)
+  claim if words.size == 1 { is_word(body(line, margin)) }
+  claim span(words, char_width(' ')) == unpadded_width(codes_of(words), char_width)
+  claim width_of(utf8_chars(line), char_width)
+    == width_of(utf8_chars(margin), char_width)
+      + span(words, char_width(' '))
+      + padding * char_width(' ')
+
+  written = spaced(words, words.size - 1, padding)
+  spaced_reads_back(words, words.size - 1, padding, char_width)
+  span_is_width(words, char_width)
+  utf8_chars_join(margin, written)
+  prove line[margin.size..] == written
+  prove shares(padding, words.size - 1, words.size - 1) == padding
 }

@@ -2,7 +2,7 @@
 
 pub module
 
-import ./lines { LineStart, wrap_paragraph }
+import ./lines { Filler }
 import ./margins
 import ./words { first_paragraph, measure }
 
@@ -25,18 +25,15 @@ pub data Layout {
 // word that's too wide gets a line to itself. A blank line in the text ends a paragraph, and one
 // blank line comes out between each paragraph and the next.
 pub fn wrap(text: Str, layout: Layout, char_width: pure fn(Char) -> Width) -> List<Text> {
-  // These are measured once, and not for each line or paragraph.
-  first = LineStart.of("{layout.prefix}{layout.first_indent}", layout.width, char_width)
-  hanging = LineStart.of("{layout.prefix}{layout.hanging_indent}", layout.width, char_width)
+  filler = Filler(layout, char_width)
   separator = blank_line(layout, char_width)
-  space_width = char_width(' ')
 
   var lines = List<Text>(), rest = text
   loop {
     (words, after) = first_paragraph(rest, char_width)
     if words.is_empty() { return lines }
     if not lines.is_empty() { lines.push(separator) }
-    lines.append(wrap_paragraph(words, first, hanging, space_width, layout.justify))
+    lines.append(filler.fill(words, char_width))
     rest = after
   }
 }

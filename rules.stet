@@ -1,0 +1,101 @@
+// Says what a well wrapped paragraph is, by reading its lines back. It's only for the claims.
+
+import ./reflow { Layout }
+import ./terms { is_word, width_of, words_in }
+import ./words { Width }
+
+// A layout, with the prefix joined to each indent.
+pub spec data Frame { first: List<u8>, hanging: List<u8>, width: Int, justify: Bool }
+
+pub spec fn frame_of(layout: Layout) -> Frame {
+  Frame {
+    first: layout.prefix.bytes + layout.first_indent.bytes,
+    hanging: layout.prefix.bytes + layout.hanging_indent.bytes,
+    width: layout.width,
+    justify: layout.justify,
+  }
+}
+
+pub spec fn Frame.margin(self, index: Int) -> [u8] {
+  if index == 0 { @first } else { @hanging }
+}
+
+// The characters of a line that follow its margin.
+pub spec fn body(line: [u8], margin: [u8]) -> [Int] {
+  if margin.size <= line.size { utf8_chars(line[margin.size..]) } else { [] }
+}
+
+pub spec fn Frame.words_on(self, lines: [List<u8>]) -> List<List<Int>> {
+  if lines.size == 0 { return [] }
+  last = lines.size - 1
+  @words_on(lines[..last]) + words_in(body(lines[last], @margin(last)))
+}
+
+// The width of some words with one space between each and the next.
+pub spec fn unpadded_width(words: [List<Int>], char_width: fn(Char) -> Width) -> Int {
+  words.sum(word => width_of(word, char_width)) + (words.size - 1) * char_width(' ')
+}
+
+// `next_word` is the first on the following line, or none at the end of the paragraph.
+pub spec fn Frame.is_good_line(
+  self,
+  line: [u8],
+  margin: [u8],
+  next_word: List<Int>?,
+  char_width: fn(Char) -> Width,
+) -> Bool {
+  opaque
+
+  words = words_in(body(line, margin))
+  width = width_of(utf8_chars(line), char_width)
+  unpadded = width_of(utf8_chars(margin), char_width) + unpadded_width(words, char_width)
+  space = char_width(' ')
+  is_justified = @justify and next_word is not none and words.size > 1 and space > 0
+
+  has_words = margin.is_prefix_of(line) and words.size > 0
+  fits = width <= @width or is_word(body(line, margin))
+  is_full = if next_word is some(word) {
+    unpadded + space + width_of(word, char_width) > @width
+  } else {
+    true
+  }
+
+  is_padded_right = if is_justified { width + space > @width } else { width == unpadded }
+  has_words and fits and is_full and is_padded_right
+}
+
+pub spec fn Frame.is_wrapped(self, lines: [List<u8>], char_width: fn(Char) -> Width) -> Bool {
+  @is_wrapped_before(lines, none, char_width)
+}
+
+// Whether these are good lines for a paragraph to start with, if `next_word` comes after them.
+pub spec fn Frame.is_wrapped_before(
+  self,
+  lines: [List<u8>],
+  next_word: List<Int>?,
+  char_width: fn(Char) -> Width,
+) -> Bool {
+  if lines.size == 0 { return true }
+  last = lines.size - 1
+  first_word = words_in(body(lines[last], @margin(last))).first()
+  @is_wrapped_before(lines[..last], first_word, char_width)
+    and @is_good_line(lines[last], @margin(last), next_word, char_width)
+}
+
+pub proof fn one_more_line(
+  frame: Frame,
+  lines: [List<u8>],
+  line: [u8],
+  next_word: List<Int>?,
+  char_width: fn(Char) -> Width,
+) {
+  spec words = words_in(body(line, frame.margin(lines.size)))
+
+  require frame.is_wrapped_before(lines, words.first(), char_width)
+  require frame.is_good_line(line, frame.margin(lines.size), next_word, char_width)
+
+  claim frame.is_wrapped_before(lines + [line], next_word, char_width)
+  claim frame.words_on(lines + [line]) == frame.words_on(lines) + words
+
+  prove (lines + [line])[..lines.size] == lines
+}
