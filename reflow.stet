@@ -4,6 +4,8 @@ pub module
 
 import ./lines { Filler }
 import ./margins
+import ./rules
+import ./terms { width_of, words_in }
 import ./words { first_paragraph, measure }
 
 // A width in any unit that you like, such as columns or printer dots.
@@ -25,15 +27,35 @@ pub data Layout {
 // word that's too wide gets a line to itself. A blank line in the text ends a paragraph, and one
 // blank line comes out between each paragraph and the next.
 pub fn wrap(text: Str, layout: Layout, char_width: pure fn(Char) -> Width) -> List<Text> {
+  // Every word comes out intact, once and in order.
+  claim rules.words_of(result, layout) == words_in(utf8_chars(text))
+
+  // No line is too wide, unless it has just one word.
+  claim every line in result { rules.fits(line, layout, char_width) }
+
+  // Each line has the right margin, is as full as it can be, and is only padded to justify it.
+  claim rules.are_wrapped(result, layout, char_width)
+
   filler = Filler(layout, char_width)
   separator = blank_line(layout, char_width)
 
   var lines = List<Text>(), rest = text
+  proof rules.one_paragraph(lines, layout, char_width)
   loop {
+    invariant rules.words_of(lines, layout) + words_in(utf8_chars(rest))
+      == words_in(utf8_chars(text))
+    invariant every line in lines { rules.fits(line, layout, char_width) }
+    invariant rules.are_wrapped(lines, layout, char_width)
+    decreases rest.size
+
     (words, after) = first_paragraph(rest, char_width)
     if words.is_empty() { return lines }
+
+    paragraph = filler.fill(words, char_width)
+    proof rules.one_paragraph(paragraph, layout, char_width)
+    proof rules.around_blank_line(lines, separator, paragraph, layout, char_width)
     if not lines.is_empty() { lines.push(separator) }
-    lines.append(filler.fill(words, char_width))
+    lines.append(paragraph)
     rest = after
   }
 }
@@ -53,6 +75,9 @@ pub fn strip_margins(text: Str, layout: Layout) -> Text {
 // The line between two paragraphs has the prefix without its trailing whitespace. But only a word
 // may make a line too wide, so it's left empty if even that doesn't fit.
 fn blank_line(layout: Layout, char_width: pure fn(Char) -> Width) -> Str {
+  claim result.size <= layout.prefix.size
+  claim width_of(utf8_chars(result), char_width) <= layout.width
+
   mark = layout.prefix.trim_end()
   if measure(mark, char_width) <= layout.width { mark } else { "" }
 }
