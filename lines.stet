@@ -3,10 +3,13 @@
 import ./reflow { Layout }
 import ./rules { Frame, body, unpadded_width }
 import ./terms { is_word, width_of, words_in }
-import ./words { Width, Word, are_measured, codes_of, measure }
+import ./words { TextWidth, Width, Word, are_measured, codes_of, measure }
+
+// A number of spaces that justifying adds to a line.
+type Padding = Int where 0 <= it
 
 // A prefix and an indent together. It's measured once for a whole text, and not for each paragraph.
-type LineStart { text: Text, width: i128 }
+type LineStart { text: Text, width: TextWidth }
 
 fn LineStart.of(text: Str, char_width: pure fn(Char) -> Width) -> LineStart {
   LineStart { text, width: measure(text, char_width) }
@@ -77,11 +80,7 @@ fn Filler.next_line(
   claim @frame().is_good_line(result.0, margin, codes_at(words, result.1), char_width)
 
   start = if is_first { @first } else { @hanging }
-  room = @width - start.width
-  space_width = char_width(' ')
-  count = count_for_line(words, room, space_width)
-  is_justified = @justify and count < words.size
-  padding = if is_justified { spare_spaces(words[..count], room, space_width) } else { 0 }
+  (count, padding) = plan_line(words, start.width, @width, char_width(' '), @justify)
   line = write_line(start.text, words[..count], padding)
   proof line_reads_back(line, start.text, words[..count], padding, char_width)
   (line, count)
@@ -91,46 +90,50 @@ spec fn codes_at(words: [Word], at: Int) -> List<Int>? {
   if 0 <= at < words.size { utf8_chars(words[at].text) } else { none }
 }
 
-// Returns how many of the words go on a line that has this much room for them. The first always
-// does, even if it doesn't fit.
-fn count_for_line(words: [Word], room: i128, space_width: Width) -> Size {
+// Returns how many of the words go on a line, and how many spaces to add to its gaps. The first
+// word always goes on it, even if it doesn't fit.
+fn plan_line(
+  words: [Word],
+  margin_width: TextWidth,
+  width: Width,
+  space_width: Width,
+  justify: Bool,
+) -> (Size, Padding) {
   require not words.is_empty()
-  claim 1 <= result <= words.size
-  claim result == 1 or span(words[..result], space_width) <= room
-  claim result == words.size
-    or span(words[..result], space_width) + space_width + words[result].width > room
-
-  var used = words[0].width
-  for count in 1..words.size {
-    invariant used == span(words[..count], space_width) and (count == 1 or used <= room)
-
-    used += space_width + words[count].width
-    if used > room { return count }
-  }
-
-  words.size
-}
-
-// Returns how many more spaces would fit between the words. A lone word has no gap to widen, and
-// spaces that have no width can't widen one.
-fn spare_spaces(words: [Word], room: i128, space_width: Width) -> Int {
-  proved require words.size < 2 or span(words, space_width) <= room
-  claim result >= 0
-  claim if words.size < 2 or space_width == 0 {
-    result == 0
+  claim 1 <= result.0 <= words.size
+  spec count = result.0
+  spec padding = result.1
+  spec unpadded = margin_width + span(words[..count], space_width)
+  claim count == 1 or unpadded + padding * space_width <= width
+  claim count == words.size or unpadded + space_width + words[count].width > width
+  claim if justify and 1 < count < words.size and space_width > 0 {
+    unpadded + (padding + 1) * space_width > width
   } else {
-    room - space_width < span(words, space_width) + result * space_width <= room
+    padding == 0
   }
 
-  if words.size < 2 or space_width == 0 { return 0 }
-  used = words.sum(word => word.width) + i128(words.size - 1) * space_width
-  Int((room - used) / space_width)
+  var used: i128 = margin_width + words[0].width
+  for taken in 1..words.size {
+    invariant used == margin_width + span(words[..taken], space_width)
+    invariant used >= 0 and if taken == 1 { used <= 1 << 121 } else { used <= width }
+
+    with_next = used + space_width + words[taken].width
+    if with_next > width {
+      // A lone word has no gap to widen, and spaces that have no width can't widen one.
+      can_pad = justify and taken > 1 and space_width > 0
+      return (taken, if can_pad { Int(width - used) / space_width } else { 0 })
+    }
+
+    used = with_next
+  }
+
+  (words.size, 0)
 }
 
 // Returns the margin and then the words. Each gap has one space and an even share of the padding,
 // and the leftmost gaps take what's left over.
-fn write_line(margin: Str, words: [Word], padding: Int) -> Text {
-  proved require words.size > 0 and padding >= 0
+fn write_line(margin: Str, words: [Word], padding: Padding) -> Text {
+  require not words.is_empty()
   claim result == margin + spaced(words, words.size - 1, padding)
 
   gaps = words.size - 1
@@ -139,10 +142,11 @@ fn write_line(margin: Str, words: [Word], padding: Int) -> Text {
   for gap, word in words[1..] {
     invariant line == margin + spaced(words[..gap + 1], gaps, padding)
 
-    spaces = 1 + padding / gaps + Int(gap < padding % gaps)
+    extra = padding / gaps + Int(gap < padding % gaps)
     spec before = line.bytes
-    for added in 0..spaces {
-      invariant line == before + repeated_byte(' ', added)
+    line.push(' ')
+    for added in 0..extra {
+      invariant line == before + repeated_byte(' ', 1 + added)
 
       line.push(' ')
     }
@@ -150,7 +154,7 @@ fn write_line(margin: Str, words: [Word], padding: Int) -> Text {
     line.add(word.text)
     prove words[..gap + 2][..gap + 1] == words[..gap + 1]
     prove spaced(words[..gap + 2], gaps, padding)
-      == spaced(words[..gap + 1], gaps, padding) + repeated_byte(' ', spaces) + word.text
+      == spaced(words[..gap + 1], gaps, padding) + repeated_byte(' ', 1 + extra) + word.text
   }
 
   line

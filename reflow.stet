@@ -2,6 +2,8 @@
 
 pub module
 
+must only panic explicitly
+
 import ./lines { Filler }
 import ./margins
 import ./rules
@@ -36,6 +38,8 @@ pub fn wrap(text: Str, layout: Layout, char_width: pure fn(Char) -> Width) -> Li
   // Each line has the right margin, is as full as it can be, and is only padded to justify it.
   claim rules.are_wrapped(result, layout, char_width)
 
+  claim terminates
+
   filler = Filler(layout, char_width)
   separator = blank_line(layout, char_width)
 
@@ -63,6 +67,8 @@ pub fn wrap(text: Str, layout: Layout, char_width: pure fn(Char) -> Width) -> Li
 // Wraps afresh a text whose lines already have the layout's prefix and indents. To change those,
 // pass `wrap` the result of `strip_margins` with the old layout.
 pub fn refill(text: Str, layout: Layout, char_width: pure fn(Char) -> Width) -> List<Text> {
+  claim terminates
+
   wrap(strip_margins(text, layout), layout, char_width)
 }
 

@@ -5,9 +5,12 @@ import ./terms { is_gap_code, is_word, width_of, words_in }
 // A width in the caller's unit, such as columns or printer dots.
 pub type Width = Int where 0 <= it
 
-// A run of characters that a line can't break in. Its width is an i128, since a sum of Widths may
-// not fit in an Int.
-pub type Word { pub readonly text: Str, pub readonly width: i128 }
+// A sum of Widths may not fit in an Int. This has room for the widest characters in the longest
+// text.
+pub type TextWidth = i128 where 0 <= it <= 1 << 120
+
+// A run of characters that a line can't break in.
+pub type Word { pub readonly text: Str, pub readonly width: TextWidth }
   claim is_word(utf8_chars(@text))
 
 pub spec fn codes_of(words: [Word]) -> List<List<Int>> { words.map(word => utf8_chars(word.text)) }
@@ -23,13 +26,15 @@ pub fn is_gap(c: Char) -> Bool {
   c.is_space() and c is not '\u{a0}' | '\u{2007}' | '\u{202f}'
 }
 
-pub fn measure(text: Str, char_width: pure fn(Char) -> Width) -> i128 {
+pub fn measure(text: Str, char_width: pure fn(Char) -> Width) -> TextWidth {
   claim result == width_of(utf8_chars(text), char_width)
 
   var total: i128 = 0
   for c in text.chars {
     invariant total + width_of(utf8_chars(_rest), char_width)
       == width_of(utf8_chars(text), char_width)
+    invariant _rest.size <= text.size
+      and 0 <= total <= i128(text.size - _rest.size) * Int.max_value()
 
     total += char_width(c)
   }
