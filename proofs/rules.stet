@@ -1,0 +1,82 @@
+// Shows that good lines make a good paragraph, and that good paragraphs make a good text.
+
+part of rules
+
+proof fn wrapped_lines_fit(
+  lines: [List<u8>],
+  next_word: List<Int>?,
+  layout: Layout,
+  char_width: fn(Char) -> Width,
+) {
+  require frame_of(layout).is_wrapped_before(lines, next_word, char_width)
+  decreases lines.size
+  claim every line in lines {
+    fits(line, layout, char_width) and line.size > layout.prefix.size
+  }
+
+  if lines.size > 0 {
+    last = lines.size - 1
+    margin = frame_of(layout).margin(last)
+    wrapped_lines_fit(
+      lines[..last],
+      words_in(body(lines[last], margin)).first(),
+      layout,
+      char_width,
+    )
+    prove frame_of(layout).is_good_line(lines[last], margin, next_word, char_width)
+    prove words_in([]).size == 0
+    prove body(lines[last], margin).size > 0
+    prove fits(lines[last], layout, char_width) and lines[last].size > layout.prefix.size
+  }
+}
+
+pub proof fn one_paragraph(lines: [List<u8>], layout: Layout, char_width: fn(Char) -> Width) {
+  require frame_of(layout).is_wrapped(lines, char_width)
+  claim are_wrapped(lines, layout, char_width)
+  claim words_of(lines, layout) == frame_of(layout).words_on(lines)
+  claim every line in lines { fits(line, layout, char_width) }
+
+  wrapped_lines_fit(lines, none, layout, char_width)
+  prove lines.find_where(line => line.size <= layout.prefix.size) is none
+  prove paragraphs_of(lines, layout) == [lines]
+}
+
+pub proof fn around_blank_line(
+  a: [List<u8>],
+  blank: [u8],
+  b: [List<u8>],
+  layout: Layout,
+  char_width: fn(Char) -> Width,
+) {
+  require blank.size <= layout.prefix.size
+  require are_wrapped(a, layout, char_width), are_wrapped(b, layout, char_width)
+  claim are_wrapped(a + [blank] + b, layout, char_width)
+  claim words_of(a + [blank] + b, layout) == words_of(a, layout) + words_of(b, layout)
+
+  terms.split_at_separator(a, blank, b, line => line.size <= layout.prefix.size)
+  prove paragraphs_of(a + [blank] + b, layout)
+    == paragraphs_of(a, layout) + paragraphs_of(b, layout)
+  flat_map_join(
+    paragraphs_of(a, layout),
+    paragraphs_of(b, layout),
+    paragraph => frame_of(layout).words_on(paragraph),
+  )
+}
+
+pub proof fn one_more_line(
+  frame: Frame,
+  lines: [List<u8>],
+  line: [u8],
+  next_word: List<Int>?,
+  char_width: fn(Char) -> Width,
+) {
+  spec words = words_in(body(line, frame.margin(lines.size)))
+
+  require frame.is_wrapped_before(lines, words.first(), char_width)
+  require frame.is_good_line(line, frame.margin(lines.size), next_word, char_width)
+
+  claim frame.is_wrapped_before(lines + [line], next_word, char_width)
+  claim frame.words_on(lines + [line]) == frame.words_on(lines) + words
+
+  prove (lines + [line])[..lines.size] == lines
+}
