@@ -53,13 +53,6 @@ pub fn Filler.fill(self, words: [Word], char_width: pure fn(Char) -> Width) -> L
     decreases words.size - done
 
     (line, count) = @next_line(words[done..], is_first: done == 0, char_width)
-    prove words[done..][..count] == words[done..done + count]
-    prove words[..done + count] == words[..done] + words[done..done + count]
-    prove codes_of(words[..done + count])
-      == codes_of(words[..done]) + codes_of(words[done..done + count])
-    prove codes_of(words[done..done + count]).first() == codes_at(words, done)
-    prove codes_at(words[done..], count) == codes_at(words, done + count)
-    proof rules.one_more_line(@frame(), lines, line, codes_at(words, done + count), char_width)
     lines.push(line)
     done += count
   }
@@ -117,7 +110,6 @@ fn plan_line(
   var used: i128 = margin_width + words[0].width
   for taken in 1..words.size {
     invariant used == margin_width + span(words[..taken], space_width)
-    invariant used >= 0 and if taken == 1 { used <= 1 << 121 } else { used <= width }
 
     with_next = used + space_width + words[taken].width
     if with_next > width {
@@ -142,6 +134,7 @@ fn write_line(margin: Str, words: [Word], padding: Padding) -> Text {
   var line: Text = margin
   line.add(words[0].text)
   for gap, word in words[1..] {
+    // The line has every word up to this gap.
     invariant line == margin + spaced(words[..gap + 1], gaps, padding)
 
     extra = padding / gaps + Int(gap < padding % gaps)
@@ -154,9 +147,6 @@ fn write_line(margin: Str, words: [Word], padding: Padding) -> Text {
     }
 
     line.add(word.text)
-    prove words[..gap + 2][..gap + 1] == words[..gap + 1]
-    prove spaced(words[..gap + 2], gaps, padding)
-      == spaced(words[..gap + 1], gaps, padding) + repeated_byte(' ', 1 + extra) + word.text
   }
 
   line

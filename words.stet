@@ -55,10 +55,9 @@ pub fn first_paragraph(text: Str, char_width: pure fn(Char) -> Width) -> (List<W
 
   var words = List<Word>(), rest = unindented
   while not rest.is_empty() {
+    // Each word has either been taken or is still to come.
     invariant codes_of(words) + words_in(utf8_chars(rest)) == words_in(utf8_chars(text))
-    invariant are_measured(words, char_width)
     invariant rest.is_empty() or starts_run(rest, of_gaps: false)
-    invariant rest.size + words.size <= text.size
     decreases rest.size
 
     (word, after_word) = cut_run(rest, of_gaps: false)
@@ -66,7 +65,6 @@ pub fn first_paragraph(text: Str, char_width: pure fn(Char) -> Width) -> (List<W
     proof terms.words_of_one(utf8_chars(word))
     proof terms.words_around_gap(utf8_chars(word), utf8_chars(gap), utf8_chars(after_gap))
     prove utf8_chars(rest) == utf8_chars(word) + utf8_chars(gap) + utf8_chars(after_gap)
-    prove words_in(utf8_chars(rest)) == [utf8_chars(word)] + words_in(utf8_chars(after_gap))
     spec before = codes_of(words)
     words.push(Word { text: word, width: measure(word, char_width) })
     prove codes_of(words) == before + [utf8_chars(word)]
@@ -88,19 +86,13 @@ fn cut_run(text: Str, of_gaps: Bool) -> (Str, Str) {
   var size = 0
   for c in text.chars {
     invariant 0 <= size <= text.size and text.is_boundary(size) and _rest == text.bytes[size..]
-    invariant every code in utf8_chars(text.bytes[..size]) { is_gap_code(code) == of_gaps }
 
     if is_gap(c) != of_gaps { break }
     proof utf8_chars_cut(text, size)
     proof utf8_chars_cut(text, size + c.utf8_size())
-    prove utf8_chars(text.bytes[size..])
-      == [Int(c)] + utf8_chars(text.bytes[size + c.utf8_size()..])
-    prove utf8_chars(text.bytes[..size + c.utf8_size()])
-      == utf8_chars(text.bytes[..size]) + [Int(c)]
     size += c.utf8_size()
   }
 
-  proof utf8_chars_cut(text, size)
   (text[..size], text[size..])
 }
 

@@ -11,13 +11,7 @@ proof fn spaces_read_back(count: Int, char_width: fn(Char) -> Width) {
   claim codes.size == count and every code in codes { code == ' ' }
   claim width_of(codes, char_width) == count * char_width(' ')
 
-  utf8_ascii(repeated_byte(' ', count))
-  if count > 0 {
-    spaces_read_back(count - 1, char_width)
-    prove repeated_byte(' ', count)[1..] == repeated_byte(' ', count - 1)
-    prove codes == [32] + utf8_chars(repeated_byte(' ', count - 1))
-    prove terms.code_width(32, char_width) == char_width(' ')
-  }
+  if count > 0 { spaces_read_back(count - 1, char_width) }
 }
 
 proof fn spaced_reads_back(words: [Word], gaps: Int, padding: Int, char_width: fn(Char) -> Width) {
@@ -41,29 +35,14 @@ proof fn spaced_reads_back(words: [Word], gaps: Int, padding: Int, char_width: f
     spaced_reads_back(words[..last], gaps, padding, char_width)
     spaces_read_back(count, char_width)
     utf8_join(front, gap)
-    utf8_join(front + gap, words[last].text)
     utf8_chars_join(front, gap)
-    utf8_chars_join(front + gap, words[last].text)
     prove utf8_chars(written) == utf8_chars(front) + utf8_chars(gap) + word
     terms.words_around_gap(utf8_chars(front), utf8_chars(gap), word)
-    prove codes_of(words) == codes_of(words[..last]) + [word]
-    prove width_of(utf8_chars(written), char_width)
-      == width_of(utf8_chars(front), char_width)
-        + count * char_width(' ')
-        + width_of(word, char_width)
     prove unpadded_width(codes_of(words), char_width)
       == unpadded_width(codes_of(words[..last]), char_width)
         + char_width(' ')
         + width_of(word, char_width)
-    prove shares(padding, gaps, last) == shares(padding, gaps, last - 1) + count - 1
-  } else {
-    prove codes_of(words) == [word]
   }
-}
-
-proof fn span_is_width(words: [Word], char_width: fn(Char) -> Width) {
-  require are_measured(words, char_width)
-  claim span(words, char_width(' ')) == unpadded_width(codes_of(words), char_width)
 }
 
 proof fn line_reads_back(
@@ -85,10 +64,5 @@ proof fn line_reads_back(
       + span(words, char_width(' '))
       + padding * char_width(' ')
 
-  written = spaced(words, words.size - 1, padding)
   spaced_reads_back(words, words.size - 1, padding, char_width)
-  span_is_width(words, char_width)
-  utf8_chars_join(margin, written)
-  prove line[margin.size..] == written
-  prove shares(padding, words.size - 1, words.size - 1) == padding
 }

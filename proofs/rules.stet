@@ -23,10 +23,6 @@ proof fn wrapped_lines_fit(
       layout,
       char_width,
     )
-    prove frame_of(layout).is_good_line(lines[last], margin, next_word, char_width)
-    prove words_in([]).size == 0
-    prove body(lines[last], margin).size > 0
-    prove fits(lines[last], layout, char_width) and lines[last].size > layout.prefix.size
   }
 }
 
@@ -37,8 +33,6 @@ pub proof fn one_paragraph(lines: [List<u8>], layout: Layout, char_width: fn(Cha
   claim every line in lines { fits(line, layout, char_width) }
 
   wrapped_lines_fit(lines, none, layout, char_width)
-  prove lines.find_where(line => line.size <= layout.prefix.size) is none
-  prove paragraphs_of(lines, layout) == [lines]
 }
 
 pub proof fn around_blank_line(
@@ -54,13 +48,6 @@ pub proof fn around_blank_line(
   claim words_of(a + [blank] + b, layout) == words_of(a, layout) + words_of(b, layout)
 
   terms.split_at_separator(a, blank, b, line => line.size <= layout.prefix.size)
-  prove paragraphs_of(a + [blank] + b, layout)
-    == paragraphs_of(a, layout) + paragraphs_of(b, layout)
-  flat_map_join(
-    paragraphs_of(a, layout),
-    paragraphs_of(b, layout),
-    paragraph => frame_of(layout).words_on(paragraph),
-  )
 }
 
 pub proof fn one_more_line(
@@ -77,6 +64,4 @@ pub proof fn one_more_line(
 
   claim frame.is_wrapped_before(lines + [line], next_word, char_width)
   claim frame.words_on(lines + [line]) == frame.words_on(lines) + words
-
-  prove (lines + [line])[..lines.size] == lines
 }

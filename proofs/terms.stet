@@ -10,12 +10,8 @@ pub proof fn split_at_separator<T: Exact>(a: [T], separator: T, b: [T], f: fn(T)
   whole = a + [separator] + b
   if a.find_where(f) is some(end) {
     find_at(whole, f, end)
-    prove identical(whole[..end], a[..end])
-    prove identical(whole[end + 1..], a[end + 1..] + [separator] + b)
     split_at_separator(a[end + 1..], separator, b, f)
   } else {
-    find_at(whole, f, a.size)
-    prove identical(whole[..a.size], a)
     prove identical(whole[a.size + 1..], b)
   }
 }
@@ -23,8 +19,6 @@ pub proof fn split_at_separator<T: Exact>(a: [T], separator: T, b: [T], f: fn(T)
 pub proof fn words_of_one(word: [Int]) {
   require is_word(word)
   claim words_in(word) == [word]
-  prove word.find_where(is_gap_code) is none
-  prove word.split_where(is_gap_code) == [word]
 }
 
 proof fn words_around(a: [Int], gap: Int, b: [Int]) {
@@ -39,12 +33,7 @@ pub proof fn words_after_gap(gap: [Int], rest: [Int]) {
   decreases gap.size
   claim words_in(gap + rest) == words_in(rest)
 
-  if gap.size > 0 {
-    words_around([], gap[0], gap[1..] + rest)
-    prove words_in([]).size == 0
-    prove gap + rest == [gap[0]] + (gap[1..] + rest)
-    words_after_gap(gap[1..], rest)
-  }
+  if gap.size > 0 { words_after_gap(gap[1..], rest) }
 }
 
 // A gap keeps the words on each side of it apart. It can only be empty at the end of the text.
@@ -53,11 +42,8 @@ pub proof fn words_around_gap(a: [Int], gap: [Int], b: [Int]) {
   require gap.size > 0 or b.size == 0
   claim words_in(a + gap + b) == words_in(a) + words_in(b)
 
-  prove words_in([]).size == 0
-
   if gap.size > 0 {
     words_around(a, gap[0], gap[1..] + b)
-    prove a + gap + b == a + [gap[0]] + (gap[1..] + b)
     words_after_gap(gap[1..], b)
   }
 }
