@@ -12,3 +12,9 @@
 5. Paragraphs are never joined or split.
 6. Refilling the output with the same settings changes nothing.
 7. The work is linear in the text read and written.
+
+## Other rules
+- Refilling accepts a prefix or an indent that has lost its trailing whitespace, but not as the start of a longer word. With the prefix `"> "`, the lines `>` and `>\tyes` lose their `>`, and `>yes` keeps it.
+- Refilling only strips the first indent from a paragraph's first line, and the hanging indent from the others. So list items need a blank line between them to stay apart.
+- A lone CR, a form feed and Unicode's line and paragraph separators are whitespace like any other, and don't end a paragraph. A byte order mark is an ordinary character.
+- If a space has no width, justifying adds none.
