@@ -9,12 +9,12 @@ type Known { margin: Str, mark: Str }
 fn Known.of(margin: Str) -> Known { Known { margin, mark: margin.trim_end() } }
 
 // Editors and mail servers trim and change whitespace, so the mark alone will do, as long as it
-// isn't the start of a longer word. A line that has neither is returned whole.
-fn Known.strip(self, line: Str) -> Str {
+// isn't the start of a longer word. Returns none for a line that has neither.
+fn Known.strip(self, line: Str) -> Str? {
   from line
 
   if line.strip_prefix(@margin) is some(rest) { return rest }
-  if line.strip_prefix(@mark) is some(rest) and ends_word(rest) { rest } else { line }
+  if line.strip_prefix(@mark) is some(rest) and ends_word(rest) { rest } else { none }
 }
 
 // Whether a word that came just before this text would end there.
@@ -32,7 +32,8 @@ fn is_blank(line: Str) -> Bool {
 }
 
 // Each line loses the prefix, and then only the indent that belongs to its place in the paragraph.
-// Taking off more could take a word that just looks like a margin.
+// Taking off more could take a word that just looks like a margin, and so could taking an indent
+// off a line that lacks the prefix.
 pub fn strip(text: Str, prefix: Str, first_indent: Str, hanging_indent: Str) -> Text {
   known_prefix = Known.of(prefix)
   first = Known.of(first_indent)
@@ -41,7 +42,12 @@ pub fn strip(text: Str, prefix: Str, first_indent: Str, hanging_indent: Str) -> 
   var stripped = "", starts_paragraph = true
   for line in text.split_inclusive('\n') {
     indent = if starts_paragraph { first } else { hanging }
-    rest = indent.strip(known_prefix.strip(line))
+    rest = if known_prefix.strip(line) is some(after) {
+      indent.strip(after) else after
+    } else {
+      line
+    }
+
     stripped.add(rest)
     starts_paragraph = is_blank(rest)
   }

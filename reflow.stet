@@ -73,7 +73,7 @@ pub fn refill(text: Str, layout: Layout, char_width: pure fn(Char) -> Width) -> 
 }
 
 // Takes the layout's prefix and indent off each line, once, and keeps the line endings. A line that
-// lacks one keeps what it has.
+// lacks the prefix is left whole, and one that only lacks the indent just loses the prefix.
 pub fn strip_margins(text: Str, layout: Layout) -> Text {
   margins.strip(text, layout.prefix, layout.first_indent, layout.hanging_indent)
 }

@@ -124,6 +124,12 @@ test "a line without the prefix keeps all of its words" {
   expect refilled("REM a\nREMOVE b\nREM\tc", layout) == ["REM a REMOVE b c"]
 }
 
+test "a line without the prefix keeps what only looks like an indent" {
+  layout = Layout { width: 30, prefix: "> ", first_indent: "To", hanging_indent: "- " }
+  expect strip_margins("Tonight\n- 3 °C", layout) == "Tonight\n- 3 °C"
+  expect strip_margins("> a\n-\n> - b", layout) == "a\n-\nb"
+}
+
 test "stripping the old margins lets a text take new ones" {
   bare = strip_margins("> a\r\n>\n> b c", Layout { width: 72, prefix: "> " })
   expect bare == "a\r\n\nb c"
