@@ -6,7 +6,21 @@ import ./words { is_gap }
 // would otherwise be read again for every short line.
 type Known { margin: Str, mark: Str }
 
-fn Known.of(margin: Str) -> Known { Known { margin, mark: margin.trim_end() } }
+fn Known.of(margin: Str) -> Known { Known { margin, mark: without_trailing_gap(margin) } }
+
+// `trim_end` only knows ASCII's whitespace, and `unicode.trim` would take a no-break space.
+fn without_trailing_gap(text: Str) -> Str {
+  var size = 0, kept = 0
+  for c in text.chars {
+    invariant 0 <= kept <= size <= text.size and text.is_boundary(kept)
+    invariant text.is_boundary(size) and _rest == text.bytes[size..]
+
+    size += c.utf8_size()
+    if not is_gap(c) { kept = size }
+  }
+
+  text[..kept]
+}
 
 // Editors and mail servers trim and change whitespace, so the mark alone will do, as long as it
 // isn't the start of a longer word. Returns none for a line that has neither.

@@ -130,6 +130,16 @@ test "a line without the prefix keeps what only looks like an indent" {
   expect strip_margins("> a\n-\n> - b", layout) == "a\n-\nb"
 }
 
+test "a margin may have lost trailing whitespace of any kind" {
+  gap = each("  ", "\t", "\u{b}", "\u{3000}", "\u{2003} ")
+  layout = Layout { width: 9, prefix: "＞{gap}", hanging_indent: "|{gap}" }
+  expect strip_margins("＞{gap}a\n＞{gap}| b\n＞\n＞ c", layout) == "a\n b\n\n c"
+}
+
+test "a margin's no-break space isn't whitespace that it may lose" {
+  expect strip_margins("> a", Layout { width: 9, prefix: ">\u{a0}" }) == "> a"
+}
+
 test "stripping the old margins lets a text take new ones" {
   bare = strip_margins("> a\r\n>\n> b c", Layout { width: 72, prefix: "> " })
   expect bare == "a\r\n\nb c"
