@@ -7,7 +7,7 @@ must only panic explicitly
 import ./lines { Filler }
 import ./margins
 import ./rules
-import ./terms { width_of, words_in }
+import ./terms { paragraphs_in, width_of, words_in }
 import ./words { first_paragraph, measure }
 
 // A width in any unit that you like, such as columns or printer dots.
@@ -32,6 +32,9 @@ pub fn wrap(text: Str, layout: Layout, char_width: pure fn(Char) -> Width) -> Li
   // Every word comes out intact, once and in order.
   claim rules.words_of(result, layout) == words_in(utf8_chars(text))
 
+  // Paragraphs are never joined or split, and the only blank lines are one between each two.
+  claim rules.words_by_paragraph(result, layout) == paragraphs_in(text)
+
   // No line is too wide, unless it has just one word.
   claim every line in result { rules.fits(line, layout, char_width) }
 
@@ -48,6 +51,7 @@ pub fn wrap(text: Str, layout: Layout, char_width: pure fn(Char) -> Width) -> Li
   loop {
     invariant rules.words_of(lines, layout) + words_in(utf8_chars(rest))
       == words_in(utf8_chars(text))
+    invariant rules.words_by_paragraph(lines, layout) + paragraphs_in(rest) == paragraphs_in(text)
     invariant every line in lines { rules.fits(line, layout, char_width) }
     invariant rules.are_wrapped(lines, layout, char_width)
     decreases rest.size

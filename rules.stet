@@ -94,6 +94,12 @@ pub spec fn words_of(lines: [List<u8>], layout: Layout) -> List<List<Int>> {
   paragraphs_of(lines, layout).flat_map(paragraph => frame_of(layout).words_on(paragraph))
 }
 
+// The same words, with a list for each paragraph. A spare blank line would make an empty one.
+pub spec fn words_by_paragraph(lines: [List<u8>], layout: Layout) -> List<List<List<Int>>> {
+  if lines.size == 0 { return [] }
+  paragraphs_of(lines, layout).map(paragraph => frame_of(layout).words_on(paragraph))
+}
+
 pub spec fn are_wrapped(lines: [List<u8>], layout: Layout, char_width: fn(Char) -> Width) -> Bool {
   every paragraph in paragraphs_of(lines, layout) {
     frame_of(layout).is_wrapped(paragraph, char_width)

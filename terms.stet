@@ -1,7 +1,7 @@
-// Defines widths and words for the claims. None of this is compiled, and it calls none of the code
-// that it judges. A text's characters are code points here.
+// Defines widths, words and paragraphs for the claims. None of this is compiled, and it calls none
+// of the code that it judges. A text is its bytes here, and its characters are code points.
 
-part proofs/terms
+part proofs/terms, proofs/paragraphs
 
 import ./words { Width }
 
@@ -24,6 +24,29 @@ pub spec fn is_word(codes: [Int]) -> Bool {
 
 pub spec fn words_in(codes: [Int]) -> List<List<Int>> {
   codes.split_where(is_gap_code).filter(part => part.size > 0)
+}
+
+pub spec fn is_blank_text(text: [u8]) -> Bool {
+  is_utf8(text) and every code in utf8_chars(text) { is_gap_code(code) }
+}
+
+pub spec fn words_by_line(text: [u8]) -> List<List<List<Int>>> {
+  text.parts('\n').map(line => words_in(utf8_chars(line)))
+}
+
+// Joins the words of each run of lines that have any.
+pub spec fn paragraphs_from(lines: [List<List<Int>>]) -> List<List<List<Int>>> {
+  opaque
+
+  lines
+    .split_where(line => line.size == 0)
+    .map(run => run.flat_map(line => line))
+    .filter(words => words.size > 0)
+}
+
+// The words of each paragraph. Lines end at a line feed, and paragraphs at a line with no words.
+pub spec fn paragraphs_in(text: [u8]) -> List<List<List<Int>>> {
+  paragraphs_from(words_by_line(text))
 }
 
 pub spec fn code_width(code: Int, char_width: fn(Char) -> Width) -> Int {

@@ -1,6 +1,6 @@
 // Finds the words and paragraphs of a text, and measures them.
 
-import ./terms { is_gap_code, is_word, width_of, words_in }
+import ./terms { is_gap_code, is_word, paragraphs_after, paragraphs_in, width_of, words_in }
 
 // A width in the caller's unit, such as columns or printer dots.
 pub type Width = Int where 0 <= it
@@ -47,16 +47,20 @@ pub fn measure(text: Str, char_width: pure fn(Char) -> Width) -> TextWidth {
 pub fn first_paragraph(text: Str, char_width: pure fn(Char) -> Width) -> (List<Word>, Str) {
   from text
   claim codes_of(result.0) + words_in(utf8_chars(result.1)) == words_in(utf8_chars(text))
+  claim paragraphs_in(text)
+    == if result.0.is_empty() { [] } else { [codes_of(result.0)] + paragraphs_in(result.1) }
   claim are_measured(result.0, char_width)
   claim if result.0.is_empty() { result.1.is_empty() } else { result.1.size < text.size }
 
   (indent, unindented) = cut_run(text, of_gaps: true)
   proof terms.words_after_gap(utf8_chars(indent), utf8_chars(unindented))
+  proof terms.paragraphs_after_gap(indent, unindented)
 
   var words = List<Word>(), rest = unindented
   while not rest.is_empty() {
     // Each word has either been taken or is still to come.
     invariant codes_of(words) + words_in(utf8_chars(rest)) == words_in(utf8_chars(text))
+    invariant paragraphs_after(codes_of(words), rest) == paragraphs_in(text)
     invariant rest.is_empty() or starts_run(rest, of_gaps: false)
     decreases rest.size
 
@@ -66,12 +70,15 @@ pub fn first_paragraph(text: Str, char_width: pure fn(Char) -> Width) -> (List<W
     proof terms.words_around_gap(utf8_chars(word), utf8_chars(gap), utf8_chars(after_gap))
     prove utf8_chars(rest) == utf8_chars(word) + utf8_chars(gap) + utf8_chars(after_gap)
     spec before = codes_of(words)
+    proof terms.paragraphs_after_word(before, word, gap, after_gap)
+    prove rest == word + gap + after_gap
     words.push(Word { text: word, width: measure(word, char_width) })
     prove codes_of(words) == before + [utf8_chars(word)]
     rest = after_gap
-    if gap.bytes.count(byte => byte == '\n') > 1 { break }
+    if gap.bytes.count(byte => byte == '\n') > 1 { return (words, rest) }
   }
 
+  proof terms.paragraphs_at_end(codes_of(words))
   (words, rest)
 }
 

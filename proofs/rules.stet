@@ -30,6 +30,7 @@ pub proof fn one_paragraph(lines: [List<u8>], layout: Layout, char_width: fn(Cha
   require frame_of(layout).is_wrapped(lines, char_width)
   claim are_wrapped(lines, layout, char_width)
   claim words_of(lines, layout) == frame_of(layout).words_on(lines)
+  claim lines.size == 0 or words_by_paragraph(lines, layout) == [frame_of(layout).words_on(lines)]
   claim every line in lines { fits(line, layout, char_width) }
 
   wrapped_lines_fit(lines, none, layout, char_width)
@@ -46,6 +47,10 @@ pub proof fn around_blank_line(
   require are_wrapped(a, layout, char_width), are_wrapped(b, layout, char_width)
   claim are_wrapped(a + [blank] + b, layout, char_width)
   claim words_of(a + [blank] + b, layout) == words_of(a, layout) + words_of(b, layout)
+  claim if a.size > 0 and b.size > 0 {
+    words_by_paragraph(a + [blank] + b, layout)
+      == words_by_paragraph(a, layout) + words_by_paragraph(b, layout)
+  }
 
   terms.split_at_separator(a, blank, b, line => line.size <= layout.prefix.size)
 }
