@@ -3,8 +3,8 @@
 part proofs/lines
 
 import ./reflow { Layout }
-import ./rules { Frame, body, unpadded_width }
-import ./terms { is_word, width_of, words_in }
+import ./rules { Frame, body, is_evenly_spaced, padding_of, spaces, spread, unpadded_width }
+import ./terms { is_gap_code, is_word, width_of, words_in }
 import ./words { TextWidth, Width, Word, are_measured, codes_of, measure }
 
 // A number of spaces that justifying adds to a line.

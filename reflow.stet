@@ -35,10 +35,17 @@ pub fn wrap(text: Str, layout: Layout, char_width: pure fn(Char) -> Width) -> Li
   // Paragraphs are never joined or split, and the only blank lines are one between each two.
   claim rules.words_by_paragraph(result, layout) == paragraphs_in(text)
 
+  // A blank line is the trimmed prefix, or is empty if that's too wide.
+  claim rules.are_separated(result, layout, char_width)
+
+  // No line has a line break in it.
+  claim every line in result { rules.is_one_line(line) }
+
   // No line is too wide, unless it has just one word.
   claim every line in result { rules.fits(line, layout, char_width) }
 
-  // Each line has the right margin, is as full as it can be, and is only padded to justify it.
+  // Each line has the right margin, and is as full as it can be. Its gaps are spaces, and are only
+  // padded to justify it.
   claim rules.are_wrapped(result, layout, char_width)
 
   claim terminates
@@ -52,6 +59,8 @@ pub fn wrap(text: Str, layout: Layout, char_width: pure fn(Char) -> Width) -> Li
     invariant rules.words_of(lines, layout) + words_in(utf8_chars(rest))
       == words_in(utf8_chars(text))
     invariant rules.words_by_paragraph(lines, layout) + paragraphs_in(rest) == paragraphs_in(text)
+    invariant rules.are_separated(lines, layout, char_width)
+    invariant every line in lines { rules.is_one_line(line) }
     invariant every line in lines { rules.fits(line, layout, char_width) }
     invariant rules.are_wrapped(lines, layout, char_width)
     decreases rest.size
@@ -85,7 +94,8 @@ pub fn strip_margins(text: Str, layout: Layout) -> Text {
 // The line between two paragraphs has the prefix without its trailing whitespace. But only a word
 // may make a line too wide, so it's left empty if even that doesn't fit.
 fn blank_line(layout: Layout, char_width: pure fn(Char) -> Width) -> Str {
-  claim result.size <= layout.prefix.size
+  claim result == rules.separator_of(layout, char_width)
+  claim result.size <= layout.prefix.size and rules.is_one_line(result)
   claim width_of(utf8_chars(result), char_width) <= layout.width
 
   mark = layout.prefix.trim_end()

@@ -3,7 +3,7 @@
 part proofs/rules
 
 import ./reflow { Layout }
-import ./terms { is_word, width_of, words_in }
+import ./terms { is_gap_code, is_word, width_of, words_in }
 import ./words { Width }
 
 // A layout, with the prefix joined to each indent.
@@ -38,6 +38,32 @@ pub spec fn unpadded_width(words: [List<Int>], char_width: fn(Char) -> Width) ->
   words.sum(word => width_of(word, char_width)) + (words.size - 1) * char_width(' ')
 }
 
+pub spec fn spaces(count: Int) -> List<Int> { repeated_byte(' ', count).map(_ => Int(' ')) }
+
+// The words, with this many spaces shared evenly among their gaps. Each gap's share is rounded
+// down, starting from the right, so the leftmost get what's left over.
+pub spec fn spread(words: [List<Int>], space_count: Int) -> List<Int> {
+  if words.size == 0 { return [] }
+  gaps = words.size - 1
+  if gaps == 0 { return words[0] }
+  last_gap = space_count / gaps
+  spread(words[..gaps], space_count - last_gap) + spaces(last_gap) + words[gaps]
+}
+
+// The number of spaces in a line's body, beyond one for each gap.
+pub spec fn padding_of(codes: [Int]) -> Int {
+  codes.count(code => code == ' ') - (words_in(codes).size - 1)
+}
+
+// Whether a line's body is just its words with spaces between them, and none at either end.
+pub spec fn is_evenly_spaced(codes: [Int]) -> Bool {
+  opaque
+
+  padding_of(codes) >= 0
+    and codes == spread(words_in(codes), codes.count(code => code == ' '))
+    and every code in codes { code == ' ' or not is_gap_code(code) }
+}
+
 // `next_word` is the first on the following line, or none at the end of the paragraph.
 pub spec fn Frame.is_good_line(
   self,
@@ -54,7 +80,7 @@ pub spec fn Frame.is_good_line(
   space = char_width(' ')
   is_justified = @justify and next_word is not none and words.size > 1 and space > 0
 
-  has_words = margin.is_prefix_of(line) and words.size > 0
+  has_words = margin.is_prefix_of(line) and is_utf8(line[margin.size..]) and words.size > 0
   fits = width <= @width or is_word(body(line, margin))
   is_full = if next_word is some(word) {
     unpadded + space + width_of(word, char_width) > @width
@@ -62,8 +88,10 @@ pub spec fn Frame.is_good_line(
     true
   }
 
-  is_padded_right = if is_justified { width + space > @width } else { width == unpadded }
-  has_words and fits and is_full and is_padded_right
+  padding = padding_of(body(line, margin))
+  is_padded_right = width == unpadded + padding * space
+    and if is_justified { width + space > @width } else { padding == 0 }
+  has_words and fits and is_full and is_padded_right and is_evenly_spaced(body(line, margin))
 }
 
 pub spec fn Frame.is_wrapped(self, lines: [List<u8>], char_width: fn(Char) -> Width) -> Bool {
@@ -84,7 +112,13 @@ pub spec fn Frame.is_wrapped_before(
     and @is_good_line(lines[last], @margin(last), next_word, char_width)
 }
 
-// Splits wrapped text at its blank lines, which are those with nothing after the prefix.
+// What goes between two paragraphs.
+pub spec fn separator_of(layout: Layout, char_width: fn(Char) -> Width) -> [u8] {
+  trimmed = layout.prefix.bytes.trim_end()
+  if width_of(utf8_chars(trimmed), char_width) <= layout.width { trimmed } else { [] }
+}
+
+// Splits wrapped text at the lines that have no room for a word after the prefix.
 pub spec fn paragraphs_of(lines: [List<u8>], layout: Layout) -> List<List<List<u8>>> {
   lines.split_where(line => line.size <= layout.prefix.size)
 }
@@ -105,6 +139,19 @@ pub spec fn are_wrapped(lines: [List<u8>], layout: Layout, char_width: fn(Char) 
     frame_of(layout).is_wrapped(paragraph, char_width)
   }
 }
+
+// Whether each line that `paragraphs_of` splits at really is a blank one.
+pub spec fn are_separated(
+  lines: [List<u8>],
+  layout: Layout,
+  char_width: fn(Char) -> Width,
+) -> Bool {
+  every line in lines {
+    line.size > layout.prefix.size or line == separator_of(layout, char_width)
+  }
+}
+
+pub spec fn is_one_line(line: [u8]) -> Bool { not line.has('\n') and not line.has('\r') }
 
 // Whether the line is within the width, or is just a margin and one word.
 pub spec fn fits(line: [u8], layout: Layout, char_width: fn(Char) -> Width) -> Bool {

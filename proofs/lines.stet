@@ -1,4 +1,4 @@
-// Shows that a line that has been written reads back with its words and its width.
+// Shows that a line that has been written reads back with its words, its gaps and its width.
 
 part of lines
 
@@ -9,6 +9,7 @@ proof fn spaces_read_back(count: Int, char_width: fn(Char) -> Width) {
   spec codes = utf8_chars(repeated_byte(' ', count))
   claim is_utf8(repeated_byte(' ', count))
   claim codes.size == count and every code in codes { code == ' ' }
+  claim codes == spaces(count) and codes.count(code => code == ' ') == count
   claim width_of(codes, char_width) == count * char_width(' ')
 
   if count > 0 { spaces_read_back(count - 1, char_width) }
@@ -45,6 +46,48 @@ proof fn spaced_reads_back(words: [Word], gaps: Int, padding: Int, char_width: f
   }
 }
 
+// The last of `count` gaps has the smallest share, which is their average rounded down.
+proof fn last_share(padding: Int, gaps: Int, count: Int) {
+  require padding >= 0, 0 < count <= gaps
+  claim shares(padding, gaps, count)
+    == shares(padding, gaps, count - 1) + share(padding, gaps, count - 1)
+  claim (count + shares(padding, gaps, count)) / count == 1 + share(padding, gaps, count - 1)
+
+  index_splits(
+    1 + share(padding, gaps, count - 1),
+    if count <= padding % gaps { 0 } else { padding % gaps },
+    count,
+  )
+}
+
+proof fn spaced_is_spread(words: [Word], gaps: Int, padding: Int, char_width: fn(Char) -> Width) {
+  require 0 < words.size <= gaps + 1, padding >= 0
+  decreases words.size
+
+  spec codes = utf8_chars(spaced(words, gaps, padding))
+  spec space_count = words.size - 1 + shares(padding, gaps, words.size - 1)
+  claim codes.count(code => code == ' ') == space_count
+  claim codes == spread(codes_of(words), space_count)
+  claim every code in codes { code == ' ' or not is_gap_code(code) }
+
+  last = words.size - 1
+  word = utf8_chars(words[last].text)
+  prove word.count(code => code == ' ') == 0
+  if last > 0 {
+    front = spaced(words[..last], gaps, padding)
+    count = 1 + share(padding, gaps, last - 1)
+    gap = repeated_byte(' ', count)
+    spaced_is_spread(words[..last], gaps, padding, char_width)
+    spaced_reads_back(words[..last], gaps, padding, char_width)
+    spaces_read_back(count, char_width)
+    utf8_join(front, gap)
+    utf8_chars_join(front, gap)
+    prove codes == utf8_chars(front) + utf8_chars(gap) + word
+    last_share(padding, gaps, last)
+    prove codes_of(words)[..last] == codes_of(words[..last])
+  }
+}
+
 proof fn line_reads_back(
   line: [u8],
   margin: [u8],
@@ -55,7 +98,8 @@ proof fn line_reads_back(
   require is_utf8(margin), words.size > 0, are_measured(words, char_width)
   require padding >= 0, words.size > 1 or padding == 0
   require line == margin + spaced(words, words.size - 1, padding)
-  claim margin.is_prefix_of(line)
+  claim margin.is_prefix_of(line) and is_utf8(line[margin.size..])
+  claim padding_of(body(line, margin)) == padding and is_evenly_spaced(body(line, margin))
   claim words_in(body(line, margin)) == codes_of(words)
   claim if words.size == 1 { is_word(body(line, margin)) }
   claim span(words, char_width(' ')) == unpadded_width(codes_of(words), char_width)
@@ -65,4 +109,6 @@ proof fn line_reads_back(
       + padding * char_width(' ')
 
   spaced_reads_back(words, words.size - 1, padding, char_width)
+  spaced_is_spread(words, words.size - 1, padding, char_width)
+  prove shares(padding, words.size - 1, words.size - 1) == padding
 }

@@ -2,6 +2,22 @@
 
 part of rules
 
+proof fn good_line_is_one(
+  frame: Frame,
+  line: [u8],
+  margin: [u8],
+  next_word: List<Int>?,
+  char_width: fn(Char) -> Width,
+) {
+  require frame.is_good_line(line, margin, next_word, char_width), is_one_line(margin)
+  claim is_one_line(line)
+
+  prove line == margin + line[margin.size..]
+
+  terms.ascii_is_a_character(line[margin.size..], '\n')
+  terms.ascii_is_a_character(line[margin.size..], '\r')
+}
+
 proof fn wrapped_lines_fit(
   lines: [List<u8>],
   next_word: List<Int>?,
@@ -11,12 +27,14 @@ proof fn wrapped_lines_fit(
   require frame_of(layout).is_wrapped_before(lines, next_word, char_width)
   decreases lines.size
   claim every line in lines {
-    fits(line, layout, char_width) and line.size > layout.prefix.size
+    fits(line, layout, char_width) and is_one_line(line) and line.size > layout.prefix.size
   }
 
   if lines.size > 0 {
     last = lines.size - 1
     margin = frame_of(layout).margin(last)
+    prove is_one_line(margin)
+    good_line_is_one(frame_of(layout), lines[last], margin, next_word, char_width)
     wrapped_lines_fit(
       lines[..last],
       words_in(body(lines[last], margin)).first(),
@@ -32,6 +50,8 @@ pub proof fn one_paragraph(lines: [List<u8>], layout: Layout, char_width: fn(Cha
   claim words_of(lines, layout) == frame_of(layout).words_on(lines)
   claim lines.size == 0 or words_by_paragraph(lines, layout) == [frame_of(layout).words_on(lines)]
   claim every line in lines { fits(line, layout, char_width) }
+  claim every line in lines { is_one_line(line) }
+  claim are_separated(lines, layout, char_width)
 
   wrapped_lines_fit(lines, none, layout, char_width)
 }
