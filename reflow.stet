@@ -5,6 +5,7 @@ pub module
 must only panic explicitly
 
 import ./lines { Filler }
+import ./margin_rules { bare_text }
 import ./margins
 import ./rules
 import ./terms { paragraphs_in, width_of, words_in }
@@ -88,7 +89,9 @@ pub fn refill(text: Str, layout: Layout, char_width: pure fn(Char) -> Width) -> 
 // Takes the layout's prefix and indent off each line, once, and keeps the line endings. A line that
 // lacks the prefix is left whole, and one that only lacks the indent just loses the prefix.
 pub fn strip_margins(text: Str, layout: Layout) -> Text {
-  margins.strip(text, layout.prefix, layout.first_indent, layout.hanging_indent)
+  claim result == bare_text(text, layout)
+
+  margins.strip(text, layout)
 }
 
 // The line between two paragraphs has the prefix without its trailing whitespace. But only a word

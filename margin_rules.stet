@@ -1,0 +1,53 @@
+// Says what's left of a text once its margins are off. It's only for the claims.
+
+part proofs/margin_rules
+
+import ./reflow { Layout }
+import ./terms { is_blank_text, is_gap_code }
+
+// A margin without its trailing whitespace.
+pub spec fn mark_of(margin: [u8]) -> List<u8> {
+  claim result.is_prefix_of(margin) and is_blank_text(margin[result.size..])
+
+  if margin.size == 0 or is_blank_text(margin) { [] } else { [margin[0]] + mark_of(margin[1..]) }
+}
+
+pub spec fn starts_with_word(text: [u8]) -> Bool {
+  utf8_chars(text).first() is some(code) and not is_gap_code(code)
+}
+
+// What follows the margin, or else its mark if that isn't the start of a longer word.
+pub spec fn after_margin(line: [u8], margin: [u8]) -> List<u8>? {
+  mark = mark_of(margin)
+  if margin.is_prefix_of(line) {
+    line[margin.size..]
+  } else if mark.is_prefix_of(line) and not starts_with_word(line[mark.size..]) {
+    line[mark.size..]
+  } else {
+    none
+  }
+}
+
+pub spec fn bare_line(line: [u8], layout: Layout, starts_paragraph: Bool) -> List<u8> {
+  indent = if starts_paragraph { layout.first_indent.bytes } else { layout.hanging_indent.bytes }
+  rest = after_margin(line, layout.prefix.bytes) else return line
+  after_margin(rest, indent) else rest
+}
+
+// Whether a line that follows these bare ones is the first of its paragraph.
+pub spec fn is_between_paragraphs(bare: [List<u8>]) -> Bool {
+  bare.size == 0 or is_blank_text(bare[bare.size - 1])
+}
+
+pub spec fn bare_lines(lines: [List<u8>], layout: Layout) -> List<List<u8>> {
+  claim result.size == lines.size
+
+  if lines.size == 0 { return [] }
+  last = lines.size - 1
+  before = bare_lines(lines[..last], layout)
+  before + [bare_line(lines[last], layout, is_between_paragraphs(before))]
+}
+
+pub spec fn bare_text(text: [u8], layout: Layout) -> List<u8> {
+  bare_lines(text.parts('\n'), layout).join("\n")
+}
