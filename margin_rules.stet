@@ -51,3 +51,28 @@ pub spec fn bare_lines(lines: [List<u8>], layout: Layout) -> List<List<u8>> {
 pub spec fn bare_text(text: [u8], layout: Layout) -> List<u8> {
   bare_lines(text.parts('\n'), layout).join("\n")
 }
+
+pub spec fn visible(text: [u8]) -> List<Int> {
+  utf8_chars(text).filter(code => not is_gap_code(code))
+}
+
+// Whether `bare` is the end of the line, and all that it lacks apart from whitespace is nothing,
+// the prefix, or the prefix and one indent. This doesn't depend on how a margin is recognized.
+pub spec fn lost_only_margins(line: [u8], bare: [u8], layout: Layout) -> Bool {
+  opaque
+
+  if bare.size > line.size or line[line.size - bare.size..] != bare { return false }
+  lost = visible(line[..line.size - bare.size])
+  prefix = visible(layout.prefix)
+  lost == []
+    or lost == prefix
+    or lost == prefix + visible(layout.first_indent)
+    or lost == prefix + visible(layout.hanging_indent)
+}
+
+pub spec fn lines_lost_only_margins(text: [u8], bare: [u8], layout: Layout) -> Bool {
+  before = text.parts('\n')
+  after = bare.parts('\n')
+  after.size == before.size
+    and every i in 0..before.size { lost_only_margins(before[i], after[i], layout) }
+}

@@ -81,6 +81,9 @@ pub fn wrap(text: Str, layout: Layout, char_width: pure fn(Char) -> Width) -> Li
 // Wraps afresh a text whose lines already have the layout's prefix and indents. To change those,
 // pass `wrap` the result of `strip_margins` with the old layout.
 pub fn refill(text: Str, layout: Layout, char_width: pure fn(Char) -> Width) -> List<Text> {
+  // Every word that follows the margins comes out, by all the rules of `wrap`.
+  claim rules.is_wrapping_of(result, bare_text(text, layout), layout, char_width)
+
   claim terminates
 
   wrap(strip_margins(text, layout), layout, char_width)
@@ -91,6 +94,10 @@ pub fn refill(text: Str, layout: Layout, char_width: pure fn(Char) -> Width) -> 
 pub fn strip_margins(text: Str, layout: Layout) -> Text {
   claim result == bare_text(text, layout)
 
+  // No line is added or dropped, and none loses more than one prefix and one indent.
+  claim margin_rules.lines_lost_only_margins(text, result, layout)
+
+  proof margin_rules.text_loses_only_margins(text, layout)
   margins.strip(text, layout)
 }
 

@@ -3,7 +3,7 @@
 part proofs/rules
 
 import ./reflow { Layout }
-import ./terms { is_gap_code, is_word, width_of, words_in }
+import ./terms { is_gap_code, is_word, paragraphs_in, width_of, words_in }
 import ./words { Width }
 
 // A layout, with the prefix joined to each indent.
@@ -159,4 +159,18 @@ pub spec fn fits(line: [u8], layout: Layout, char_width: fn(Char) -> Width) -> B
   width_of(utf8_chars(line), char_width) <= layout.width
     or (frame.first.is_prefix_of(line) and is_word(body(line, frame.first)))
     or (frame.hanging.is_prefix_of(line) and is_word(body(line, frame.hanging)))
+}
+
+// All that `wrap` claims of its lines.
+pub spec fn is_wrapping_of(
+  lines: [List<u8>],
+  text: [u8],
+  layout: Layout,
+  char_width: fn(Char) -> Width,
+) -> Bool {
+  words_of(lines, layout) == words_in(utf8_chars(text))
+    and words_by_paragraph(lines, layout) == paragraphs_in(text)
+    and are_separated(lines, layout, char_width)
+    and are_wrapped(lines, layout, char_width)
+    and every line in lines { is_one_line(line) and fits(line, layout, char_width) }
 }

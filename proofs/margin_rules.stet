@@ -1,4 +1,5 @@
-// Shows how to find a margin's mark one character at a time.
+// Shows how to find a margin's mark one character at a time, and that stripping takes nothing
+// but margins.
 
 part of margin_rules
 
@@ -50,4 +51,62 @@ pub proof fn mark_after_character(margin: [u8], character: [u8], code: Int) {
     utf8_chars_join(margin[old_size..], character)
     mark_is_shortest(longer, old_size)
   }
+}
+
+proof fn margin_taken(line: [u8], margin: [u8], rest: [u8]) {
+  require is_utf8(margin), after_margin(line, margin) == rest
+  claim rest.size <= line.size and line == line[..line.size - rest.size] + rest
+  claim is_utf8(line[..line.size - rest.size])
+  claim visible(line[..line.size - rest.size]) == visible(margin)
+
+  size = mark_of(margin).size
+  mark_is_whole(margin)
+  utf8_chars_cut(margin, size)
+  prove visible(margin[size..]) == []
+  prove visible(margin) == visible(mark_of(margin))
+}
+
+proof fn line_loses_only_margins(line: [u8], layout: Layout, starts_paragraph: Bool) {
+  spec bare = bare_line(line, layout, starts_paragraph)
+  claim lost_only_margins(line, bare, layout)
+  claim line.has('\n') or not bare.has('\n')
+
+  indent = if starts_paragraph { layout.first_indent.bytes } else { layout.hanging_indent.bytes }
+  if after_margin(line, layout.prefix.bytes) is some(rest) {
+    margin_taken(line, layout.prefix.bytes, rest)
+    if after_margin(rest, indent) is not none {
+      margin_taken(rest, indent, bare)
+      lost_prefix = line[..line.size - rest.size]
+      lost_indent = rest[..rest.size - bare.size]
+      prove line[..line.size - bare.size] == lost_prefix + lost_indent
+      utf8_chars_join(lost_prefix, lost_indent)
+    }
+  }
+}
+
+proof fn lines_lose_only_margins(lines: [List<u8>], layout: Layout) {
+  require every line in lines { not line.has('\n') }
+  decreases lines.size
+
+  spec bare = bare_lines(lines, layout)
+  claim every i in 0..lines.size { lost_only_margins(lines[i], bare[i], layout) }
+  claim every line in bare { not line.has('\n') }
+
+  if lines.size > 0 {
+    last = lines.size - 1
+    lines_lose_only_margins(lines[..last], layout)
+    line_loses_only_margins(
+      lines[last],
+      layout,
+      is_between_paragraphs(bare_lines(lines[..last], layout)),
+    )
+  }
+}
+
+pub proof fn text_loses_only_margins(text: [u8], layout: Layout) {
+  claim lines_lost_only_margins(text, bare_text(text, layout), layout)
+
+  terms.parts_are_lines(text)
+  lines_lose_only_margins(text.parts('\n'), layout)
+  terms.joined_lines_split(bare_lines(text.parts('\n'), layout))
 }

@@ -50,6 +50,26 @@ pub proof fn ascii_is_a_character(text: [u8], byte: u8) {
   }
 }
 
+pub proof fn parts_are_lines(text: [u8]) {
+  decreases text.size
+  claim every line in text.parts('\n') { not line.has('\n') }
+
+  if text.find('\n') is some(at) { parts_are_lines(text[at + 1..]) }
+}
+
+pub proof fn joined_lines_split(lines: [List<u8>]) {
+  require lines.size > 0, every line in lines { not line.has('\n') }
+  decreases lines.size
+  claim lines.join("\n").parts('\n') == lines
+
+  last = lines.size - 1
+  parts_one(lines[last], '\n')
+  if last > 0 {
+    joined_lines_split(lines[..last])
+    parts_join(lines[..last].join("\n"), '\n', lines[last])
+  }
+}
+
 proof fn parts_after(start: [u8], rest: [u8]) {
   require not start.has('\n')
   claim (start + rest).parts('\n') == [start + rest.parts('\n')[0]] + rest.parts('\n')[1..]
