@@ -1,6 +1,6 @@
 // Says what a well wrapped paragraph is, by reading its lines back. It's only for the claims.
 
-part proofs/rules
+part proofs/rules, proofs/one_answer
 
 import ./reflow { Layout }
 import ./terms { is_gap_code, is_word, paragraphs_in, width_of, words_in }
