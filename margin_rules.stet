@@ -1,9 +1,11 @@
 // Says what's left of a text once its margins are off. It's only for the claims.
 
-part proofs/margin_rules
+part proofs/margin_rules, proofs/round_trip
 
 import ./reflow { Layout }
-import ./terms { is_blank_text, is_gap_code }
+import ./rules { body, frame_of }
+import ./terms { is_blank_text, is_gap_code, paragraphs_from, paragraphs_in, words_in }
+import ./words { Width }
 
 // A margin without its trailing whitespace.
 pub spec fn mark_of(margin: [u8]) -> List<u8> {

@@ -23,6 +23,12 @@ pub proof fn paragraph_of_run(lines: [List<List<Int>>]) {
   prove lines.split_where(line => line.size == 0) == [lines]
 }
 
+pub proof fn no_paragraph_is_empty(text: [u8]) {
+  claim paragraphs_in(text).filter(words => words.size > 0) == paragraphs_in(text)
+
+  prove every words in paragraphs_in(text) { words.size > 0 }
+}
+
 proof fn lines_run_on(a: [List<Int>], b: [List<Int>], rest: [List<List<Int>>]) {
   require a.size > 0, b.size > 0
   claim paragraphs_from([a, b] + rest) == paragraphs_from([a + b] + rest)
