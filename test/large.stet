@@ -1,48 +1,72 @@
 // Runs inputs that would take hours if the work grew with the square of their size.
+// test/linear.sh counts the work on smaller ones.
 
 import reflow { Layout }
 
-const count = 1_000_000
+// The slowest case takes about a quarter of a second.
+const time_limit = 10s
 
-// This is far more than any case needs, even on a slow machine.
-const time_limit = 60s
+type Case =
+  | one_long_paragraph
+  | many_paragraphs
+  | many_blank_lines
+  | one_word_on_each_line
+  | one_long_word
+  | one_long_gap
+  | one_long_line
+  | one_long_justified_line
+  | one_wide_justified_gap
+  | long_prefix_and_short_lines
+  | long_indent_and_no_second_line
+
+data Sample { text: Text, layout: Layout, line_count: Int }
+
+// Both the text and its refilled lines grow in proportion to `count`, which is a multiple of 10.
+fn Case.sample(self, count: Int) -> Sample {
+  words = "wörd ".repeat(count)
+  quoted = Layout { width: 52, prefix: "> ", justify: true }
+  long_margin = ">{" \u{3000}".repeat(count / 2)}"
+  (text, layout, line_count) = match self {
+    :one_long_paragraph => (words, quoted, count / 10)
+    :many_paragraphs => ("> a\n>\n".repeat(count), quoted, 2 * count - 1)
+    :many_blank_lines => ("a{"\r\n>".repeat(count)} b", quoted, 3)
+    :one_word_on_each_line => (words, Layout { ..quoted, width: 0 }, count)
+    :one_long_word => ("é".repeat(5 * count), quoted, 1)
+    :one_long_gap => ("a{" \t".repeat(5 * count)}b", quoted, 1)
+    :one_long_line => (words, Layout { width: 5 * count }, 1)
+    :one_long_justified_line => (words, Layout { width: 4 * count + 2, justify: true }, 2)
+    :one_wide_justified_gap => ("a b {"c".repeat(count)}", Layout { ..quoted, width: count }, 2)
+    :long_prefix_and_short_lines =>
+      (">\n".repeat(count) + "a", Layout { width: 72, prefix: long_margin }, 1)
+    :long_indent_and_no_second_line =>
+      ("a\n\n".repeat(count), Layout { width: 72, hanging_indent: long_margin }, 2 * count - 1)
+  }
+
+  Sample { text, layout, line_count }
+}
 
 data WrongResult { case: Text, problem: Text }
 
 // Refills the text, and then refills the result.
-fn check(case: Str, text: Str, layout: Layout, line_count: Int) {
-  start = Clock.monotonic()
-  lines = reflow.refill(text, layout, _ => 1)
-  again = reflow.refill(lines.join("\n"), layout, _ => 1)
-  time = Clock.monotonic() - start
-  Console.print("{case}: {text.size} bytes, twice in {time}")
+fn Case.check(self, count: Int) {
+  sample = @sample(count)
+  lines = reflow.refill(sample.text, sample.layout, _ => 1)
+  again = reflow.refill(lines.join("\n"), sample.layout, _ => 1)
+  if lines.size != sample.line_count {
+    fail WrongResult { case: @name, problem: "{lines.size} lines" }
+  }
 
-  if lines.size != line_count { fail WrongResult { case, problem: "{lines.size} lines" } }
-  if again != lines { fail WrongResult { case, problem: "refilling changed it" } }
-  if time > time_limit { fail WrongResult { case, problem: "too slow" } }
+  if again != lines {
+    fail WrongResult { case: @name, problem: "refilling changed it" }
+  }
 }
 
 fn main() {
-  words = "wörd ".repeat(count)
-  quoted = Layout { width: 52, prefix: "> ", justify: true }
-  check("one long paragraph", words, quoted, count / 10)
-  check("many paragraphs", "> a\n>\n".repeat(count), quoted, 2 * count - 1)
-  check("one long word", "é".repeat(5 * count), quoted, 1)
-  check("one long gap", "a{" \t".repeat(5 * count)}b", quoted, 1)
-  check("one long line", words, Layout { width: 5 * count }, 1)
-  check("one long justified line", words, Layout { width: 4 * count + 2, justify: true }, 2)
-
-  long_margin = ">{" ".repeat(count)}"
-  check(
-    "a long prefix, with many short lines",
-    ">\n".repeat(count) + "a",
-    Layout { width: 72, prefix: long_margin },
-    1,
-  )
-  check(
-    "a long indent that's never written",
-    "a\n\n".repeat(count),
-    Layout { width: 72, hanging_indent: long_margin },
-    2 * count - 1,
-  )
+  for case in Case.all {
+    start = Clock.monotonic()
+    case.check(1_000_000)
+    time = Clock.monotonic() - start
+    Console.print("{case.name}: {time}")
+    if time > time_limit { fail WrongResult { case: case.name, problem: "too slow" } }
+  }
 }
