@@ -46,9 +46,6 @@ fn Known.strip(self, line: Str) -> Str? {
   claim result == after_margin(line, @margin)
   claim cost.steps() <= line.size + 1
 
-  proof utf8_match(line, @margin, 0)
-  proof utf8_match(line, @mark, 0)
-
   // Testing the sizes first shows that a long margin costs a short line nothing.
   if @mark.size > line.size { return none }
   if @margin.size <= line.size and line.strip_prefix(@margin) is some(rest) { return rest }

@@ -74,7 +74,6 @@ fn refilling_is_like_wrapping(
     layout,
     old_char_width,
   )
-  proof margin_rules.only_margins_matter(written.bytes.parts('\n'), layout, resized)
   proof rules.only_one_wrapping(refilled, wrapped, resized, char_width)
   refilled == wrapped
 }

@@ -73,7 +73,6 @@ pub fn first_paragraph(text: Str, char_width: pure fn(Char) -> Width) -> (List<W
     prove utf8_chars(rest) == utf8_chars(word) + utf8_chars(gap) + utf8_chars(after_gap)
     spec before = codes_of(words)
     proof terms.paragraphs_after_word(before, word, gap, after_gap)
-    prove rest == word + gap + after_gap
     words.push(Word { text: word, width: measure(word, char_width) })
     prove codes_of(words) == before + [utf8_chars(word)]
     rest = after_gap

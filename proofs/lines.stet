@@ -36,7 +36,6 @@ proof fn spaced_reads_back(words: [Word], gaps: Int, padding: Int, char_width: f
     spaced_reads_back(words[..last], gaps, padding, char_width)
     spaces_read_back(count, char_width)
     utf8_join(front, gap)
-    utf8_chars_join(front, gap)
     prove utf8_chars(written) == utf8_chars(front) + utf8_chars(gap) + word
     terms.words_around_gap(utf8_chars(front), utf8_chars(gap), word)
     prove unpadded_width(codes_of(words), char_width)
@@ -52,12 +51,6 @@ proof fn last_share(padding: Int, gaps: Int, count: Int) {
   claim shares(padding, gaps, count)
     == shares(padding, gaps, count - 1) + share(padding, gaps, count - 1)
   claim (count + shares(padding, gaps, count)) / count == 1 + share(padding, gaps, count - 1)
-
-  index_splits(
-    1 + share(padding, gaps, count - 1),
-    if count <= padding % gaps { 0 } else { padding % gaps },
-    count,
-  )
 }
 
 proof fn spaced_is_spread(words: [Word], gaps: Int, padding: Int, char_width: fn(Char) -> Width) {
@@ -74,15 +67,10 @@ proof fn spaced_is_spread(words: [Word], gaps: Int, padding: Int, char_width: fn
   word = utf8_chars(words[last].text)
   prove word.count(code => code == ' ') == 0
   if last > 0 {
-    front = spaced(words[..last], gaps, padding)
     count = 1 + share(padding, gaps, last - 1)
-    gap = repeated_byte(' ', count)
     spaced_is_spread(words[..last], gaps, padding, char_width)
     spaced_reads_back(words[..last], gaps, padding, char_width)
     spaces_read_back(count, char_width)
-    utf8_join(front, gap)
-    utf8_chars_join(front, gap)
-    prove codes == utf8_chars(front) + utf8_chars(gap) + word
     last_share(padding, gaps, last)
     prove codes_of(words)[..last] == codes_of(words[..last])
   }
@@ -110,5 +98,4 @@ proof fn line_reads_back(
 
   spaced_reads_back(words, words.size - 1, padding, char_width)
   spaced_is_spread(words, words.size - 1, padding, char_width)
-  prove shares(padding, words.size - 1, words.size - 1) == padding
 }

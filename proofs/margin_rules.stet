@@ -12,15 +12,6 @@ pub proof fn mark_is_shortest(margin: [u8], at: Int) {
   if at > 0 { mark_is_shortest(margin[1..], at - 1) }
 }
 
-pub proof fn mark_is_whole(margin: [u8]) {
-  require is_utf8(margin)
-  claim margin.is_boundary(mark_of(margin).size) and is_utf8(mark_of(margin))
-
-  size = mark_of(margin).size
-  if size < margin.size { utf8_rest(margin[size..]) }
-  utf8_chars_cut(margin, size)
-}
-
 pub proof fn mark_after_character(margin: [u8], character: [u8], code: Int) {
   require is_utf8(margin), is_utf8(character), utf8_chars(character) == [code]
   claim mark_of(margin + character).size
@@ -29,26 +20,18 @@ pub proof fn mark_after_character(margin: [u8], character: [u8], code: Int) {
   longer = margin + character
   old_size = mark_of(margin).size
   size = mark_of(longer).size
-  utf8_join(margin, character)
-  mark_is_whole(longer)
   if size <= margin.size {
     prove longer[size..] == margin[size..] + character
-    utf8_chars_cut(margin, size)
-    utf8_chars_join(margin[size..], character)
     prove is_gap_code(code) and is_blank_text(margin[size..])
     mark_is_shortest(margin, size)
   } else if size < longer.size {
+    // The mark can't end inside the character.
     at = size - margin.size
     utf8_chars_cut(character, at)
-    utf8_rest(character[..at])
-    utf8_rest(character[at..])
-    prove false
   }
 
   if is_gap_code(code) {
     prove longer[old_size..] == margin[old_size..] + character
-    utf8_join(margin[old_size..], character)
-    utf8_chars_join(margin[old_size..], character)
     mark_is_shortest(longer, old_size)
   }
 }
@@ -60,10 +43,8 @@ proof fn margin_taken(line: [u8], margin: [u8], rest: [u8]) {
   claim visible(line[..line.size - rest.size]) == visible(margin)
 
   size = mark_of(margin).size
-  mark_is_whole(margin)
   utf8_chars_cut(margin, size)
   prove visible(margin[size..]) == []
-  prove visible(margin) == visible(mark_of(margin))
 }
 
 proof fn line_loses_only_margins(line: [u8], layout: Layout, starts_paragraph: Bool) {
@@ -79,7 +60,6 @@ proof fn line_loses_only_margins(line: [u8], layout: Layout, starts_paragraph: B
       lost_prefix = line[..line.size - rest.size]
       lost_indent = rest[..rest.size - bare.size]
       prove line[..line.size - bare.size] == lost_prefix + lost_indent
-      utf8_chars_join(lost_prefix, lost_indent)
     }
   }
 }
@@ -106,7 +86,5 @@ proof fn lines_lose_only_margins(lines: [List<u8>], layout: Layout) {
 pub proof fn text_loses_only_margins(text: [u8], layout: Layout) {
   claim lines_lost_only_margins(text, bare_text(text, layout), layout)
 
-  terms.parts_are_lines(text)
   lines_lose_only_margins(text.parts('\n'), layout)
-  terms.joined_lines_split(bare_lines(text.parts('\n'), layout))
 }

@@ -22,13 +22,9 @@ proof fn takes_as_many(
   if a_words.size < b_words.size {
     count = a_words.size
     space = char_width(' ')
-    prove count > 0
-    if is_word(body(b, margin)) { terms.words_of_one(body(b, margin)) }
-    prove width_of(utf8_chars(b), char_width) <= frame.width
     prove padding_of(body(b, margin)) * space >= 0
     prove b_words == a_words + [words[count]] + b_words[count + 1..]
     prove b_words[count + 1..].sum(word => width_of(word, char_width)) >= 0
-    prove (b_words.size - 1) * space >= count * space
     prove unpadded_width(b_words, char_width)
       >= unpadded_width(a_words, char_width) + space + width_of(words[count], char_width)
   }
@@ -90,27 +86,6 @@ spec fn Frame.starts_paragraph(
   taken.is_prefix_of(words) and @is_wrapped_before(lines, words.get(taken.size), char_width)
 }
 
-proof fn without_last_line(
-  frame: Frame,
-  lines: [List<u8>],
-  words: [List<Int>],
-  char_width: fn(Char) -> Width,
-) {
-  require lines.size > 0, frame.starts_paragraph(lines, words, char_width)
-
-  spec last = lines.size - 1
-  spec done = frame.words_on(lines[..last]).size
-  claim done < words.size and frame.starts_paragraph(lines[..last], words, char_width)
-  claim frame.starts_line(lines[last], frame.margin(last), words[done..], char_width)
-
-  taken = words_in(body(lines[last], frame.margin(last)))
-  prove frame.words_on(lines) == frame.words_on(lines[..last]) + taken
-  prove taken.size > 0
-  prove taken.is_prefix_of(words[done..])
-  prove taken.first() == words.get(done)
-  prove words[done..].get(taken.size) == words.get(done + taken.size)
-}
-
 proof fn only_one_start(
   frame: Frame,
   a: [List<u8>],
@@ -125,11 +100,9 @@ proof fn only_one_start(
 
   if b.size > 0 {
     last = b.size - 1
-    without_last_line(frame, b, words, char_width)
     if a.size < b.size {
       only_one_start(frame, a, b[..last], words, char_width)
     } else {
-      without_last_line(frame, a, words, char_width)
       only_one_start(frame, a[..last], b[..last], words, char_width)
       rest = words[frame.words_on(b[..last]).size..]
       only_one_line(frame, frame.margin(last), rest, a[last], b[last], char_width)
@@ -169,11 +142,7 @@ proof fn same_paragraphs(
       and b.find_where(line => line.size <= layout.prefix.size) is some(b_end) {
     prove paragraphs_of(a, layout) == [a[..a_end]] + paragraphs_of(a[a_end + 1..], layout)
     prove paragraphs_of(b, layout) == [b[..b_end]] + paragraphs_of(b[b_end + 1..], layout)
-    prove paragraphs_of(a, layout)[1..] == paragraphs_of(a[a_end + 1..], layout)
-    prove a[..a_end] == b[..b_end] and a[a_end] == b[b_end]
     same_paragraphs(a[a_end + 1..], b[b_end + 1..], layout, char_width)
-    prove a == a[..a_end] + [a[a_end]] + a[a_end + 1..]
-    prove b == b[..b_end] + [b[b_end]] + b[b_end + 1..]
   }
 }
 
@@ -191,9 +160,7 @@ pub proof fn only_one_wrapping(
   if a.size > 0 and b.size > 0 {
     a_paragraphs = paragraphs_of(a, layout)
     b_paragraphs = paragraphs_of(b, layout)
-    prove a_paragraphs.size == b_paragraphs.size
     prove every i in 0..a_paragraphs.size { a_paragraphs[i] == b_paragraphs[i] } by {
-      prove words_by_paragraph(a, layout)[i] == words_by_paragraph(b, layout)[i]
       only_one_paragraph(frame_of(layout), a_paragraphs[i], b_paragraphs[i], char_width)
     }
 

@@ -19,14 +19,10 @@ pub proof fn paragraphs_around_blank(a: [List<List<Int>>], b: [List<List<Int>>])
 pub proof fn paragraph_of_run(lines: [List<List<Int>>]) {
   require every line in lines { line.size > 0 }
   claim paragraphs_from(lines) == if lines.size == 0 { [] } else { [lines.flat_map(line => line)] }
-
-  prove lines.split_where(line => line.size == 0) == [lines]
 }
 
 pub proof fn no_paragraph_is_empty(text: [u8]) {
   claim paragraphs_in(text).filter(words => words.size > 0) == paragraphs_in(text)
-
-  prove every words in paragraphs_in(text) { words.size > 0 }
 }
 
 proof fn lines_run_on(a: [List<Int>], b: [List<Int>], rest: [List<List<Int>>]) {
@@ -37,9 +33,7 @@ proof fn lines_run_on(a: [List<Int>], b: [List<Int>], rest: [List<List<Int>>]) {
   run = rest[..end]
   paragraph_of_run([a, b] + run)
   paragraph_of_run([a + b] + run)
-  prove ([a, b] + run).flat_map(line => line) == ([a + b] + run).flat_map(line => line)
   if end < rest.size {
-    prove rest == run + [[]] + rest[end + 1..]
     paragraphs_around_blank([a, b] + run, rest[end + 1..])
     paragraphs_around_blank([a + b] + run, rest[end + 1..])
   }
@@ -56,40 +50,9 @@ pub proof fn ascii_is_a_character(text: [u8], byte: u8) {
   }
 }
 
-pub proof fn parts_are_lines(text: [u8]) {
-  decreases text.size
-  claim every line in text.parts('\n') { not line.has('\n') }
-
-  if text.find('\n') is some(at) { parts_are_lines(text[at + 1..]) }
-}
-
-pub proof fn joined_lines_split(lines: [List<u8>]) {
-  require lines.size > 0, every line in lines { not line.has('\n') }
-  decreases lines.size
-  claim lines.join("\n").parts('\n') == lines
-
-  last = lines.size - 1
-  parts_one(lines[last], '\n')
-  if last > 0 {
-    joined_lines_split(lines[..last])
-    parts_join(lines[..last].join("\n"), '\n', lines[last])
-  }
-}
-
 proof fn parts_after(start: [u8], rest: [u8]) {
   require not start.has('\n')
   claim (start + rest).parts('\n') == [start + rest.parts('\n')[0]] + rest.parts('\n')[1..]
-
-  (line, more) = rest.cut('\n')
-  cut_is(rest, '\n')
-  if more is some(others) {
-    parts_join(line, '\n', others)
-    parts_join(start + line, '\n', others)
-    prove start + rest == start + line + ['\n'] + others
-  } else {
-    parts_one(start + rest, '\n')
-    parts_one(rest, '\n')
-  }
 }
 
 proof fn lines_after(start: [u8], rest: [u8]) {
@@ -98,14 +61,11 @@ proof fn lines_after(start: [u8], rest: [u8]) {
     == [words_in(utf8_chars(start) + utf8_chars(rest.parts('\n')[0]))] + words_by_line(rest)[1..]
 
   parts_after(start, rest)
-  utf8_chars_join(start, rest.parts('\n')[0])
 }
 
 proof fn lines_around_feed(a: [u8], b: [u8]) {
   require not a.has('\n')
   claim words_by_line(a + ['\n'] + b) == [words_in(utf8_chars(a))] + words_by_line(b)
-
-  parts_join(a, '\n', b)
 }
 
 pub proof fn blank_cut(text: [u8], at: Int) {
@@ -120,9 +80,6 @@ proof fn blank_around_feed(gap: [u8], at: Int) {
   claim 0 <= at < gap.size and gap == gap[..at] + ['\n'] + gap[at + 1..]
   claim is_blank_text(gap[..at]) and is_blank_text(gap[at + 1..]) and not gap[..at].has('\n')
   claim feeds_in(gap) == 1 + feeds_in(gap[at + 1..])
-
-  blank_cut(gap, at)
-  blank_cut(gap, at + 1)
 }
 
 spec fn feeds_in(text: [u8]) -> Int { text.count(byte => byte == '\n') }
@@ -151,7 +108,6 @@ proof fn lines_after_gap(gap: [u8], rest: [u8]) {
     prove gap + rest == gap[..at] + ['\n'] + (gap[at + 1..] + rest)
     lines_after_gap(gap[at + 1..], rest)
     paragraphs_around_blank([], words_by_line(gap[at + 1..] + rest))
-    paragraph_of_run([])
   } else {
     lines_after(gap, rest)
     words_after_gap(utf8_chars(gap), utf8_chars(rest.parts('\n')[0]))
@@ -173,7 +129,6 @@ pub proof fn paragraphs_at_end(open: [List<Int>]) {
 
   paragraphs_around_blank([], [])
   paragraph_of_run([])
-  if open.size > 0 { paragraph_of_run([open]) }
 }
 
 // A line has words unless it's blank.
@@ -182,15 +137,7 @@ pub proof fn has_a_word(codes: [Int], at: Int) {
   decreases at
   claim words_in(codes).size > 0
 
-  if is_gap_code(codes[0]) {
-    words_after_gap(codes[..1], codes[1..])
-    has_a_word(codes[1..], at - 1)
-  } else if codes.find_where(is_gap_code) is some(end) {
-    words_around(codes[..end], codes[end], codes[end + 1..])
-    words_of_one(codes[..end])
-  } else {
-    words_of_one(codes)
-  }
+  if is_gap_code(codes[0]) { has_a_word(codes[1..], at - 1) }
 }
 
 proof fn first_line_has_a_word(text: [u8]) {
@@ -198,8 +145,6 @@ proof fn first_line_has_a_word(text: [u8]) {
   claim words_by_line(text)[0].size > 0
 
   end = text.find_or_end('\n')
-  utf8_chars_cut(text, end)
-  prove end > 0
   has_a_word(utf8_chars(text[..end]), 0)
 }
 
@@ -213,10 +158,8 @@ proof fn paragraphs_after_feed(open: [List<Int>], gap: [u8], rest: [u8]) {
   lines_after_gap(gap, rest)
   if feeds_in(gap) > 0 or rest.size == 0 {
     paragraphs_at_end(open)
-    prove lines == [[]] + lines[1..]
     paragraphs_around_blank([open], lines[1..])
     paragraphs_around_blank([], lines[1..])
-    paragraph_of_run([open])
     paragraph_of_run([])
   } else {
     first_line_has_a_word(rest)

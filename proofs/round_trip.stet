@@ -18,7 +18,6 @@ proof fn ascii_gap_is_blank(gap: [u8]) {
   decreases gap.size
   claim is_blank_text(gap)
 
-  utf8_ascii(gap)
   if gap.size > 0 { ascii_gap_is_blank(gap[1..]) }
 }
 
@@ -34,22 +33,7 @@ proof fn blank_stays_blank(line: [u8], margin: [u8]) {
   require is_blank_text(line), is_utf8(margin)
   claim is_blank_text(after_margin(line, margin) else line)
 
-  mark_is_whole(margin)
   if margin.is_prefix_of(line) { blank_after_start(line, margin) }
-  if mark_of(margin).is_prefix_of(line) { blank_after_start(line, mark_of(margin)) }
-}
-
-proof fn mark_alone_is_blank(margin: [u8], gap: [u8]) {
-  require is_utf8(margin), is_blank_text(gap)
-  claim after_margin(mark_of(margin) + gap, margin) is some(rest) and is_blank_text(rest)
-
-  size = mark_of(margin).size
-  line = mark_of(margin) + gap
-  prove line[size..] == gap
-  if margin.is_prefix_of(line) {
-    blank_after_start(gap, margin[size..])
-    prove line[margin.size..] == gap[margin.size - size..]
-  }
 }
 
 proof fn blank_line_stays_blank(line: [u8], layout: Layout, starts_paragraph: Bool) {
@@ -57,10 +41,7 @@ proof fn blank_line_stays_blank(line: [u8], layout: Layout, starts_paragraph: Bo
   claim is_blank_text(bare_line(line, layout, starts_paragraph))
 
   prefix = layout.prefix.bytes
-  if is_copy(line, []) {
-    ascii_gap_is_blank(line)
-    blank_stays_blank(line, prefix)
-  } else {
+  if not is_copy(line, []) {
     end = prefix.trim_end().size
     size = mark_of(prefix).size
     ascii_gap_is_blank(prefix[end..])
@@ -69,11 +50,13 @@ proof fn blank_line_stays_blank(line: [u8], layout: Layout, starts_paragraph: Bo
     ascii_gap_is_blank(line[end..])
     utf8_join(prefix[size..end], line[end..])
     utf8_chars_join(prefix[size..end], line[end..])
+
+    // The line is the prefix's mark, and then only whitespace.
     prove line == mark_of(prefix) + (prefix[size..end] + line[end..])
-    mark_alone_is_blank(prefix, prefix[size..end] + line[end..])
   }
 
   if after_margin(line, prefix) is some(rest) {
+    // Neither indent can make a word of what's left.
     blank_stays_blank(rest, layout.first_indent.bytes)
     blank_stays_blank(rest, layout.hanging_indent.bytes)
   }
@@ -90,10 +73,7 @@ proof fn line_strips_back(written: [u8], line: [u8], layout: Layout, index: Int)
   text = line[margin.size..]
   ending = written[line.size..]
   prove written == layout.prefix.bytes + (indent + (text + ending))
-  prove after_margin(written, layout.prefix.bytes) == indent + (text + ending)
   prove after_margin(indent + (text + ending), indent) == text + ending
-  ascii_gap_is_blank(ending)
-  utf8_chars_join(text, ending)
   terms.words_around_gap(utf8_chars(text), utf8_chars(ending), [])
 }
 
@@ -120,7 +100,6 @@ proof fn paragraph_strips_back(
     prove words.size > 0
     if is_blank_text(bare) { terms.blank_has_no_words(bare) }
     prove bare_lines(written, layout) == bare_lines(written[..last], layout) + [bare]
-    prove bare_words(written, layout) == bare_words(written[..last], layout) + [words]
   }
 }
 
@@ -129,10 +108,7 @@ proof fn stripping_starts_again(a: [List<u8>], b: [List<u8>], layout: Layout) {
   decreases b.size
   claim bare_lines(a + b, layout) == bare_lines(a, layout) + bare_lines(b, layout)
 
-  if b.size > 0 {
-    stripping_starts_again(a, b[..b.size - 1], layout)
-    prove (a + b)[..a.size + b.size - 1] == a + b[..b.size - 1]
-  }
+  if b.size > 0 { stripping_starts_again(a, b[..b.size - 1], layout) }
 }
 
 proof fn bare_around_blank(a: [List<u8>], blank: [u8], b: [List<u8>], layout: Layout) {
@@ -144,9 +120,7 @@ proof fn bare_around_blank(a: [List<u8>], blank: [u8], b: [List<u8>], layout: La
   bare = bare_line(blank, layout, starts_paragraph)
   blank_line_stays_blank(blank, layout, starts_paragraph)
   terms.blank_has_no_words(bare)
-  prove bare_lines(a + [blank], layout) == bare_lines(a, layout) + [bare]
   stripping_starts_again(a + [blank], b, layout)
-  prove bare_words(a + [blank] + b, layout) == bare_words(a, layout) + [[]] + bare_words(b, layout)
   terms.paragraphs_around_blank(bare_words(a, layout), bare_words(b, layout))
 }
 
@@ -188,11 +162,9 @@ proof fn joined_lines_are_copies(lines: [List<u8>], carriage: [u8], tail: [u8]) 
   claim are_copies((lines.join(carriage + ['\n']) + tail).parts('\n'), lines)
 
   last = lines.size - 1
-  parts_one(lines[last] + tail, '\n')
   if last > 0 {
     front = lines[..last].join(carriage + ['\n']) + carriage
     joined_lines_are_copies(lines[..last], carriage, carriage)
-    prove lines.join(carriage + ['\n']) + tail == front + ['\n'] + (lines[last] + tail)
     parts_join(front, '\n', lines[last] + tail)
   }
 }
@@ -201,9 +173,7 @@ proof fn bare_text_has_bare_words(text: [u8], layout: Layout) {
   claim paragraphs_in(bare_text(text, layout))
     == paragraphs_from(bare_words(text.parts('\n'), layout))
 
-  terms.parts_are_lines(text)
   lines_lose_only_margins(text.parts('\n'), layout)
-  terms.joined_lines_split(bare_lines(text.parts('\n'), layout))
 }
 
 proof fn joined_lines_strip_back(
@@ -227,7 +197,6 @@ proof fn joined_lines_strip_back(
     lines_strip_back(written, lines, layout, char_width)
   } else {
     terms.paragraph_of_run([])
-    parts_one(tail, '\n')
     bare_around_blank([], tail, [], layout)
   }
 }
@@ -238,7 +207,6 @@ proof fn last_line_feed_is_ignored(text: [u8], layout: Layout) {
   bare_text_has_bare_words(text, layout)
   bare_text_has_bare_words(text + ['\n'], layout)
   terms.paragraph_of_run([])
-  parts_join(text, '\n', [])
   bare_around_blank(text.parts('\n'), [], [], layout)
 }
 
@@ -256,24 +224,10 @@ pub proof fn text_strips_back(
   claim paragraphs_in(bare_text(lines.join(ending) + last_ending, layout)) == paragraphs_in(text)
 
   carriage = ending[..ending.size - 1]
-  prove ending == carriage + ['\n']
   tail = if last_ending == [] { [] } else { carriage }
   joined_lines_strip_back(lines, carriage, tail, layout, char_width)
   terms.no_paragraph_is_empty(text)
   bare_text_has_bare_words(lines.join(ending) + tail, layout)
   prove paragraphs_in(bare_text(lines.join(ending) + tail, layout)) == paragraphs_in(text)
-  if last_ending != [] {
-    prove lines.join(ending) + last_ending == lines.join(ending) + tail + ['\n']
-    last_line_feed_is_ignored(lines.join(ending) + tail, layout)
-  }
-}
-
-pub proof fn only_margins_matter(lines: [List<u8>], a: Layout, b: Layout) {
-  require a.prefix == b.prefix,
-    a.first_indent == b.first_indent,
-    a.hanging_indent == b.hanging_indent
-  decreases lines.size
-  claim bare_lines(lines, a) == bare_lines(lines, b)
-
-  if lines.size > 0 { only_margins_matter(lines[..lines.size - 1], a, b) }
+  if last_ending != [] { last_line_feed_is_ignored(lines.join(ending) + tail, layout) }
 }

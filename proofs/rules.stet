@@ -12,8 +12,6 @@ proof fn good_line_is_one(
   require frame.is_good_line(line, margin, next_word, char_width), is_one_line(margin)
   claim is_one_line(line)
 
-  prove line == margin + line[margin.size..]
-
   terms.ascii_is_a_character(line[margin.size..], '\n')
   terms.ascii_is_a_character(line[margin.size..], '\r')
 }
@@ -73,20 +71,4 @@ pub proof fn around_blank_line(
   }
 
   terms.split_at_separator(a, blank, b, line => line.size <= layout.prefix.size)
-}
-
-pub proof fn one_more_line(
-  frame: Frame,
-  lines: [List<u8>],
-  line: [u8],
-  next_word: List<Int>?,
-  char_width: fn(Char) -> Width,
-) {
-  spec words = words_in(body(line, frame.margin(lines.size)))
-
-  require frame.is_wrapped_before(lines, words.first(), char_width)
-  require frame.is_good_line(line, frame.margin(lines.size), next_word, char_width)
-
-  claim frame.is_wrapped_before(lines + [line], next_word, char_width)
-  claim frame.words_on(lines + [line]) == frame.words_on(lines) + words
 }

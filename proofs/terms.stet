@@ -11,8 +11,6 @@ pub proof fn split_at_separator<T: Exact>(a: [T], separator: T, b: [T], f: fn(T)
   if a.find_where(f) is some(end) {
     find_at(whole, f, end)
     split_at_separator(a[end + 1..], separator, b, f)
-  } else {
-    prove identical(whole[a.size + 1..], b)
   }
 }
 
