@@ -2,7 +2,7 @@
 
 ## Open questions
 - **Should a run of blank lines survive as it is?** SPEC.md only asks to keep paragraph breaks. Each run becomes one blank line, and those before the first paragraph and after the last are dropped. That way, refilling gives the same lines whether or not the caller ended the last one with a line feed.
-- **What should refilling do with a line that lacks the prefix?** It keeps all of the line's words and doesn't fail, so they come out behind the prefix like the rest.
+- **What should refilling do with a line that lacks the prefix?** It keeps all of the line's words, even one that looks like an indent, and doesn't fail. So they come out behind the prefix like the rest.
 
 ## Rules that must always hold
 1. Every word comes out intact, once and in order.
@@ -14,7 +14,7 @@
 7. The work is linear in the text read and written.
 
 ## Other rules
-- Refilling accepts a prefix or an indent that has lost its trailing whitespace, but not as the start of a longer word. With the prefix `"> "`, the lines `>` and `>\tyes` lose their `>`, and `>yes` keeps it.
+- Refilling accepts a prefix or an indent that has lost its trailing whitespace, of any kind that separates words, but not as the start of a longer word. With the prefix `"> "`, the lines `>` and `>\tyes` lose their `>`, and `>yes` keeps it.
 - Refilling only strips the first indent from a paragraph's first line, and the hanging indent from the others. So list items need a blank line between them to stay apart.
 - A lone CR, a form feed and Unicode's line and paragraph separators are whitespace like any other, and don't end a paragraph. A byte order mark is an ordinary character.
 - If a space has no width, justifying adds none.

@@ -39,7 +39,7 @@ A `Layout` has a `width`, and optionally a `prefix` for every line, a `first_ind
 
 ## How text is treated
 - **Words** are separated by any Unicode whitespace, tabs included, and each run of it becomes one space. The no-break spaces U+00A0, U+2007 and U+202F are part of their word. A word is never split, so one that's too wide gets a line to itself.
-- **Paragraphs** end at a blank line, and lines end with LF or CR LF. One blank line comes out between paragraphs. It has the prefix without its trailing spaces and tabs, or is empty if even that would be too wide.
+- **Paragraphs** end at a blank line, and lines end with LF or CR LF. One blank line comes out between paragraphs. It has the prefix without its trailing spaces, tabs and form feeds, or is empty if even that would be too wide.
 - **Prefixes and indents** are written as they are, and measured by your function, even a tab.
 - **Justifying** shares whole spaces evenly among a line's gaps, and the leftmost get what's left over. If a space is wider than 1, a line may fall short by less than a space. A line with one word isn't padded.
 - **Refilling** takes the prefix and the indent off each line once, so the second `>` of a nested quote is a word. Refill each depth by itself, with its own prefix.
@@ -48,13 +48,29 @@ A `Layout` has a `width`, and optionally a `prefix` for every line, a `first_ind
 ## What's proved
 These hold for `wrap`, with any text, layout and width function:
 - Every word comes out intact, once and in order, behind the right prefix and indent.
+- Paragraphs break just where the text has a blank line. One blank line comes out between them, as described above, and there are no others.
 - No line is wider than the width, unless it's just a prefix, an indent and one word.
 - Where a paragraph goes on to another line, the next word wouldn't have fitted.
-- A justified line has no room for another space. Other lines are as wide as their words with single spaces.
+- After its margin, a line is only words with spaces between them, and no line has a CR or an LF in it.
+- A justified line has no room for another space, and its leftmost gaps get what's left over. Other lines have single spaces.
+- Those rules allow only one answer, so two texts with the same words in the same paragraphs get the same lines.
 
-`wrap` and `refill` are also proved to end, and not to panic, as long as your function does the same and memory lasts.
+These hold for any text, even one that `wrap` didn't write:
+- `strip_margins` takes off just what NOTES.md and this page say. It keeps every line, and all that a line can lose, apart from whitespace at its start, is one prefix and one indent.
+- `refill` keeps all the rules of `wrap` for the text that's left, so it keeps every word that follows the margins.
+
+These hold if you join the lines with LF or with CR LF, whether or not you end the last one:
+- Refilling the output of `wrap` or `refill` with the same settings changes nothing.
+- Refilling the output of `wrap` with the same margins, but another width, width function or `justify`, gives the same lines as wrapping the original.
+
+`wrap`, `refill` and `strip_margins` are also proved to end, and not to panic, as long as your function does the same and memory lasts.
+
+Three stages are proved to take linear work, in Stet's model of steps: stripping the margins, reading a paragraph's words, and writing its lines. The last two are proved with widths that are looked up in a list, so the time that your function takes isn't counted.
+
+The claims are in reflow.stet and proved.stet. They use the definitions in terms.stet, rules.stet and margin_rules.stet, so they only mean as much as those do. No proof can say whether a sender meant `>` as a prefix or as a word.
 
 ## What's only tested
-- That paragraph breaks come out where they went in, and which gaps get the padding. Both are compared with a plain version on generated input.
-- Stripping margins, and so that refilling keeps every word, and that refilling the output changes nothing.
-- That the work is linear. test/large.stet runs awkward inputs of 2 to 10 MB, and each takes a fraction of a second.
+- That a whole call of `wrap` or `refill` takes linear work. The proofs leave out measuring the margins, and the loop over the paragraphs. test/linear.sh counts the work on eleven awkward kinds of input, and fails if 32 times the input takes over 34 times the work. test/large.stet runs them at 1 to 10 MB, where each takes a fraction of a second.
+- That the definitions say what this page does. The tests compare wrapping and stripping with plain versions, on generated texts and on mails with trimmed, changed or missing margins.
+
+A `Width` and a `Margin` are checked at run time, where the compiler can't prove that yours are valid.
