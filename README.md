@@ -63,14 +63,12 @@ These hold if you join the lines with LF or with CR LF, whether or not you end t
 - Refilling the output of `wrap` or `refill` with the same settings changes nothing.
 - Refilling the output of `wrap` with the same margins, but another width, width function or `justify`, gives the same lines as wrapping the original.
 
-`wrap`, `refill` and `strip_margins` are also proved to end, and not to panic, as long as your function does the same and memory lasts.
-
-Three stages are proved to take linear work, in Stet's model of steps: stripping the margins, reading a paragraph's words, and writing its lines. The last two are proved with widths that are looked up in a list, so the time that your function takes isn't counted.
+`wrap` and `refill` are also proved to end, and not to panic, as long as your function does the same and memory lasts.
 
 The claims are in reflow.stet and proved.stet. They use the definitions in terms.stet, rules.stet and margin_rules.stet, so they only mean as much as those do. No proof can say whether a sender meant `>` as a prefix or as a word.
 
 ## What's only tested
-- That a whole call of `wrap` or `refill` takes linear work. The proofs leave out measuring the margins, and the loop over the paragraphs. test/linear.sh counts the work on eleven awkward kinds of input, and fails if 32 times the input takes over 34 times the work. test/large.stet runs them at 1 to 10 MB, where each takes a fraction of a second.
+- That the work is linear. test/linear.sh counts the work on eleven awkward kinds of input, and fails if 32 times the input takes over 34 times the work. test/large.stet runs them at 1 to 10 MB, where each takes a fraction of a second.
 - That the definitions say what this page does. The tests compare wrapping and stripping with plain versions, on generated texts and on mails with trimmed, changed or missing margins.
 
 A `Width` and a `Margin` are checked at run time, where the compiler can't prove that yours are valid.

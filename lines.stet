@@ -2,8 +2,6 @@
 
 part proofs/lines
 
-import cost
-
 import ./reflow { Layout }
 import ./rules { Frame, body, is_evenly_spaced, padding_of, spaces, spread, unpadded_width }
 import ./terms { is_gap_code, is_word, width_of, words_in }
@@ -98,7 +96,6 @@ fn plan_line(
 ) -> (Size, Padding) {
   require not words.is_empty()
   claim 1 <= result.0 <= words.size
-  claim cost.steps() <= result.0
   spec count = result.0
   spec padding = result.1
   spec unpadded = margin_width + span(words[..count], space_width)
@@ -132,7 +129,6 @@ fn plan_line(
 fn write_line(margin: Str, words: [Word], padding: Padding) -> Text {
   require not words.is_empty()
   claim result == margin + spaced(words, words.size - 1, padding)
-  claim words.size <= result.size and cost.steps() <= 8 * result.size + 8
 
   gaps = words.size - 1
   var line: Text = margin

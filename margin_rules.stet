@@ -7,10 +7,6 @@ import ./rules { body, frame_of }
 import ./terms { is_blank_text, is_gap_code, paragraphs_from, paragraphs_in, words_in }
 import ./words { Width }
 
-pub spec fn margins_size(layout: Layout) -> Int {
-  layout.prefix.size + layout.first_indent.size + layout.hanging_indent.size
-}
-
 // A margin without its trailing whitespace.
 pub spec fn mark_of(margin: [u8]) -> List<u8> {
   claim result.is_prefix_of(margin) and is_blank_text(margin[result.size..])

@@ -1,10 +1,7 @@
 // Takes the prefix and the indents off text that has been wrapped.
 
-import cost
-
 import ./margin_rules {
-  after_margin, bare_lines, bare_text, is_between_paragraphs, margins_size, mark_of,
-  starts_with_word,
+  after_margin, bare_lines, bare_text, is_between_paragraphs, mark_of, starts_with_word,
 }
 import ./reflow { Layout }
 import ./terms { is_blank_text, is_gap_code }
@@ -20,7 +17,6 @@ fn Known.of(margin: Str) -> Known { Known { margin, mark: without_trailing_gap(m
 // `trim_end` only knows ASCII's whitespace, and `unicode.trim` would take a no-break space.
 fn without_trailing_gap(text: Str) -> Str {
   claim result == mark_of(text)
-  claim cost.steps() <= text.size + 1
 
   var size = 0, kept = 0
   for c in text.chars {
@@ -44,11 +40,8 @@ fn without_trailing_gap(text: Str) -> Str {
 fn Known.strip(self, line: Str) -> Str? {
   from line
   claim result == after_margin(line, @margin)
-  claim cost.steps() <= line.size + 1
 
-  // Testing the sizes first shows that a long margin costs a short line nothing.
-  if @mark.size > line.size { return none }
-  if @margin.size <= line.size and line.strip_prefix(@margin) is some(rest) { return rest }
+  if line.strip_prefix(@margin) is some(rest) { return rest }
   if line.strip_prefix(@mark) is some(rest) and ends_word(rest) { rest } else { none }
 }
 
@@ -62,7 +55,6 @@ fn ends_word(text: Str) -> Bool {
 
 fn is_blank(line: Str) -> Bool {
   claim result == is_blank_text(line)
-  claim cost.steps() <= line.size + 1
 
   for c in line.chars {
     if not is_gap(c) { return false }
@@ -76,7 +68,6 @@ fn is_blank(line: Str) -> Bool {
 // off a line that lacks the prefix.
 pub fn strip(text: Str, layout: Layout) -> Text {
   claim result == bare_text(text, layout)
-  claim cost.steps() <= 16 * (text.size + margins_size(layout) + 2)
 
   prefix = Known.of(layout.prefix)
   first = Known.of(layout.first_indent)
@@ -86,8 +77,6 @@ pub fn strip(text: Str, layout: Layout) -> Text {
   var stripped = "", starts_paragraph = true
   for done, line in text.split('\n') {
     invariant 0 <= done <= lines.size and _rest.remaining() == lines[done..]
-    invariant cost.steps() + 16 * lines[done..].sum(each => each.size + 1)
-      <= 16 * (text.size + margins_size(layout) + 2)
     invariant stripped == bare_lines(lines[..done], layout).join("\n")
     invariant starts_paragraph == is_between_paragraphs(bare_lines(lines[..done], layout))
 

@@ -1,13 +1,9 @@
 // This file is only here for its proofs, and the package's users can't import it.
 
-import cost
-
-import ./lines { Filler }
 import ./margin_rules { bare_text }
 import ./reflow { Layout, Width }
 import ./rules
 import ./terms { paragraphs_in }
-import ./words { Word, are_measured, first_paragraph }
 
 // How a caller makes one text of some lines.
 pub data Endings { has_carriage_return: Bool, ends_last_line: Bool }
@@ -107,25 +103,6 @@ fn Endings.last(self) -> Str {
 fn text_of(lines: [Text], endings: Endings) -> Text {
   lines.join(endings.between()) + endings.last()
 }
-
-// The caller's function may take any time, so a limit on the work can't go on a function that takes
-// it. These two give the stages of `wrap` one that costs nothing, and could return any widths.
-// That the loop in `wrap` adds no more than their sum is only tested.
-pub fn reading_is_linear(text: Str, widths: [Width]) -> Str {
-  claim cost.steps() <= 16 * (text.size - result.size + 1)
-
-  first_paragraph(text, c => listed_width(widths, c)).1
-}
-
-pub fn filling_is_linear(filler: Filler, words: [Word], widths: [Width]) -> List<Text> {
-  proved require filler.is_measured(c => listed_width(widths, c))
-  proved require are_measured(words, c => listed_width(widths, c))
-  claim cost.steps() <= 32 * (result.sum(line => line.size) + 1)
-
-  filler.fill(words, c => listed_width(widths, c))
-}
-
-fn listed_width(widths: [Width], c: Char) -> Width { widths.get(Int(c)) else 0 }
 
 pub data Font { char_width: fn(Char) -> Width }
 

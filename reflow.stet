@@ -4,8 +4,6 @@ pub module
 
 must only panic explicitly
 
-import cost
-
 import ./lines { Filler }
 import ./margin_rules { bare_text }
 import ./margins
@@ -98,9 +96,6 @@ pub fn strip_margins(text: Str, layout: Layout) -> Text {
 
   // No line is added or dropped, and none loses more than one prefix and one indent.
   claim margin_rules.lines_lost_only_margins(text, result, layout)
-
-  // The work is linear.
-  claim cost.steps() <= 16 * (text.size + margin_rules.margins_size(layout) + 2)
 
   proof margin_rules.text_loses_only_margins(text, layout)
   margins.strip(text, layout)

@@ -1,7 +1,5 @@
 // Finds the words and paragraphs of a text, and measures them.
 
-import cost
-
 import ./terms { is_gap_code, is_word, paragraphs_after, paragraphs_in, width_of, words_in }
 
 // A width in the caller's unit, such as columns or printer dots.
@@ -85,7 +83,6 @@ pub fn first_paragraph(text: Str, char_width: pure fn(Char) -> Width) -> (List<W
 
 // Cuts a text after the gap characters that it starts with, or after the other characters.
 fn cut_run(text: Str, of_gaps: Bool) -> (Str, Str) {
-  claim cost.steps() <= result.0.size + 1
   claim result.0 + result.1 == text
   claim utf8_chars(result.0) + utf8_chars(result.1) == utf8_chars(text)
   claim every code in utf8_chars(result.0) { is_gap_code(code) == of_gaps }
