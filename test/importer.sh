@@ -12,15 +12,31 @@ stet add "$package" local/reflow >/dev/null
 cat >src/main.stet <<'STET'
 import local/reflow { Layout }
 
+// Callers don't have to prove anything of their function. For some other character, this one would
+// be negative, index out of range, overflow, panic or never return.
+fn unprovable(c: Char, dots: Int) -> Int {
+  var wanted = c
+  while wanted == 'x' { wanted = c }
+  if c == 'y' { panic("no glyph") }
+  widths: List<Int> = [1, 2, -1]
+  if c == ' ' { 1 } else { dots * widths[Int(c) - Int('a')] }
+}
+
 fn main() {
   // A label printer's font, which is only known at run time.
   dots = Env.args().size
   font = Map.of_pairs([('a', dots), ('b', 2 * dots)])
   lines = reflow.wrap("a a b a", Layout { width: 3 }, c => font.get(c) else 1)
   Console.print(lines.join("|"))
+
+  Console.print(reflow.wrap("a a b a", Layout { width: 3 }, c => unprovable(c, dots)).join("|"))
+  Console.print(reflow.refill("a\na b a", Layout { width: 3 }, c => unprovable(c, dots)).join("|"))
 }
 STET
 
 stet release
 printed=$(out/main one)
-[ "$printed" = "a a|b|a" ] || { echo "the program printed: $printed" >&2; exit 1; }
+expected='a a|b|a
+a a|b|a
+a a|b|a'
+[ "$printed" = "$expected" ] || { echo "the program printed: $printed" >&2; exit 1; }
