@@ -69,6 +69,7 @@ The claims are in reflow.stet and proved.stet. They use the definitions in terms
 
 ## What's only tested
 - That the work is linear. test/linear.sh counts the work on eleven awkward kinds of input, and fails if 32 times the input takes over 34 times the work. test/large.stet runs them at 1 to 10 MB, where each takes a fraction of a second.
+- That a program can be released without proving anything about its width function. test/importer.sh adds the package to one, and releases it.
 - That the definitions say what this page does. The tests compare wrapping and stripping with plain versions, on generated texts and on mails with trimmed, changed or missing margins.
 
 A `Width` and a `Margin` are checked at run time, where the compiler can't prove that yours are valid.

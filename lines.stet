@@ -41,15 +41,20 @@ pub spec fn Filler.is_measured(self, char_width: fn(Char) -> Width) -> Bool {
 
 // Returns the lines of one paragraph.
 pub fn Filler.fill(self, words: [Word], char_width: pure fn(Char) -> Width) -> List<Text> {
-  proved require @is_measured(char_width) and are_measured(words, char_width)
-  claim @frame().words_on(result) == codes_of(words)
-  claim @frame().is_wrapped(result, char_width)
+  // As a `proved require`, this would make each importer prove that its function never panics.
+  spec is_measured = @is_measured(char_width) and are_measured(words, char_width)
+  claim if is_measured {
+    @frame().words_on(result) == codes_of(words) and @frame().is_wrapped(result, char_width)
+  }
 
   var lines = List<Text>(), done = 0
   while done < words.size {
     invariant 0 <= done <= words.size and (done == 0) == lines.is_empty()
-    invariant @frame().words_on(lines) == codes_of(words[..done])
-    invariant @frame().is_wrapped_before(lines, codes_at(words, done), char_width)
+    invariant if is_measured {
+      @frame().words_on(lines) == codes_of(words[..done])
+        and @frame().is_wrapped_before(lines, codes_at(words, done), char_width)
+    }
+
     decreases words.size - done
 
     (line, count) = @next_line(words[done..], is_first: done == 0, char_width)
@@ -68,16 +73,21 @@ fn Filler.next_line(
   char_width: pure fn(Char) -> Width,
 ) -> (Text, Size) {
   require not words.is_empty()
-  proved require @is_measured(char_width) and are_measured(words, char_width)
+  spec is_measured = @is_measured(char_width) and are_measured(words, char_width)
   spec margin = if is_first { @frame().first } else { @frame().hanging }
   claim 1 <= result.1 <= words.size
-  claim words_in(body(result.0, margin)) == codes_of(words[..result.1])
-  claim @frame().is_good_line(result.0, margin, codes_at(words, result.1), char_width)
+  claim if is_measured {
+    words_in(body(result.0, margin)) == codes_of(words[..result.1])
+      and @frame().is_good_line(result.0, margin, codes_at(words, result.1), char_width)
+  }
 
   start = if is_first { @first } else { @hanging }
   (count, padding) = plan_line(words, start.width, @width, char_width(' '), @justify)
   line = write_line(start.text, words[..count], padding)
-  proof line_reads_back(line, start.text, words[..count], padding, char_width)
+  proof if is_measured {
+    line_reads_back(line, start.text, words[..count], padding, char_width)
+  }
+
   (line, count)
 }
 
