@@ -2,7 +2,7 @@
 
 pub module
 
-must only panic explicitly
+must not panic
 
 import ./lines { Filler }
 import ./margin_rules { bare_text }
