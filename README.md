@@ -68,7 +68,7 @@ These hold if you join the lines with LF or with CR LF, whether or not you end t
 The claims are in reflow.stet and proved.stet. They use the definitions in terms.stet, rules.stet and margin_rules.stet, so they only mean as much as those do. No proof can say whether a sender meant `>` as a prefix or as a word.
 
 ## What's only tested
-- That the work is linear. test/linear.sh counts the work on eleven awkward kinds of input, and fails if 32 times the input takes over 34 times the work. test/large.stet runs them at 1 to 10 MB, where each takes a fraction of a second.
+- That the work is linear. test/linear.sh counts the work on eleven awkward kinds of input, and fails if 32 times the input takes over 34 times the work. It does the like for every mix of some shapes of text, long margins, widths and fonts, by the bytes read and written. test/large.stet runs the eleven at 1 to 10 MB, where each takes a fraction of a second.
 - That a program can be released without proving anything about its width function. test/importer.sh adds the package to one, and releases it.
 - That the definitions say what this page does. The tests compare wrapping and stripping with plain versions, on generated texts and on mails with trimmed, changed or missing margins.
 

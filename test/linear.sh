@@ -23,3 +23,26 @@ for case in $cases; do
   echo "$case: $small units of work, and then $large"
   [ "$large" -le $((34 * small)) ] || { echo "$case isn't linear" >&2; exit 1; }
 done
+
+# Those cases were picked by hand, so every mix in test/work/mixes.stet is tried too. Some repeat a
+# long margin on each line, so the same limit is put on the work for each byte read and written.
+count=$(stet eval test/work/mixes.stet 'all_mixes().size' | sed -n 's/.*=> \([0-9]*\)$/\1/p')
+[ -n "$count" ] || { echo "couldn't count the mixes" >&2; exit 1; }
+
+for mix in $(seq 0 $((count - 1))); do
+  echo "all_mixes()[$mix].refill(100)"
+  echo "all_mixes()[$mix].refill(3200)"
+done | stet eval test/work/mixes.stet --cost | awk -v count="$count" '
+  / => / { call = $1; bytes = $3; if (bytes !~ /^[0-9]+$/) { print; exit } }
+  /^ *cost: / {
+    if (runs++ % 2 == 0) {
+      small = $2 / bytes
+    } else if (32 * $2 / bytes > 34 * small) {
+      print call " is not linear"
+      failed = 1
+    }
+  }
+  END {
+    print runs / 2 " of " count " mixes ran"
+    exit failed || runs != 2 * count
+  }'
