@@ -42,7 +42,7 @@ A `Layout` has a `width`, and optionally a `prefix` for every line, a `first_ind
 - **Paragraphs** end at a blank line, and lines end with LF or CR LF. One blank line comes out between paragraphs. It has the prefix without its trailing spaces, tabs and form feeds, or is empty if even that would be too wide.
 - **Prefixes and indents** are written as they are, and measured by your function, even a tab.
 - **Justifying** shares whole spaces evenly among a line's gaps, and the leftmost get what's left over. If a space is wider than 1, a line may fall short by less than a space. A line with one word isn't padded.
-- **Refilling** takes the prefix and the indent off each line once, so the second `>` of a nested quote is a word. Refill each depth by itself, with its own prefix.
+- **Refilling** takes the prefix and the indent off each line once, so the second `>` of a nested quote is a word. Refill each depth by itself, with its own prefix. An indent that doesn't come straight after the prefix is a word too, as in `>\t- a` with the prefix `"> "`.
 - **A caller's mistakes** panic: a negative width, or a line break in a prefix or an indent. To test outside input first, use `reflow.Width.of` and `reflow.Margin.of`.
 
 ## What's proved

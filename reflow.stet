@@ -101,8 +101,8 @@ pub fn strip_margins(text: Str, layout: Layout) -> Text {
   margins.strip(text, layout)
 }
 
-// The line between two paragraphs has the prefix without its trailing whitespace. But only a word
-// may make a line too wide, so it's left empty if even that doesn't fit.
+// The line between two paragraphs has the prefix without its trailing spaces, tabs and form feeds.
+// But only a word may make a line too wide, so it's left empty if even that doesn't fit.
 fn blank_line(layout: Layout, char_width: pure fn(Char) -> Width) -> Str {
   claim result == rules.separator_of(layout, char_width)
   claim result.size <= layout.prefix.size and rules.is_one_line(result)

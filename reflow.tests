@@ -73,6 +73,11 @@ test "a blank line has the prefix only if that fits" {
   expect columns("a\n\nb", Layout { width: 2, prefix: ">>> " }) == [">>> a", "", ">>> b"]
 }
 
+test "a blank line keeps the prefix's other whitespace" {
+  gap = each("\u{b}", "\u{3000}")
+  expect columns("a\n\nb", Layout { width: 9, prefix: ">{gap} \t\u{c}" })[1] == ">{gap}"
+}
+
 test "a margin can't have a line break" { expect Margin.of(each(">\n", "\r> ")) is none }
 
 test "justifying shares the padding evenly, and the leftmost gaps get what's left over" {
@@ -134,6 +139,22 @@ test "a margin may have lost trailing whitespace of any kind" {
   gap = each("  ", "\t", "\u{b}", "\u{3000}", "\u{2003} ")
   layout = Layout { width: 9, prefix: "＞{gap}", hanging_indent: "|{gap}" }
   expect strip_margins("＞{gap}a\n＞{gap}| b\n＞\n＞ c", layout) == "a\n b\n\n c"
+}
+
+test "an indent that doesn't come straight after the prefix is a word" {
+  layout = Layout { width: 30, prefix: "> ", first_indent: "- " }
+  expect refilled(each(">\t- a", ">  - a"), layout) == ["> - - a"]
+}
+
+test "the second mark of a nested quote is a word" {
+  mail = "> > a\n> >\n> > b"
+  expect refilled(mail, Layout { width: 30, prefix: "> " }) == ["> > a > > b"]
+  expect refilled(mail, Layout { width: 30, prefix: "> > " }) == ["> > a", "> >", "> > b"]
+}
+
+test "only a line feed ends a line" {
+  gap = each("\r", "\u{c}", "\u{2028}", "\u{2029}")
+  expect refilled("> a{gap}{gap}> b", Layout { width: 30, prefix: "> " }) == ["> a > b"]
 }
 
 test "a margin's no-break space isn't whitespace that it may lose" {
