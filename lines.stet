@@ -49,6 +49,7 @@ pub fn Filler.fill(self, words: [Word], char_width: pure fn(Char) -> Width) -> L
 
   var lines = List<Text>(), done = 0
   while done < words.size {
+    // `done` is 0 just for the first line, so that's the one with the first indent.
     invariant 0 <= done <= words.size and (done == 0) == lines.is_empty()
     invariant if is_measured {
       @frame().words_on(lines) == codes_of(words[..done])

@@ -72,7 +72,6 @@ proof fn spaced_is_spread(words: [Word], gaps: Int, padding: Int, char_width: fn
     spaced_reads_back(words[..last], gaps, padding, char_width)
     spaces_read_back(count, char_width)
     last_share(padding, gaps, last)
-    prove codes_of(words)[..last] == codes_of(words[..last])
   }
 }
 

@@ -49,7 +49,6 @@ proof fn blank_line_stays_blank(line: [u8], layout: Layout, starts_paragraph: Bo
     terms.blank_cut(prefix[size..], end - size)
     ascii_gap_is_blank(line[end..])
     utf8_join(prefix[size..end], line[end..])
-    utf8_chars_join(prefix[size..end], line[end..])
 
     // The line is the prefix's mark, and then only whitespace.
     prove line == mark_of(prefix) + (prefix[size..end] + line[end..])
