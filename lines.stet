@@ -30,6 +30,22 @@ pub fn Filler.new(layout: Layout, char_width: pure fn(Char) -> Width) -> Filler 
   }
 }
 
+// These margins come from the mail itself, so unlike a Layout's they may have a lone CR.
+pub fn Filler.for_mail(
+  first: Str,
+  hanging: Str,
+  width: Width,
+  justify: Bool,
+  char_width: pure fn(Char) -> Width,
+) -> Filler {
+  Filler {
+    first: LineStart.of(first, char_width),
+    hanging: LineStart.of(hanging, char_width),
+    width,
+    justify,
+  }
+}
+
 pub spec fn Filler.frame(self) -> Frame {
   Frame { first: @first.text.bytes, hanging: @hanging.text.bytes, width: @width, justify: @justify }
 }

@@ -5,6 +5,7 @@ pub module
 must not panic
 
 import ./lines { Filler }
+import ./mail
 import ./margin_rules { bare_text }
 import ./margins
 import ./rules
@@ -99,6 +100,23 @@ pub fn strip_margins(text: Str, layout: Layout) -> Text {
 
   proof margin_rules.text_loses_only_margins(text, layout)
   margins.strip(text, layout)
+}
+
+// Refills a whole mail, and returns the lines without line endings. Each depth of quoting is filled
+// by itself. With `as_reply`, every line is quoted once more. README.md has the rules.
+pub fn refill_mail(
+  text: Str,
+  width: Width,
+  char_width: pure fn(Char) -> Width,
+  justify: Bool = false,
+  as_reply: Bool = false,
+) -> List<Text> {
+  var lines = List<Text>()
+  for block in mail.read(text, char_width) {
+    lines.append(block.lines(width, char_width, justify, as_reply))
+  }
+
+  lines
 }
 
 // The line between two paragraphs has the prefix without its trailing spaces, tabs and form feeds.

@@ -82,7 +82,7 @@ pub fn first_paragraph(text: Str, char_width: pure fn(Char) -> Width) -> (List<W
 }
 
 // Cuts a text after the gap characters that it starts with, or after the other characters.
-fn cut_run(text: Str, of_gaps: Bool) -> (Str, Str) {
+pub fn cut_run(text: Str, of_gaps: Bool) -> (Str, Str) {
   claim result.0 + result.1 == text
   claim utf8_chars(result.0) + utf8_chars(result.1) == utf8_chars(text)
   claim every code in utf8_chars(result.0) { is_gap_code(code) == of_gaps }
@@ -102,6 +102,6 @@ fn cut_run(text: Str, of_gaps: Bool) -> (Str, Str) {
   (text[..size], text[size..])
 }
 
-spec fn starts_run(text: [u8], of_gaps: Bool) -> Bool {
+pub spec fn starts_run(text: [u8], of_gaps: Bool) -> Bool {
   utf8_chars(text).size > 0 and is_gap_code(utf8_chars(text)[0]) == of_gaps
 }

@@ -1,0 +1,78 @@
+// Reads a mail as quoted blocks, and writes each one afresh.
+
+import ./lines { Filler }
+import ./words { Width, Word, cut_run, first_paragraph }
+
+pub type Kind = blank | prose
+
+// A blank line, or all the lines of a paragraph.
+pub data Block { depth: Size, kind: Kind, words: List<Word> }
+
+pub fn read(text: Str, char_width: pure fn(Char) -> Width) -> List<Block> {
+  from text
+
+  var blocks = List<Block>(), rest = text
+  while not rest.is_empty() {
+    (line, after) = cut_line(rest)
+    add_line(edit blocks, line, char_width)
+    rest = after
+  }
+
+  while blocks.last() is some(last) and last.depth == 0 and last.kind is :blank { _ = blocks.pop() }
+
+  blocks
+}
+
+// `Str.lines` would drop a byte order mark, which is part of a word here.
+fn cut_line(text: Str) -> (Str, Str) {
+  (line, after) = text.cut('\n')
+  if after is some(rest) { (line.trim_suffix("\r"), rest) } else { (line, "") }
+}
+
+fn add_line(edit blocks: List<Block>, line: Str, char_width: pure fn(Char) -> Width) {
+  from line
+
+  (depth, text) = cut_marks(line)
+  above: Kind = if blocks.last() is some(last) and last.depth == depth { last.kind } else { :blank }
+  (words, _) = first_paragraph(text, char_width)
+  kind: Kind = if words.is_empty() { :blank } else { :prose }
+  if kind is :prose and above is :prose {
+    blocks[blocks.size - 1].words.append(words)
+  } else {
+    blocks.push(Block { depth, kind, words })
+  }
+}
+
+// Returns a line's depth and its text.
+fn cut_marks(line: Str) -> (Size, Str) {
+  var depth = 0, text = line
+  while after_mark(text) is some(rest) {
+    depth += 1
+    text = rest
+  }
+
+  (depth, text)
+}
+
+fn after_mark(text: Str) -> Str? {
+  (indent, unindented) = cut_run(text, of_gaps: true)
+  if not is_shallow(indent) { return none }
+  rest = try unindented.strip_prefix(">")
+  rest.trim_prefix(" ")
+}
+
+fn is_shallow(indent: Str) -> Bool { indent is "" | " " | "  " | "   " }
+
+pub fn Block.lines(
+  self,
+  width: Width,
+  char_width: pure fn(Char) -> Width,
+  justify: Bool,
+  as_reply: Bool,
+) -> List<Text> {
+  marks = "> ".repeat(@depth + Int(as_reply))
+  match @kind {
+    :blank => [marks.trim_suffix(" ")]
+    :prose => Filler.for_mail(marks, marks, width, justify, char_width).fill(@words, char_width)
+  }
+}
