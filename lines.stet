@@ -5,7 +5,7 @@ part proofs/lines
 import ./reflow { Layout }
 import ./rules { Frame, body, is_evenly_spaced, padding_of, spaces, spread, unpadded_width }
 import ./terms { is_gap_code, is_word, width_of, words_in }
-import ./words { TextWidth, Width, Word, are_measured, codes_of, measure }
+import ./words { TextWidth, Width, Word, are_measured, codes_of, is_tied, measure }
 
 // A number of spaces that justifying adds to a line.
 type Padding = Int where 0 <= it
@@ -17,7 +17,13 @@ fn LineStart.of(text: Str, char_width: pure fn(Char) -> Width) -> LineStart {
   LineStart { text, width: measure(text, char_width) }
 }
 
-pub type Filler { first: LineStart, hanging: LineStart, width: Width, justify: Bool }
+pub type Filler {
+  first: LineStart,
+  hanging: LineStart,
+  width: Width,
+  justify: Bool,
+  keeps_ties: Bool,  // Never breaks a line before a tied word.
+}
 
 pub fn Filler.new(layout: Layout, char_width: pure fn(Char) -> Width) -> Filler {
   claim result.frame() == rules.frame_of(layout) and result.is_measured(char_width)
@@ -27,6 +33,7 @@ pub fn Filler.new(layout: Layout, char_width: pure fn(Char) -> Width) -> Filler 
     hanging: LineStart.of("{layout.prefix}{layout.hanging_indent}", char_width),
     width: layout.width,
     justify: layout.justify,
+    keeps_ties: false,
   }
 }
 
@@ -43,6 +50,7 @@ pub fn Filler.for_mail(
     hanging: LineStart.of(hanging, char_width),
     width,
     justify,
+    keeps_ties: true,
   }
 }
 
@@ -99,7 +107,7 @@ fn Filler.next_line(
   }
 
   start = if is_first { @first } else { @hanging }
-  (count, padding) = plan_line(words, start.width, @width, char_width(' '), @justify)
+  (count, padding) = plan_line(words, start.width, @width, char_width(' '), @justify, @keeps_ties)
   line = write_line(start.text, words[..count], padding)
   proof if is_measured {
     line_reads_back(line, start.text, words[..count], padding, char_width)
@@ -113,13 +121,14 @@ spec fn codes_at(words: [Word], at: Int) -> List<Int>? {
 }
 
 // Returns how many of the words go on a line, and how many spaces to add to its gaps. The first
-// word always goes on it, even if it doesn't fit.
+// word always goes on it, with any that are tied to it, even if they don't fit.
 fn plan_line(
   words: [Word],
   margin_width: TextWidth,
   width: Width,
   space_width: Width,
   justify: Bool,
+  keeps_ties: Bool,
 ) -> (Size, Padding) {
   require not words.is_empty()
   claim 1 <= result.0 <= words.size
@@ -134,21 +143,34 @@ fn plan_line(
     padding == 0
   }
 
-  var used: i128 = margin_width + words[0].width
-  for taken in 1..words.size {
-    invariant used == margin_width + span(words[..taken], space_width)
-
-    with_next = used + space_width + words[taken].width
-    if with_next > width {
-      // A lone word has no gap to widen, and spaces that have no width can't widen one.
-      can_pad = justify and taken > 1 and space_width > 0
-      return (taken, if can_pad { Int(width - used) / space_width } else { 0 })
-    }
-
-    used = with_next
+  var used: i128 = margin_width + words[0].width, taken = 1
+  while taken < words.size and used + space_width + words[taken].width <= width {
+    used += space_width + words[taken].width
+    taken += 1
   }
 
-  (words.size, 0)
+  if taken == words.size { return (taken, 0) }
+
+  // The next line takes all of the piece that's given back, so no word is given back twice.
+  while keeps_ties and is_tied(words[taken].text) {
+    if taken == 1 { return (first_piece_size(words), 0) }
+    taken -= 1
+    used -= space_width + words[taken].width
+  }
+
+  // A lone word has no gap to widen, and spaces that have no width can't widen one.
+  can_pad = justify and taken > 1 and space_width > 0
+  (taken, if can_pad { Int(width - used) / space_width } else { 0 })
+}
+
+// Counts the first word and those that are tied to it.
+fn first_piece_size(words: [Word]) -> Size {
+  require not words.is_empty()
+
+  var size = 1
+  while size < words.size and is_tied(words[size].text) { size += 1 }
+
+  size
 }
 
 // Returns the margin and then the words. Each gap has one space and an even share of the padding,

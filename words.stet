@@ -26,6 +26,17 @@ pub fn is_gap(c: Char) -> Bool {
   c.is_space() and c is not '\u{a0}' | '\u{2007}' | '\u{202f}'
 }
 
+// Whether this word begins a list item, if it comes first on a mail's line.
+pub fn is_marker(word: Str) -> Bool {
+  if word is "-" | "*" | "+" { return true }
+  2 <= word.size <= 4
+    and word.bytes[word.size - 1] is '.' | ')'
+    and word.bytes[..word.size - 1].all(byte => byte.is_digit())
+}
+
+// Whether this word would invent a quote or an item, if wrapping put it first on a mail's line.
+pub fn is_tied(word: Str) -> Bool { word.starts_with(">") or is_marker(word) }
+
 pub fn measure(text: Str, char_width: pure fn(Char) -> Width) -> TextWidth {
   claim result == width_of(utf8_chars(text), char_width)
 

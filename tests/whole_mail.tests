@@ -57,3 +57,40 @@ test "a byte order mark at the start of a mail is part of a word" {
 test "a change of depth makes a last line, which isn't justified" {
   expect justified("> a b cccc d\ne f", 8) == ["> a    b", "> cccc d", "e f"]
 }
+
+test "tied words move to the next line together" {
+  expect refilled("we know that x > y and so on - see page 12. Thanks", 14)
+    == ["we know that", "x > y and so", "on - see", "page 12.", "Thanks"]
+}
+
+test "a marker, or a word that begins with a mark, is tied" {
+  word = each("-", "*", "+", "0.", "12)", "999.", ">", ">yes")
+  expect refilled("a {word} b", 0) == ["a {word}", "b"]
+}
+
+test "a word that only resembles a marker isn't tied" {
+  word = each("--", "-a", "1000.", "1", ".", ")", "1.)", "a.", "1:", "٣.", "•", "＞", "a>")
+  expect refilled("a {word} b", 0) == ["a", word, "b"]
+}
+
+test "a run of tied words is one piece, which may be too wide" {
+  expect refilled("a b > - 1. c", 6) == ["a", "b > - 1.", "c"]
+  expect refilled("a b > - 1.", 6) == ["a", "b > - 1."]
+}
+
+test "the gaps between tied words are justified like any other" {
+  expect justified("a - b > cccccc", 10) == ["a  -  b  >", "cccccc"]
+  expect justified("a - bbbbb 1. c", 9) == ["a       -", "bbbbb  1.", "c"]
+  expect justified("aaaa - b", 5) == ["aaaa -", "b"]
+}
+
+test "`wrap` and `refill` don't tie words" {
+  layout = reflow.Layout { width: 1 }
+  expect reflow.wrap("a > b - 1.", layout, _ => 1) == ["a", ">", "b", "-", "1."]
+  expect reflow.refill("a > b - 1.", layout, _ => 1) == ["a", ">", "b", "-", "1."]
+}
+
+test "the largest widths don't overflow in a tied piece" {
+  expect reflow.refill_mail("> aaa - - b", Int.max_value(), _ => Int.max_value())
+    == ["> aaa - -", "> b"]
+}
