@@ -1,12 +1,17 @@
 // Reads a mail as quoted blocks, and writes each one afresh.
 
 import ./lines { Filler }
-import ./words { Width, Word, cut_run, first_paragraph }
+import ./words { Width, Word, cut_run, first_paragraph, is_marker }
 
-pub type Kind = blank | prose
+pub type Kind = blank | item | prose
 
-// A blank line, or all the lines of a paragraph.
-pub data Block { depth: Size, kind: Kind, words: List<Word> }
+// A blank line, or all the lines of an item or a paragraph.
+pub data Block {
+  depth: Size,
+  kind: Kind,
+  kept: Str,          // The whitespace before an item's marker.
+  words: List<Word>,  // An item's first word is its marker.
+}
 
 pub fn read(text: Str, char_width: pure fn(Char) -> Width) -> List<Block> {
   from text
@@ -34,12 +39,16 @@ fn add_line(edit blocks: List<Block>, line: Str, char_width: pure fn(Char) -> Wi
 
   (depth, text) = cut_marks(line)
   above: Kind = if blocks.last() is some(last) and last.depth == depth { last.kind } else { :blank }
+  (indent, _) = cut_run(text, of_gaps: true)
   (words, _) = first_paragraph(text, char_width)
-  kind: Kind = if words.is_empty() { :blank } else { :prose }
-  if kind is :prose and above is :prose {
+  if words.is_empty() {
+    blocks.push(Block { depth, kind: :blank, kept: "", words })
+  } else if is_marker(words[0].text) {
+    blocks.push(Block { depth, kind: :item, kept: indent, words })
+  } else if above is :item | :prose {
     blocks[blocks.size - 1].words.append(words)
   } else {
-    blocks.push(Block { depth, kind, words })
+    blocks.push(Block { depth, kind: :prose, kept: "", words })
   }
 }
 
@@ -73,6 +82,15 @@ pub fn Block.lines(
   marks = "> ".repeat(@depth + Int(as_reply))
   match @kind {
     :blank => [marks.trim_suffix(" ")]
+    :item => {
+      marker = @words[0].text
+      if @words.size == 1 { return ["{marks}{@kept}{marker}"] }
+
+      // As part of the margin, the marker can't be left alone on its line or have its gap widened.
+      first = "{marks}{@kept}{marker} "
+      hanging = "{marks}{@kept}{" ".repeat(marker.size + 1)}"
+      Filler.for_mail(first, hanging, width, justify, char_width).fill(@words[1..], char_width)
+    }
     :prose => Filler.for_mail(marks, marks, width, justify, char_width).fill(@words, char_width)
   }
 }

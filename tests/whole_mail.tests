@@ -94,3 +94,51 @@ test "the largest widths don't overflow in a tied piece" {
   expect reflow.refill_mail("> aaa - - b", Int.max_value(), _ => Int.max_value())
     == ["> aaa - -", "> b"]
 }
+
+test "an item keeps its indent, and its later lines hang" {
+  mail = "Bring:\n- milk and a dozen\neggs\n    * brown ones if you can\n"
+  expect refilled(mail + "10. bread from the corner shop", 20) == [
+    "Bring:",
+    "- milk and a dozen",
+    "  eggs",
+    "    * brown ones if",
+    "      you can",
+    "10. bread from the",
+    "    corner shop",
+  ]
+}
+
+test "an item hangs by the same whitespace as its marker has" {
+  gap = each("\t", " \u{3000}", "\r")
+  expect refilled("- a\n{gap}1) b c", 0) == ["- a", "{gap}1) b", "{gap}   c"]
+}
+
+test "the space after a marker is never widened" {
+  expect justified("> - aa b cc dd ee ff", 16) == ["> - aa  b  cc dd", ">   ee ff"]
+  expect justified("-   a bbbbbbbb", 9) == ["- a", "  bbbbbbbb"]
+  expect justified("- > a bbbbbbbb", 9) == ["- >     a", "  bbbbbbbb"]
+}
+
+test "a marker shares its line with the next word, if there is one" {
+  expect refilled("-\na - b\n* \n+", 0) == ["- a -", "  b", "*", "+"]
+}
+
+test "a blank line or a change of depth ends an item" {
+  expect refilled("- a\n\n b\n- c\n> d") == ["- a", "", "b", "- c", "> d"]
+}
+
+test "a mark that's indented too far is one of an item's words" {
+  expect refilled("- a\n    > b", 0) == ["- a >", "  b"]
+}
+
+table dots(c: Char) -> Int {
+  ' '        => 4
+  'i' or 'l' => 3
+  'm' or 'w' => 10
+  else       => 7
+}
+
+test "the caller's function measures marks, markers and indents" {
+  expect reflow.refill_mail("> - ill will mow a lawn", 80, dots)
+    == ["> - ill will", ">   mow a", ">   lawn"]
+}
