@@ -1,17 +1,21 @@
 // Reads a mail as quoted blocks, and writes each one afresh.
 
 import ./lines { Filler }
+import ./margins { without_trailing_gap }
 import ./words { Width, Word, cut_run, first_paragraph, is_marker }
 
-pub type Kind = blank | item | prose
+// A blank line doesn't end a signature, so one that's inside it has the kind `signature`.
+pub type Kind = blank | signature | code | item | prose
 
-// A blank line, or all the lines of an item or a paragraph.
+// A blank or kept line, or all the lines of an item or a paragraph.
 pub data Block {
   depth: Size,
   kind: Kind,
-  kept: Str,          // The whitespace before an item's marker.
-  words: List<Word>,  // An item's first word is its marker.
+  kept: Str,          // A kept line's text, or the whitespace before an item's marker.
+  words: List<Word>,  // Only an item or a paragraph has any. An item's first is its marker.
 }
+
+fn Block.is_blank(self) -> Bool { @kept.is_empty() and @words.is_empty() }
 
 pub fn read(text: Str, char_width: pure fn(Char) -> Width) -> List<Block> {
   from text
@@ -23,7 +27,7 @@ pub fn read(text: Str, char_width: pure fn(Char) -> Width) -> List<Block> {
     rest = after
   }
 
-  while blocks.last() is some(last) and last.depth == 0 and last.kind is :blank { _ = blocks.pop() }
+  while blocks.last() is some(last) and last.depth == 0 and last.is_blank() { _ = blocks.pop() }
 
   blocks
 }
@@ -39,16 +43,37 @@ fn add_line(edit blocks: List<Block>, line: Str, char_width: pure fn(Char) -> Wi
 
   (depth, text) = cut_marks(line)
   above: Kind = if blocks.last() is some(last) and last.depth == depth { last.kind } else { :blank }
-  (indent, _) = cut_run(text, of_gaps: true)
-  (words, _) = first_paragraph(text, char_width)
-  if words.is_empty() {
-    blocks.push(Block { depth, kind: :blank, kept: "", words })
-  } else if is_marker(words[0].text) {
-    blocks.push(Block { depth, kind: :item, kept: indent, words })
-  } else if above is :item | :prose {
-    blocks[blocks.size - 1].words.append(words)
+  block = Block.of(depth, text, above, char_width)
+  if block.kind is :prose and above is :item | :prose {
+    blocks[blocks.size - 1].words.append(block.words)
   } else {
-    blocks.push(Block { depth, kind: :prose, kept: "", words })
+    blocks.push(block)
+  }
+}
+
+// Reads one line's text. `above` is the kind of the block before it, or `blank` after a change of
+// depth.
+fn Block.of(depth: Size, text: Str, above: Kind, char_width: pure fn(Char) -> Width) -> Block {
+  from text
+
+  if text == "-- " {
+    return Block { depth, kind: :signature, kept: text, words: [] }
+  }
+
+  kept = without_trailing_gap(text)
+  if above is :signature { return Block { depth, kind: :signature, kept, words: [] } }
+  if kept.is_empty() { return Block { depth, kind: :blank, kept, words: [] } }
+
+  (indent, _) = cut_run(text, of_gaps: true)
+  if not is_shallow(indent) and above is not :item {
+    return Block { depth, kind: :code, kept, words: [] }
+  }
+
+  (words, _) = first_paragraph(text, char_width)
+  if is_marker(words[0].text) {
+    Block { depth, kind: :item, kept: indent, words }
+  } else {
+    Block { depth, kind: :prose, kept: "", words }
   }
 }
 
@@ -81,7 +106,9 @@ pub fn Block.lines(
 ) -> List<Text> {
   marks = "> ".repeat(@depth + Int(as_reply))
   match @kind {
-    :blank => [marks.trim_suffix(" ")]
+    :blank | :signature | :code => [
+      if @kept.is_empty() { marks.trim_suffix(" ") } else { "{marks}{@kept}" },
+    ]
     :item => {
       marker = @words[0].text
       if @words.size == 1 { return ["{marks}{@kept}{marker}"] }

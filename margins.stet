@@ -15,7 +15,7 @@ type Known { margin: Str, mark: Str }
 fn Known.of(margin: Str) -> Known { Known { margin, mark: without_trailing_gap(margin) } }
 
 // `trim_end` only knows ASCII's whitespace, and `unicode.trim` would take a no-break space.
-fn without_trailing_gap(text: Str) -> Str {
+pub fn without_trailing_gap(text: Str) -> Str {
   claim result == mark_of(text)
 
   var size = 0, kept = 0

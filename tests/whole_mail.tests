@@ -142,3 +142,47 @@ test "the caller's function measures marks, markers and indents" {
   expect reflow.refill_mail("> - ill will mow a lawn", 80, dots)
     == ["> - ill will", ">   mow a", ">   lawn"]
 }
+
+test "code is kept, however wide it is" {
+  expect refilled("> Run this now:\n>     make  all   install\n> and then\n> wait.", 16)
+    == ["> Run this now:", ">     make  all   install", "> and then wait."]
+}
+
+test "any indent but up to three spaces makes code, which only loses its trailing whitespace" {
+  indent = each("    ", "\t", " \t", "\u{3000}", "\r")
+  expect quoted("a\n{indent}- b  c\u{a0} \u{3000}\r\n{indent}> d\n   e", 0)
+    == ["> a", "> {indent}- b  c\u{a0}", "> {indent}> d", "> e"]
+}
+
+test "an indented line is only code if the line above isn't part of an item at its depth" {
+  expect refilled("- a\nb\n    c") == ["- a b c"]
+  expect refilled("- a\n\n    c") == ["- a", "", "    c"]
+  expect refilled("- a\n>     c") == ["- a", ">     c"]
+}
+
+test "a signature is kept until the depth changes" {
+  mail = "> Bye for\n> now\n> -- \n> Ann Lee,  Head of Sales\n> - Leeds\nSee you\nsoon"
+  expect refilled(mail, 16)
+    == ["> Bye for now", "> -- ", "> Ann Lee,  Head of Sales", "> - Leeds", "See you soon"]
+}
+
+test "only a blank line at another depth ends a signature" {
+  expect refilled("-- \n \na  b\n>\nc  d") == ["-- ", "", "a  b", ">", "c d"]
+  expect quoted("-- \na\n\n\n") == ["> -- ", "> a"]
+}
+
+test "a signature ends an item, and only `-- ` keeps its trailing whitespace" {
+  end = each("\n", "\r\n")
+  expect refilled("- a{end}-- {end} b \t{end}--  {end}-- {end}")
+    == ["- a", "-- ", " b", "--", "-- "]
+}
+
+test "only exactly `-- ` begins a signature" {
+  dashes = each("--", "--  ", " -- ", "--\t", "-- \r\r")
+  expect refilled("a\n{dashes}\nb") == ["a -- b"]
+  expect refilled("a\n-- \r") == ["a --"]
+}
+
+test "a kept line isn't justified" {
+  expect justified("    a b\n    c\n-- \nd e\nf", 20) == ["    a b", "    c", "-- ", "d e", "f"]
+}
