@@ -1,10 +1,11 @@
 #!/bin/sh
-# Counts the work of each case in test/large.stet at two sizes. Unlike a time, a count is the same
-# on every machine, so the limit can be tight: 32 times the input may take 34 times the work.
+# Counts the work of each case in test/large.stet and test/large_mail.stet at two sizes. Unlike a
+# time, a count is the same on every machine, so the limit can be tight: 32 times the input may take
+# 34 times the work.
 set -eu
 
 work() {
-  report=$(stet eval test/large.stet --cost "Case.$1.check($2)")
+  report=$(stet eval "$file" --cost "Case.$1.check($2)")
   units=$(echo "$report" | sed -n 's/^ *cost: \([0-9]*\) units of work.*/\1/p')
   if [ -z "$units" ] || ! echo "$report" | grep -q '=> ok$'; then
     echo "$1 didn't pass at size $2: $report" >&2
@@ -13,15 +14,17 @@ work() {
   echo "$units"
 }
 
-cases=$(stet eval test/large.stet 'Case.all.map(case => case.name).join(" ")' |
-  tr '\n' ' ' | sed -n 's/.*"\([a-z_ ]*\)" *$/\1/p')
-[ -n "$cases" ] || { echo "couldn't list the cases" >&2; exit 1; }
+for file in test/large.stet test/large_mail.stet; do
+  cases=$(stet eval "$file" 'Case.all.map(case => case.name).join(" ")' |
+    tr '\n' ' ' | sed -n 's/.*"\([a-z_ ]*\)" *$/\1/p')
+  [ -n "$cases" ] || { echo "couldn't list the cases of $file" >&2; exit 1; }
 
-for case in $cases; do
-  small=$(work "$case" 1000)
-  large=$(work "$case" 32000)
-  echo "$case: $small units of work, and then $large"
-  [ "$large" -le $((34 * small)) ] || { echo "$case isn't linear" >&2; exit 1; }
+  for case in $cases; do
+    small=$(work "$case" 1000)
+    large=$(work "$case" 32000)
+    echo "$file, $case: $small units of work, and then $large"
+    [ "$large" -le $((34 * small)) ] || { echo "$case isn't linear" >&2; exit 1; }
+  done
 done
 
 # Those cases were picked by hand, so every mix in test/work/mixes.stet is tried too. Some repeat a

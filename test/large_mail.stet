@@ -1,0 +1,72 @@
+// Runs mails that would take hours if the work grew with the square of their size.
+// test/linear.sh counts the work on smaller ones.
+
+import reflow
+
+// The slowest case takes about half a second.
+const time_limit = 20s
+
+type Case =
+  | one_long_paragraph
+  | many_short_lines
+  | many_changes_of_depth
+  | many_items
+  | many_blank_lines_at_the_end
+  | one_long_signature
+  | one_long_line_of_code
+  | one_deep_quote
+  | one_long_tied_piece
+  | long_pieces_that_just_dont_fit
+  | long_indent_and_one_line
+  | long_indent_and_a_few_lines
+
+data Sample { text: Text, width: Int, line_count: Int }
+
+// Both the mail and its reply grow in proportion to `count`, which is a multiple of 10.
+fn Case.sample(self, count: Int) -> Sample {
+  words = "wörd ".repeat(count)
+  gap = " \u{3000}".repeat(count / 2)
+  tied = " - 1.".repeat(count / 10)
+  (text, width, line_count) = match self {
+    :one_long_paragraph => (words, 52, count / 10)
+    :many_short_lines => ("> wörd\r\n".repeat(count), 54, count / 10)
+    :many_changes_of_depth => ("> a\n>> b\n".repeat(count / 2), 72, count)
+    :many_items => ("- a b\n".repeat(count), 0, 2 * count)
+    :many_blank_lines_at_the_end => ("a{"\n".repeat(count)}", 72, 1)
+    :one_long_signature => ("-- \n{"a\n\n".repeat(count / 2)}b", 72, count + 2)
+    :one_long_line_of_code => ("{gap}{words}{gap}", 72, 1)
+    :one_deep_quote => ("{"   >".repeat(count)} {words}", 7 * count + 2, 1)
+    :one_long_tied_piece => ("a b{tied.repeat(10)} c", 72, 3)
+    :long_pieces_that_just_dont_fit => ("a{tied} ".repeat(10), 2 * tied.size + 4, 10)
+    :long_indent_and_one_line => ("- a\n{gap}- {"b\n".repeat(count)}", Int.max_value(), 2)
+    :long_indent_and_a_few_lines => ("- a\n{gap}- {words}", 2 * count + 4, 6)
+  }
+
+  Sample { text, width, line_count }
+}
+
+data WrongResult { case: Text, problem: Text }
+
+// Quotes the mail for a reply, and then refills the result.
+fn Case.check(self, count: Int) {
+  sample = @sample(count)
+  lines = reflow.refill_mail(sample.text, sample.width, _ => 1, justify: true, as_reply: true)
+  again = reflow.refill_mail(lines.join("\n"), sample.width, _ => 1, justify: true)
+  if lines.size != sample.line_count {
+    fail WrongResult { case: @name, problem: "{lines.size} lines" }
+  }
+
+  if again != lines {
+    fail WrongResult { case: @name, problem: "refilling changed it" }
+  }
+}
+
+fn main() {
+  for case in Case.all {
+    start = Clock.monotonic()
+    case.check(1_000_000)
+    time = Clock.monotonic() - start
+    Console.print("{case.name}: {time}")
+    if time > time_limit { fail WrongResult { case: case.name, problem: "too slow" } }
+  }
+}
