@@ -34,16 +34,72 @@ fn main() {
 | `wrap(text, layout, char_width)` | Returns the lines, without line endings. |
 | `refill(text, layout, char_width)` | Strips the layout's prefix and indents from the text, and wraps it afresh. |
 | `strip_margins(text, layout)` | Only strips them. Wrap its result with another layout to change the prefix. |
+| `refill_mail(text, width, char_width, justify, as_reply)` | Refills a whole mail, with its quotes, lists, code and signature, and can quote it for a reply. The last two are false unless you pass them. |
 
-A `Layout` has a `width`, and optionally a `prefix` for every line, a `first_indent` that follows it on a paragraph's first line, a `hanging_indent` that follows it on the others, and `justify`. demo/main.stet quotes a mail again, and fits a label in a proportional font.
+A `Layout` has a `width`, and optionally a `prefix` for every line, a `first_indent` that follows it on a paragraph's first line, a `hanging_indent` that follows it on the others, and `justify`. demo/main.stet refills a quote, replies to a whole mail, and fits a label in a proportional font.
 
 ## How text is treated
 - **Words** are separated by any Unicode whitespace, tabs included, and each run of it becomes one space. The no-break spaces U+00A0, U+2007 and U+202F are part of their word. A word is never split, so one that's too wide gets a line to itself.
 - **Paragraphs** end at a blank line, and lines end with LF or CR LF. One blank line comes out between paragraphs. It has the prefix without its trailing spaces, tabs and form feeds, or is empty if even that would be too wide.
 - **Prefixes and indents** are written as they are, and measured by your function, even a tab.
 - **Justifying** shares whole spaces evenly among a line's gaps, and the leftmost get what's left over. If a space is wider than 1, a line may fall short by less than a space. A line with one word isn't padded.
-- **Refilling** takes the prefix and the indent off each line once, so the second `>` of a nested quote is a word. Refill each depth by itself, with its own prefix. An indent that doesn't come straight after the prefix is a word too, as in `>\t- a` with the prefix `"> "`.
+- **Refilling** takes the prefix and the indent off each line once, so the second `>` of a nested quote is a word. Use `refill_mail` for a text that has several depths. An indent that doesn't come straight after the prefix is a word too, as in `>\t- a` with the prefix `"> "`.
 - **A caller's mistakes** panic: a negative width, or a line break in a prefix or an indent. To test outside input first, use `reflow.Width.of` and `reflow.Margin.of`.
+
+## Mail
+This quotes a mail for a reply:
+
+```stet
+import local/reflow
+import unicode
+
+fn main() {
+  mail = """
+    >> Shall we meet on Thursday at three?
+    > Yes, if the room
+    > is free.
+    It is. Please bring:
+    - the samples from last week's order
+    - a laptop, and run
+    this first:
+
+        make  all   install
+    """
+  for line in reflow.refill_mail(mail, 28, unicode.char_width, as_reply: true) {
+    Console.print(line)
+  }
+}
+```
+```text
+> > > Shall we meet on
+> > > Thursday at three?
+> > Yes, if the room is
+> > free.
+> It is. Please bring:
+> - the samples from last
+>   week's order
+> - a laptop, and run this
+>   first:
+>
+>     make  all   install
+```
+
+Words, line endings, filling and justifying are as above.
+
+A line's **marks** are the `>` signs that it begins with. Each may have up to three spaces before it, and takes one space after it. Their number is the line's **depth**, and the rest is its text. Every line comes out behind `> ` once for each depth, or once more in a reply. A change of depth ends any paragraph, item or signature, and adds no blank line.
+
+The first of these that fits a line's text decides what it is:
+1. **Blank:** it has no words. It comes out as its marks without the last space, whatever the width, but unquoted ones at the mail's end are dropped. It ends a paragraph or an item, but not a signature.
+2. **Signature:** it's exactly `-- `, or follows such a line with no change of depth. It's kept.
+3. **Code:** it's indented by anything other than zero to three spaces, and the line above isn't part of an item at this depth. It's kept.
+4. **Item:** its first word is a marker, which is `-`, `*`, `+`, or one to three digits and then `.` or `)`. It keeps its indent. The next word shares the marker's line, after one space that's never widened. Later lines hang by the indent, a space for each character of the marker, and one more.
+5. **Prose:** anything else. It continues the item or paragraph on the line above, or else begins a paragraph, which has no indent.
+
+A **kept** line is never joined, wrapped or justified, so it may be too wide. It only loses its trailing whitespace, and `-- ` doesn't lose even that.
+
+A word that begins with `>`, or is a marker, is **tied** to the word before it, so that wrapping can't invent a quote or an item. Tied words are one unbreakable piece, and their gaps are justified like any other.
+
+No rule can tell what a sender meant by a line that begins with `12.`, so these rules decide. It's an item, even if it was only the end of a sentence.
 
 ## What's proved
 These hold for `wrap`, with any text, layout and width function:

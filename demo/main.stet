@@ -11,6 +11,18 @@ const mail = """
   > Bring the samples from 東京, if they've come.
   """
 
+const whole_mail = """
+  >> Shall we meet on Thursday at three?
+  > Yes, if the room
+  > is free.
+  It is. Please bring:
+  - the samples from last week's order
+  - a laptop, and run
+  this first:
+
+      make  all   install
+  """
+
 const ingredients = """
   wheat flour, water, whole milk (12\u{a0}%), sunflower oil, millet, yeast, sea salt,
   vitamin\u{a0}B1
@@ -33,6 +45,9 @@ fn main() {
   bare = reflow.strip_margins(mail, quoted)
   deeper = Layout { width: 32, prefix: "> > ", justify: true }
   print_lines("Quoted again, and justified:", reflow.wrap(bare, deeper, unicode.char_width))
+
+  reply = reflow.refill_mail(whole_mail, 28, unicode.char_width, as_reply: true)
+  print_lines("A whole mail, quoted for a reply:", reply)
 
   label = Layout { width: 220, first_indent: "Contains: ", hanging_indent: "    " }
   print_lines("A label that's 220 dots wide:", reflow.wrap(ingredients, label, dots))

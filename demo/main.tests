@@ -1,6 +1,6 @@
 import system { FakeStdout }
 
-test "the demo prints two replies and a label" {
+test "the demo prints three replies and a label" {
   var stdout = FakeStdout.new()
   with Console = edit stdout { main() }
   expect stdout.out.utf8_lossy() == """
@@ -19,6 +19,19 @@ test "the demo prints two replies and a label" {
     > >
     > > Bring the samples from 東京,
     > > if they've come.
+
+    A whole mail, quoted for a reply:
+    > > > Shall we meet on
+    > > > Thursday at three?
+    > > Yes, if the room is
+    > > free.
+    > It is. Please bring:
+    > - the samples from last
+    >   week's order
+    > - a laptop, and run this
+    >   first:
+    >
+    >     make  all   install
 
     A label that's 220 dots wide:
     Contains: wheat flour, water,

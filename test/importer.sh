@@ -31,12 +31,14 @@ fn main() {
 
   Console.print(reflow.wrap("a a b a", Layout { width: 3 }, c => unprovable(c, dots)).join("|"))
   Console.print(reflow.refill("a\na b a", Layout { width: 3 }, c => unprovable(c, dots)).join("|"))
+  Console.print(reflow.refill_mail("a\na b a", 3, c => unprovable(c, dots)).join("|"))
 }
 STET
 
 stet release
 printed=$(out/main one)
 expected='a a|b|a
+a a|b|a
 a a|b|a
 a a|b|a'
 [ "$printed" = "$expected" ] || { echo "the program printed: $printed" >&2; exit 1; }
