@@ -2,9 +2,10 @@
 
 part proofs/lines
 
+import ./fill_rules { Style, can_break, line_size, padding_for, piece_size }
 import ./reflow { Layout }
 import ./rules { Frame, body, is_evenly_spaced, padding_of, spaces, spread, unpadded_width }
-import ./terms { is_gap_code, is_word, width_of, words_in }
+import ./terms { codes_by_line, is_gap_code, is_word, width_of, words_in }
 import ./words { TextWidth, Width, Word, are_measured, codes_of, is_tied, measure }
 
 // A number of spaces that justifying adds to a line.
@@ -22,11 +23,12 @@ pub type Filler {
   hanging: LineStart,
   width: Width,
   justify: Bool,
-  keeps_ties: Bool,  // Never breaks a line before a tied word.
+  pub readonly keeps_ties: Bool,  // Never breaks a line before a tied word.
 }
 
 pub fn Filler.new(layout: Layout, char_width: pure fn(Char) -> Width) -> Filler {
   claim result.frame() == rules.frame_of(layout) and result.is_measured(char_width)
+  claim not result.keeps_ties
 
   Filler {
     first: LineStart.of("{layout.prefix}{layout.first_indent}", char_width),
@@ -45,6 +47,9 @@ pub fn Filler.for_mail(
   justify: Bool,
   char_width: pure fn(Char) -> Width,
 ) -> Filler {
+  claim result.frame() == Frame { first: first.bytes, hanging: hanging.bytes, width, justify }
+  claim result.is_measured(char_width) and result.keeps_ties
+
   Filler {
     first: LineStart.of(first, char_width),
     hanging: LineStart.of(hanging, char_width),
@@ -58,6 +63,19 @@ pub spec fn Filler.frame(self) -> Frame {
   Frame { first: @first.text.bytes, hanging: @hanging.text.bytes, width: @width, justify: @justify }
 }
 
+pub spec fn Filler.style(self) -> Style { Style { width: @width, justify: @justify } }
+
+// The lines that a mail's words fill, from a paragraph's first line or from a later one.
+pub spec fn Filler.filled(
+  self,
+  words: [Word],
+  is_first: Bool,
+  char_width: fn(Char) -> Width,
+) -> List<List<Int>> {
+  margin = if is_first { @frame().first } else { @frame().hanging }
+  @style().filled(codes_of(words), utf8_chars(margin), utf8_chars(@frame().hanging), char_width)
+}
+
 pub spec fn Filler.is_measured(self, char_width: fn(Char) -> Width) -> Bool {
   @first.width == width_of(utf8_chars(@first.text), char_width)
     and @hanging.width == width_of(utf8_chars(@hanging.text), char_width)
@@ -67,17 +85,24 @@ pub spec fn Filler.is_measured(self, char_width: fn(Char) -> Width) -> Bool {
 pub fn Filler.fill(self, words: [Word], char_width: pure fn(Char) -> Width) -> List<Text> {
   // As a `proved require`, this would make each importer prove that its function never panics.
   spec is_measured = @is_measured(char_width) and are_measured(words, char_width)
-  claim if is_measured {
+  claim if is_measured and not @keeps_ties {
     @frame().words_on(result) == codes_of(words) and @frame().is_wrapped(result, char_width)
   }
+
+  claim if is_measured and @keeps_ties { codes_by_line(result) == @filled(words, true, char_width) }
 
   var lines = List<Text>(), done = 0
   while done < words.size {
     // `done` is 0 just for the first line, so that's the one with the first indent.
     invariant 0 <= done <= words.size and (done == 0) == lines.is_empty()
-    invariant if is_measured {
+    invariant if is_measured and not @keeps_ties {
       @frame().words_on(lines) == codes_of(words[..done])
         and @frame().is_wrapped_before(lines, codes_at(words, done), char_width)
+    }
+
+    invariant if is_measured and @keeps_ties {
+      codes_by_line(lines) + @filled(words[done..], done == 0, char_width)
+        == @filled(words, true, char_width)
     }
 
     decreases words.size - done
@@ -101,9 +126,14 @@ fn Filler.next_line(
   spec is_measured = @is_measured(char_width) and are_measured(words, char_width)
   spec margin = if is_first { @frame().first } else { @frame().hanging }
   claim 1 <= result.1 <= words.size
-  claim if is_measured {
+  claim if is_measured and not @keeps_ties {
     words_in(body(result.0, margin)) == codes_of(words[..result.1])
       and @frame().is_good_line(result.0, margin, codes_at(words, result.1), char_width)
+  }
+
+  claim if is_measured and @keeps_ties {
+    [utf8_chars(result.0)] + @filled(words[result.1..], false, char_width)
+      == @filled(words, is_first, char_width)
   }
 
   start = if is_first { @first } else { @hanging }
@@ -111,6 +141,11 @@ fn Filler.next_line(
   line = write_line(start.text, words[..count], padding)
   proof if is_measured {
     line_reads_back(line, start.text, words[..count], padding, char_width)
+  }
+
+  proof if is_measured and @keeps_ties {
+    is_first_line(line, start.text, words, count, padding, @style(), char_width)
+    prove codes_of(words[count..]) == codes_of(words)[count..]
   }
 
   (line, count)
@@ -135,8 +170,16 @@ fn plan_line(
   spec count = result.0
   spec padding = result.1
   spec unpadded = margin_width + span(words[..count], space_width)
-  claim count == 1 or unpadded + padding * space_width <= width
-  claim count == words.size or unpadded + space_width + words[count].width > width
+  claim if not keeps_ties { count == 1 or unpadded + padding * space_width <= width }
+  claim if not keeps_ties {
+    count == words.size or unpadded + space_width + words[count].width > width
+  }
+
+  claim if keeps_ties {
+    is_longest_line(words, count, width - margin_width, space_width)
+  }
+
+  claim padding == padding_for(count, justify and count < words.size, width - unpadded, space_width)
   claim if justify and 1 < count < words.size and space_width > 0 {
     unpadded + (padding + 1) * space_width > width
   } else {
@@ -145,15 +188,32 @@ fn plan_line(
 
   var used: i128 = margin_width + words[0].width, taken = 1
   while taken < words.size and used + space_width + words[taken].width <= width {
+    invariant 1 <= taken <= words.size and used == margin_width + span(words[..taken], space_width)
+    invariant 0 <= used <= 1 << 121 and (taken == 1 or used <= width)
+
     used += space_width + words[taken].width
     taken += 1
   }
 
   if taken == words.size { return (taken, 0) }
 
+  spec most = taken
+  prove every more in most + 1..=words.size {
+    margin_width + span(words[..more], space_width) > width
+  } by {
+    span_grows(words, most + 1, more, space_width)
+  }
+
   // The next line takes all of the piece that's given back, so no word is given back twice.
   while keeps_ties and is_tied(words[taken].text) {
+    invariant 1 <= taken <= most and (keeps_ties or taken == most)
+    invariant used == margin_width + span(words[..taken], space_width)
+    invariant 0 <= used <= 1 << 121 and (taken == 1 or used <= width)
+    invariant every later in taken + 1..=most { not can_break(codes_of(words), later) }
+    decreases taken
+
     if taken == 1 { return (first_piece_size(words), 0) }
+    proof span_grows(words, taken - 1, taken, space_width)
     taken -= 1
     used -= space_width + words[taken].width
   }
@@ -166,9 +226,15 @@ fn plan_line(
 // Counts the first word and those that are tied to it.
 fn first_piece_size(words: [Word]) -> Size {
   require not words.is_empty()
+  claim 1 <= result <= words.size
+  claim result == piece_size(codes_of(words))
 
   var size = 1
-  while size < words.size and is_tied(words[size].text) { size += 1 }
+  while size < words.size and is_tied(words[size].text) {
+    invariant 1 <= size <= piece_size(codes_of(words))
+
+    size += 1
+  }
 
   size
 }
@@ -203,6 +269,17 @@ fn write_line(margin: Str, words: [Word], padding: Padding) -> Text {
 
 spec fn span(words: [Word], space_width: Int) -> Int {
   words.sum(word => word.width) + (words.size - 1) * space_width
+}
+
+// Whether `count` words fit or are the first piece, and can end a line, and no more of them do
+// both.
+spec fn is_longest_line(words: [Word], count: Int, room: Int, space_width: Int) -> Bool {
+  0 < count <= words.size
+    and can_break(codes_of(words), count)
+    and (span(words[..count], space_width) <= room or count == piece_size(codes_of(words)))
+    and every more in count + 1..=words.size {
+      not can_break(codes_of(words), more) or span(words[..more], space_width) > room
+    }
 }
 
 spec fn share(padding: Int, gaps: Int, gap: Int) -> Int {

@@ -22,6 +22,23 @@ pub spec fn is_word(codes: [Int]) -> Bool {
   codes.size > 0 and every code in codes { not is_gap_code(code) }
 }
 
+pub spec fn is_marker_word(word: [Int]) -> Bool {
+  if word.size == 1 { return word[0] == '-' or word[0] == '*' or word[0] == '+' }
+  2 <= word.size <= 4
+    and (word[word.size - 1] == '.' or word[word.size - 1] == ')')
+    and every i in 0..word.size - 1 { '0' <= word[i] <= '9' }
+}
+
+pub spec fn is_tied_word(word: [Int]) -> Bool {
+  opaque
+
+  (word.size > 0 and word[0] == '>') or is_marker_word(word)
+}
+
+pub spec fn codes_by_line(lines: [List<u8>]) -> List<List<Int>> {
+  lines.map(line => utf8_chars(line))
+}
+
 pub spec fn words_in(codes: [Int]) -> List<List<Int>> {
   codes.split_where(is_gap_code).filter(part => part.size > 0)
 }

@@ -1,6 +1,9 @@
 // Finds the words and paragraphs of a text, and measures them.
 
-import ./terms { is_gap_code, is_word, paragraphs_after, paragraphs_in, width_of, words_in }
+import ./terms {
+  is_gap_code, is_marker_word, is_tied_word, is_word, paragraphs_after, paragraphs_in, width_of,
+  words_in,
+}
 
 // A width in the caller's unit, such as columns or printer dots.
 pub type Width = Int where 0 <= it
@@ -28,6 +31,9 @@ pub fn is_gap(c: Char) -> Bool {
 
 // Whether this word begins a list item, if it comes first on a mail's line.
 pub fn is_marker(word: Str) -> Bool {
+  claim result == is_marker_word(utf8_chars(word))
+
+  proof terms.ascii_is_its_bytes(word)
   if word is "-" | "*" | "+" { return true }
   2 <= word.size <= 4
     and word.bytes[word.size - 1] is '.' | ')'
@@ -35,7 +41,11 @@ pub fn is_marker(word: Str) -> Bool {
 }
 
 // Whether this word would invent a quote or an item, if wrapping put it first on a mail's line.
-pub fn is_tied(word: Str) -> Bool { word.starts_with(">") or is_marker(word) }
+pub fn is_tied(word: Str) -> Bool {
+  claim result == is_tied_word(utf8_chars(word))
+
+  word.starts_with(">") or is_marker(word)
+}
 
 pub fn measure(text: Str, char_width: pure fn(Char) -> Width) -> TextWidth {
   claim result == width_of(utf8_chars(text), char_width)

@@ -98,3 +98,71 @@ proof fn line_reads_back(
   spaced_reads_back(words, words.size - 1, padding, char_width)
   spaced_is_spread(words, words.size - 1, padding, char_width)
 }
+
+proof fn span_grows(words: [Word], count: Int, more: Int, space_width: Int) {
+  require 0 < count <= more <= words.size, space_width >= 0
+  decreases more
+  claim 0 <= span(words[..count], space_width) <= span(words[..more], space_width)
+
+  if more > count { span_grows(words, count, more - 1, space_width) }
+}
+
+proof fn span_is_measured(words: [Word], count: Int, char_width: fn(Char) -> Width) {
+  require are_measured(words, char_width), 0 <= count <= words.size
+  claim span(words[..count], char_width(' '))
+    == unpadded_width(codes_of(words)[..count], char_width)
+
+  prove codes_of(words)[..count] == codes_of(words[..count])
+}
+
+proof fn longest_line_is_chosen(
+  words: [Word],
+  count: Int,
+  limit: Int,
+  room: Int,
+  char_width: fn(Char) -> Width,
+) {
+  require are_measured(words, char_width), is_longest_line(words, count, room, char_width(' '))
+  require 0 <= limit <= words.size, count <= limit or count == piece_size(codes_of(words))
+  decreases limit
+  claim line_size(codes_of(words), limit, room, char_width) == count
+
+  span_is_measured(words, limit, char_width)
+  if limit > count or (limit > 0 and count == piece_size(codes_of(words))) {
+    longest_line_is_chosen(words, count, limit - 1, room, char_width)
+  }
+}
+
+proof fn is_first_line(
+  line: [u8],
+  margin: [u8],
+  words: [Word],
+  count: Int,
+  padding: Int,
+  style: Style,
+  char_width: fn(Char) -> Width,
+) {
+  spec room = style.width - width_of(utf8_chars(margin), char_width)
+  spec space = char_width(' ')
+
+  require is_utf8(margin), are_measured(words, char_width)
+  require is_longest_line(words, count, room, space)
+  require padding == padding_for(
+    count,
+    style.justify and count < words.size,
+    room - span(words[..count], space),
+    space,
+  )
+  require line == margin + spaced(words[..count], count - 1, padding)
+
+  claim style.first_line(codes_of(words), utf8_chars(margin), char_width)
+    == (utf8_chars(line), count)
+
+  longest_line_is_chosen(words, count, words.size, room, char_width)
+  span_is_measured(words, count, char_width)
+  spaced_is_spread(words[..count], count - 1, padding, char_width)
+  prove shares(padding, count - 1, count - 1) == padding
+  prove codes_of(words)[..count] == codes_of(words[..count])
+  prove utf8_chars(line)
+    == utf8_chars(margin) + spread(codes_of(words)[..count], count - 1 + padding)
+}

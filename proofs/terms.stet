@@ -45,3 +45,18 @@ pub proof fn words_around_gap(a: [Int], gap: [Int], b: [Int]) {
     words_after_gap(gap[1..], b)
   }
 }
+
+pub proof fn ascii_is_its_bytes(text: [u8]) {
+  require is_utf8(text)
+  decreases text.size
+
+  spec codes = utf8_chars(text)
+  claim if text.all(byte => byte < 128) or codes.all(code => code < 128) {
+    codes.size == text.size and every i in 0..text.size { codes[i] == text[i] }
+  }
+
+  if text.size > 0 {
+    utf8_rest(text)
+    ascii_is_its_bytes(text[utf8_width(text[0])..])
+  }
+}
