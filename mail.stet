@@ -1,8 +1,15 @@
 // Reads a mail as quoted blocks, and writes each one afresh.
 
+import ./fill_rules { Style }
 import ./lines { Filler }
+import ./mail_rules {
+  Part, after_first_mark, depth_of, has_mark, is_shallow_indent, lines_in, part_of, parts_of,
+  text_of, with_line, without_blank_end,
+}
 import ./margins { without_trailing_gap }
-import ./words { Width, Word, cut_run, first_paragraph, is_marker }
+import ./rules
+import ./terms { codes_by_line }
+import ./words { Width, Word, are_measured, codes_of, cut_run, first_paragraph, is_marker }
 
 // A blank line doesn't end a signature, so one that's inside it has the kind `signature`.
 pub type Kind = blank | signature | code | item | prose
@@ -11,41 +18,91 @@ pub type Kind = blank | signature | code | item | prose
 pub data Block {
   depth: Size,
   kind: Kind,
-  kept: Str,          // A kept line's text, or the whitespace before an item's marker.
-  words: List<Word>,  // Only an item or a paragraph has any. An item's first is its marker.
+  kept: Str = "",  // A kept line's text, or the whitespace before an item's marker.
+  marker: Str = "",
+  words: List<Word> = [],  // A paragraph's words, or those that follow an item's marker.
 }
 
-fn Block.is_blank(self) -> Bool { @kept.is_empty() and @words.is_empty() }
+pub spec fn Block.part(self) -> Part {
+  marker = if @kind is :item { [utf8_chars(@marker)] } else { List<List<Int>>() }
+  Part { depth: @depth, kind: @kind, kept: utf8_chars(@kept), words: marker + codes_of(@words) }
+}
+
+pub spec fn as_parts(blocks: [Block]) -> List<Part> { blocks.map(block => block.part()) }
+
+pub spec fn Block.is_measured(self, char_width: fn(Char) -> Width) -> Bool {
+  are_measured(@words, char_width) and @marker.size == utf8_chars(@marker).size
+}
+
+fn Block.is_blank(self) -> Bool {
+  claim result == (@part().kept.size == 0 and @part().words.size == 0)
+
+  @kind is not :item and @kept.is_empty() and @words.is_empty()
+}
 
 pub fn read(text: Str, char_width: pure fn(Char) -> Width) -> List<Block> {
   from text
+  claim as_parts(result) == without_blank_end(parts_of(lines_in(text)))
+  claim every block in result { block.is_measured(char_width) }
 
   var blocks = List<Block>(), rest = text
+  spec var done = List<List<Int>>()
   while not rest.is_empty() {
+    invariant done + lines_in(rest) == lines_in(text) and as_parts(blocks) == parts_of(done)
+    invariant every block in blocks { block.is_measured(char_width) }
+    decreases rest.size
+
     (line, after) = cut_line(rest)
     add_line(edit blocks, line, char_width)
+    spec done = done + [utf8_chars(line)]
     rest = after
   }
 
-  while blocks.last() is some(last) and last.depth == 0 and last.is_blank() { _ = blocks.pop() }
+  while blocks.last() is some(last) and last.depth == 0 and last.is_blank() {
+    invariant without_blank_end(as_parts(blocks)) == without_blank_end(parts_of(lines_in(text)))
+    invariant every block in blocks { block.is_measured(char_width) }
+    decreases blocks.size
+
+    _ = blocks.pop()
+  }
 
   blocks
 }
 
 // `Str.lines` would drop a byte order mark, which is part of a word here.
 fn cut_line(text: Str) -> (Str, Str) {
+  claim if not text.is_empty() {
+    text.bytes.line_list() == [result.0.bytes] + result.1.bytes.line_list()
+      and result.1.size < text.size
+  }
+
+  claim not result.0.has('\n')
+
   (line, after) = text.cut('\n')
   if after is some(rest) { (line.trim_suffix("\r"), rest) } else { (line, "") }
 }
 
 fn add_line(edit blocks: List<Block>, line: Str, char_width: pure fn(Char) -> Width) {
   from line
+  claim if not line.has('\n') {
+    as_parts(blocks) == with_line(as_parts(old blocks), utf8_chars(line))
+  }
+
+  claim if every block in old blocks { block.is_measured(char_width) } {
+    every block in blocks { block.is_measured(char_width) }
+  }
 
   (depth, text) = cut_marks(line)
   above: Kind = if blocks.last() is some(last) and last.depth == depth { last.kind } else { :blank }
   block = Block.of(depth, text, above, char_width)
+  spec before = as_parts(blocks)
+  prove above == mail_rules.kind_above(before, depth)
   if block.kind is :prose and above is :item | :prose {
+    spec end = before.size - 1
+    spec longer = Part { ..before[end], words: before[end].words + block.part().words }
     blocks[blocks.size - 1].words.append(block.words)
+    prove blocks[end].part() == longer
+    prove as_parts(blocks) == before[..end] + [longer]
   } else {
     blocks.push(block)
   }
@@ -55,47 +112,75 @@ fn add_line(edit blocks: List<Block>, line: Str, char_width: pure fn(Char) -> Wi
 // depth.
 fn Block.of(depth: Size, text: Str, above: Kind, char_width: pure fn(Char) -> Width) -> Block {
   from text
+  claim if not text.has('\n') { result.part() == part_of(depth, utf8_chars(text), above) }
+  claim result.is_measured(char_width)
 
-  if text == "-- " {
-    return Block { depth, kind: :signature, kept: text, words: [] }
-  }
+  proof terms.ascii_is_its_bytes(text)
+  prove (text == "-- ") == mail_rules.is_dashes(utf8_chars(text))
+  if text == "-- " { return Block { depth, kind: :signature, kept: text } }
 
   kept = without_trailing_gap(text)
-  if above is :signature { return Block { depth, kind: :signature, kept, words: [] } }
-  if kept.is_empty() { return Block { depth, kind: :blank, kept, words: [] } }
+  proof mail_rules.blank_is_trimmed_away(utf8_chars(text))
+  if above is :signature { return Block { depth, kind: :signature, kept } }
+  if kept.is_empty() { return Block { depth, kind: :blank } }
 
-  (indent, _) = cut_run(text, of_gaps: true)
-  if not is_shallow(indent) and above is not :item {
-    return Block { depth, kind: :code, kept, words: [] }
-  }
+  (indent, unindented) = cut_run(text, of_gaps: true)
+  proof mail_rules.indent_is(utf8_chars(indent), utf8_chars(unindented))
+  if not is_shallow(indent) and above is not :item { return Block { depth, kind: :code, kept } }
 
-  (words, _) = first_paragraph(text, char_width)
-  if is_marker(words[0].text) {
-    Block { depth, kind: :item, kept: indent, words }
+  (first_word, rest) = cut_run(unindented, of_gaps: false)
+  prove not unindented.is_empty()
+  proof mail_rules.first_word_is(utf8_chars(indent), utf8_chars(first_word), utf8_chars(rest))
+  if is_marker(first_word) {
+    proof terms.ascii_is_its_bytes(first_word)
+    (words, _) = first_paragraph(rest, char_width)
+    Block { depth, kind: :item, kept: indent, marker: first_word, words }
   } else {
-    Block { depth, kind: :prose, kept: "", words }
+    (words, _) = first_paragraph(text, char_width)
+    Block { depth, kind: :prose, words }
   }
 }
 
 // Returns a line's depth and its text.
 fn cut_marks(line: Str) -> (Size, Str) {
+  claim result.0 == depth_of(utf8_chars(line)) and utf8_chars(result.1) == text_of(utf8_chars(line))
+  claim line.has('\n') or not result.1.has('\n')
+
   var depth = 0, text = line
   while after_mark(text) is some(rest) {
+    invariant 0 <= depth <= line.size - text.size
+    invariant depth + depth_of(utf8_chars(text)) == depth_of(utf8_chars(line))
+    invariant text_of(utf8_chars(text)) == text_of(utf8_chars(line))
+    decreases text.size
+
     depth += 1
     text = rest
   }
 
+  proof terms.ascii_is_a_character(line, '\n')
+  proof terms.ascii_is_a_character(text, '\n')
   (depth, text)
 }
 
 fn after_mark(text: Str) -> Str? {
+  claim (result is not none) == has_mark(utf8_chars(text))
+  claim if result is some(rest) { rest.size < text.size }
+  claim if result is some(rest) { utf8_chars(rest) == after_first_mark(utf8_chars(text)) }
+
   (indent, unindented) = cut_run(text, of_gaps: true)
+  proof mail_rules.indent_is(utf8_chars(indent), utf8_chars(unindented))
   if not is_shallow(indent) { return none }
   rest = try unindented.strip_prefix(">")
+  prove utf8_chars(unindented) == [Int('>')] + utf8_chars(rest)
   rest.trim_prefix(" ")
 }
 
-fn is_shallow(indent: Str) -> Bool { indent is "" | " " | "  " | "   " }
+fn is_shallow(indent: Str) -> Bool {
+  claim result == is_shallow_indent(utf8_chars(indent))
+
+  proof terms.ascii_is_its_bytes(indent)
+  indent is "" | " " | "  " | "   "
+}
 
 pub fn Block.lines(
   self,
@@ -104,19 +189,28 @@ pub fn Block.lines(
   justify: Bool,
   as_reply: Bool,
 ) -> List<Text> {
+  claim if @is_measured(char_width) {
+    codes_by_line(result) == @part().quoted(as_reply).lines(Style { width, justify }, char_width)
+  }
+
   marks = "> ".repeat(@depth + Int(as_reply))
+  proof mail_rules.marks_are_repeated(@depth + Int(as_reply))
   match @kind {
     :blank | :signature | :code => [
       if @kept.is_empty() { marks.trim_suffix(" ") } else { "{marks}{@kept}" },
     ]
     :item => {
-      marker = @words[0].text
-      if @words.size == 1 { return ["{marks}{@kept}{marker}"] }
+      if @words.is_empty() { return ["{marks}{@kept}{@marker}"] }
 
       // As part of the margin, the marker can't be left alone on its line or have its gap widened.
-      first = "{marks}{@kept}{marker} "
-      hanging = "{marks}{@kept}{" ".repeat(marker.size + 1)}"
-      Filler.for_mail(first, hanging, width, justify, char_width).fill(@words[1..], char_width)
+      first = "{marks}{@kept}{@marker} "
+      hanging = "{marks}{@kept}{" ".repeat(@marker.size + 1)}"
+      proof mail_rules.spaces_are_repeated(@marker.size + 1)
+      spec start = utf8_chars(marks) + utf8_chars(@kept)
+      prove utf8_chars(first) == start + utf8_chars(@marker) + [Int(' ')]
+      prove utf8_chars(hanging) == start + rules.spaces(@marker.size + 1)
+      prove @part().words[1..] == codes_of(@words)
+      Filler.for_mail(first, hanging, width, justify, char_width).fill(@words, char_width)
     }
     :prose => Filler.for_mail(marks, marks, width, justify, char_width).fill(@words, char_width)
   }

@@ -1,5 +1,6 @@
 // Takes the prefix and the indents off text that has been wrapped.
 
+import ./mail_rules { trimmed }
 import ./margin_rules {
   after_margin, bare_lines, bare_text, is_between_paragraphs, mark_of, starts_with_word,
 }
@@ -17,17 +18,21 @@ fn Known.of(margin: Str) -> Known { Known { margin, mark: without_trailing_gap(m
 // `trim_end` only knows ASCII's whitespace, and `unicode.trim` would take a no-break space.
 pub fn without_trailing_gap(text: Str) -> Str {
   claim result == mark_of(text)
+  claim utf8_chars(result) == trimmed(utf8_chars(text))
 
   var size = 0, kept = 0
   for c in text.chars {
     invariant 0 <= kept <= size <= text.size and text.is_boundary(kept)
     invariant text.is_boundary(size) and _rest == text.bytes[size..]
     invariant kept == mark_of(text.bytes[..size]).size
+    invariant utf8_chars(text.bytes[..kept]) == trimmed(utf8_chars(text.bytes[..size]))
 
     spec character = text.bytes[size..size + c.utf8_size()]
     proof utf8_chars_cut(text, size)
     prove text.bytes[..size + c.utf8_size()] == text.bytes[..size] + character
     proof margin_rules.mark_after_character(text.bytes[..size], character, Int(c))
+    prove utf8_chars(text.bytes[..size + c.utf8_size()])
+      == utf8_chars(text.bytes[..size]) + [Int(c)]
     size += c.utf8_size()
     if not is_gap(c) { kept = size }
   }

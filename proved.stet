@@ -107,20 +107,22 @@ fn text_of(lines: [Text], endings: Endings) -> Text {
 pub data Font { char_width: fn(Char) -> Width }
 
 // A function's claims are only proved for the closures that it's given. A stored function could be
-// any, so these calls have the claims above, and those of `wrap` and `refill`, proved for every way
-// of measuring.
+// any, so these calls have the claims above, and those in reflow.stet, proved for every way of
+// measuring.
 pub fn in_any_font(
   text: Str,
   other_text: Str,
   layout: Layout,
   width: Width,
   justify: Bool,
+  as_reply: Bool,
   endings: Endings,
   font: Font,
   old_font: Font,
 ) {
   _ = reflow.wrap(text, layout, font.char_width)
   _ = reflow.refill(text, layout, font.char_width)
+  _ = reflow.refill_mail(text, width, font.char_width, justify, as_reply)
   _ = refilling_changes_nothing(text, layout, endings, font.char_width)
   _ = refilling_is_like_wrapping(
     text, layout, width, justify, endings, old_font.char_width, font.char_width,

@@ -4,12 +4,14 @@ pub module
 
 must not panic
 
+import ./fill_rules { Style }
 import ./lines { Filler }
 import ./mail
+import ./mail_rules { parts_to_write, written }
 import ./margin_rules { bare_text }
 import ./margins
 import ./rules
-import ./terms { paragraphs_in, width_of, words_in }
+import ./terms { codes_by_line, paragraphs_in, width_of, words_in }
 import ./words { first_paragraph, measure }
 
 // A width in any unit that you like, such as columns or printer dots.
@@ -111,8 +113,20 @@ pub fn refill_mail(
   justify: Bool = false,
   as_reply: Bool = false,
 ) -> List<Text> {
+  spec style = Style { width, justify }
+  spec parts = parts_to_write(text, as_reply)
+
+  // The lines are just those that the rules give.
+  claim codes_by_line(result) == written(parts, style, char_width)
+
+  claim terminates
+
   var lines = List<Text>()
-  for block in mail.read(text, char_width) {
+  for done, block in mail.read(text, char_width) {
+    invariant done <= parts.size
+      and codes_by_line(lines) == written(parts[..done], style, char_width)
+
+    prove parts[done] == block.part().quoted(as_reply)
     lines.append(block.lines(width, char_width, justify, as_reply))
   }
 

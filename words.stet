@@ -71,6 +71,7 @@ pub fn first_paragraph(text: Str, char_width: pure fn(Char) -> Width) -> (List<W
   claim paragraphs_in(text)
     == if result.0.is_empty() { [] } else { [codes_of(result.0)] + paragraphs_in(result.1) }
   claim are_measured(result.0, char_width)
+  claim text.has('\n') or result.1.is_empty()
   claim if result.0.is_empty() { result.1.is_empty() } else { result.1.size < text.size }
 
   (indent, unindented) = cut_run(text, of_gaps: true)
@@ -83,6 +84,7 @@ pub fn first_paragraph(text: Str, char_width: pure fn(Char) -> Width) -> (List<W
     invariant codes_of(words) + words_in(utf8_chars(rest)) == words_in(utf8_chars(text))
     invariant paragraphs_after(codes_of(words), rest) == paragraphs_in(text)
     invariant rest.is_empty() or starts_run(rest, of_gaps: false)
+    invariant text.has('\n') or not rest.has('\n')
     decreases rest.size
 
     (word, after_word) = cut_run(rest, of_gaps: false)

@@ -1,0 +1,165 @@
+// Says how a mail is read and written. It's only for the claims. A line is its code points here.
+
+part proofs/mail_text
+
+import ./fill_rules { Style }
+import ./mail { Kind }
+import ./rules { spaces }
+import ./terms { codes_by_line, is_gap_code, is_marker_word, words_in }
+import ./words { Width }
+
+pub spec fn lines_in(text: [u8]) -> List<List<Int>> { codes_by_line(text.line_list()) }
+
+// The whitespace before the first word.
+pub spec fn indent_of(text: [Int]) -> [Int] {
+  text[..text.find_where(code => not is_gap_code(code)) else text.size]
+}
+
+pub spec fn is_shallow_indent(indent: [Int]) -> Bool {
+  indent.size <= 3 and every code in indent { code == ' ' }
+}
+
+pub spec fn has_mark(line: [Int]) -> Bool {
+  at = indent_of(line).size
+  is_shallow_indent(indent_of(line)) and at < line.size and line[at] == '>'
+}
+
+// What follows the first mark, and the space that it takes.
+pub spec fn after_first_mark(line: [Int]) -> [Int] {
+  claim if has_mark(line) { result.size < line.size }
+
+  if not has_mark(line) { return line }
+  rest = line[indent_of(line).size + 1..]
+  if rest.size > 0 and rest[0] == ' ' { rest[1..] } else { rest }
+}
+
+pub spec fn depth_of(line: [Int]) -> Int {
+  decreases line.size
+  claim result >= 0
+
+  if has_mark(line) { 1 + depth_of(after_first_mark(line)) } else { 0 }
+}
+
+pub spec fn text_of(line: [Int]) -> [Int] {
+  decreases line.size
+  claim not has_mark(result)
+  claim line.has('\n') or not result.has('\n')
+
+  if has_mark(line) { text_of(after_first_mark(line)) } else { line }
+}
+
+// A text without its trailing whitespace.
+pub spec fn trimmed(text: [Int]) -> [Int] {
+  claim result.size <= text.size and result == text[..result.size]
+  claim result.size == 0 or not is_gap_code(text[result.size - 1])
+  claim every at in result.size..text.size { is_gap_code(text[at]) }
+
+  if text.size > 0 and is_gap_code(text[text.size - 1]) {
+    trimmed(text[..text.size - 1])
+  } else {
+    text
+  }
+}
+
+// `kept` is a kept line's text, or an item's indent. An item's first word is its marker.
+pub spec data Part { depth: Int, kind: Kind, kept: List<Int>, words: List<List<Int>> }
+
+pub spec fn is_dashes(text: [Int]) -> Bool {
+  text.size == 3 and text[0] == '-' and text[1] == '-' and text[2] == ' '
+}
+
+// What one line is, if it follows a part of the kind `above`.
+pub spec fn part_of(depth: Int, text: [Int], above: Kind) -> Part {
+  opaque
+
+  claim result.depth == depth
+
+  words = words_in(text)
+  if is_dashes(text) {
+    Part { depth, kind: :signature, kept: text, words: [] }
+  } else if above is :signature {
+    Part { depth, kind: :signature, kept: trimmed(text), words: [] }
+  } else if words.size == 0 {
+    Part { depth, kind: :blank, kept: [], words: [] }
+  } else if not is_shallow_indent(indent_of(text)) and above is not :item {
+    Part { depth, kind: :code, kept: trimmed(text), words: [] }
+  } else if is_marker_word(words[0]) {
+    Part { depth, kind: :item, kept: indent_of(text), words }
+  } else {
+    Part { depth, kind: :prose, kept: [], words }
+  }
+}
+
+// A change of depth is like a blank line, except that it ends a signature too.
+pub spec fn kind_above(parts: [Part], depth: Int) -> Kind {
+  if parts.size > 0 and parts[parts.size - 1].depth == depth {
+    parts[parts.size - 1].kind
+  } else {
+    :blank
+  }
+}
+
+pub spec fn with_line(parts: [Part], line: [Int]) -> List<Part> {
+  opaque
+
+  above = kind_above(parts, depth_of(line))
+  next = part_of(depth_of(line), text_of(line), above)
+  if next.kind is :prose and above is :item | :prose {
+    last = parts[parts.size - 1]
+    parts[..parts.size - 1] + [Part { ..last, words: last.words + next.words }]
+  } else {
+    parts + [next]
+  }
+}
+
+pub spec fn parts_of(lines: [List<Int>]) -> List<Part> {
+  if lines.size == 0 { return [] }
+  with_line(parts_of(lines[..lines.size - 1]), lines[lines.size - 1])
+}
+
+pub spec fn has_blank_end(parts: [Part]) -> Bool {
+  parts.last() is some(last) and last.depth == 0 and last.kept.size == 0 and last.words.size == 0
+}
+
+pub spec fn without_blank_end(parts: [Part]) -> [Part] {
+  claim not has_blank_end(result)
+
+  if has_blank_end(parts) { without_blank_end(parts[..parts.size - 1]) } else { parts }
+}
+
+pub spec fn Part.quoted(self, as_reply: Bool) -> Part {
+  Part { ..self, depth: @depth + Int(as_reply) }
+}
+
+pub spec fn marks_for(depth: Int) -> List<Int> {
+  claim result.size == 2 * max(depth, 0)
+
+  if depth <= 0 { [] } else { [Int('>'), Int(' ')] + marks_for(depth - 1) }
+}
+
+pub spec fn Part.lines(self, style: Style, char_width: fn(Char) -> Width) -> List<List<Int>> {
+  opaque
+
+  marks = marks_for(@depth)
+  if @kind is :prose { return style.filled(@words, marks, marks, char_width) }
+  if @kind is :item and @words.size > 0 {
+    start = marks + @kept
+    marker = @words[0]
+    if @words.size == 1 { return [start + marker] }
+    hanging = start + spaces(marker.size + 1)
+    return style.filled(@words[1..], start + marker + [Int(' ')], hanging, char_width)
+  }
+
+  if @kept.size == 0 and @depth > 0 { [marks[..marks.size - 1]] } else { [marks + @kept] }
+}
+
+pub spec fn written(parts: [Part], style: Style, char_width: fn(Char) -> Width) -> List<List<Int>> {
+  if parts.size == 0 { return [] }
+  last = parts.size - 1
+  written(parts[..last], style, char_width) + parts[last].lines(style, char_width)
+}
+
+// The parts that `refill_mail` writes.
+pub spec fn parts_to_write(text: [u8], as_reply: Bool) -> List<Part> {
+  without_blank_end(parts_of(lines_in(text))).map(each => each.quoted(as_reply))
+}
