@@ -1,7 +1,9 @@
 // Says how a mail's words fill its lines. It's only for the claims.
 
-import ./rules { spread, unpadded_width }
-import ./terms { is_tied_word, width_of }
+part proofs/fill_rules
+
+import ./rules { spaces, spread, unpadded_width }
+import ./terms { is_gap_code, is_tied_word, is_word, width_of, words_in }
 import ./words { Width }
 
 pub spec data Style { width: Int, justify: Bool }
@@ -9,6 +11,10 @@ pub spec data Style { width: Int, justify: Bool }
 // Whether a line may end after `count` of these words.
 pub spec fn can_break(words: [List<Int>], count: Int) -> Bool {
   count == words.size or (0 < count < words.size and not is_tied_word(words[count]))
+}
+
+pub spec fn is_one_piece(words: [List<Int>]) -> Bool {
+  every at in 1..words.size { is_tied_word(words[at]) }
 }
 
 // How many words the first unbreakable piece has.

@@ -8,7 +8,7 @@ import ./mail_rules {
 }
 import ./margins { without_trailing_gap }
 import ./rules
-import ./terms { codes_by_line }
+import ./terms { codes_by_line, words_in }
 import ./words { Width, Word, are_measured, codes_of, cut_run, first_paragraph, is_marker }
 
 // A blank line doesn't end a signature, so one that's inside it has the kind `signature`.
@@ -131,12 +131,16 @@ fn Block.of(depth: Size, text: Str, above: Kind, char_width: pure fn(Char) -> Wi
   (first_word, rest) = cut_run(unindented, of_gaps: false)
   prove not unindented.is_empty()
   proof mail_rules.first_word_is(utf8_chars(indent), utf8_chars(first_word), utf8_chars(rest))
+  prove words_in(utf8_chars(text)) == [utf8_chars(first_word)] + words_in(utf8_chars(rest))
+  prove text.has('\n') or not rest.has('\n')
   if is_marker(first_word) {
     proof terms.ascii_is_its_bytes(first_word)
     (words, _) = first_paragraph(rest, char_width)
+    prove text.has('\n') or codes_of(words) == words_in(utf8_chars(rest))
     Block { depth, kind: :item, kept: indent, marker: first_word, words }
   } else {
     (words, _) = first_paragraph(text, char_width)
+    prove text.has('\n') or codes_of(words) == words_in(utf8_chars(text))
     Block { depth, kind: :prose, words }
   }
 }

@@ -1,11 +1,11 @@
 // Says how a mail is read and written. It's only for the claims. A line is its code points here.
 
-part proofs/mail_text
+part proofs/mail_text, proofs/mail_parts, proofs/mail_round_trip
 
 import ./fill_rules { Style }
 import ./mail { Kind }
 import ./rules { spaces }
-import ./terms { codes_by_line, is_gap_code, is_marker_word, words_in }
+import ./terms { codes_by_line, is_gap_code, is_marker_word, is_tied_word, words_in }
 import ./words { Width }
 
 pub spec fn lines_in(text: [u8]) -> List<List<Int>> { codes_by_line(text.line_list()) }
@@ -162,4 +162,22 @@ pub spec fn written(parts: [Part], style: Style, char_width: fn(Char) -> Width) 
 // The parts that `refill_mail` writes.
 pub spec fn parts_to_write(text: [u8], as_reply: Bool) -> List<Part> {
   without_blank_end(parts_of(lines_in(text))).map(each => each.quoted(as_reply))
+}
+
+pub spec fn at_depth(depth: Int, words: [List<Int>]) -> List<(Int, List<Int>)> {
+  words.map(word => (depth, word))
+}
+
+// Every word of these lines in order, each with its depth. It doesn't matter what kind a line is.
+pub spec fn words_at_depth(lines: [List<Int>]) -> List<(Int, List<Int>)> {
+  lines.flat_map(line => at_depth(depth_of(line), words_in(text_of(line))))
+}
+
+pub spec fn quoted_words(words: [(Int, List<Int>)], as_reply: Bool) -> List<(Int, List<Int>)> {
+  words.map(each => (each.0 + if as_reply { 1 } else { 0 }, each.1))
+}
+
+// Whether a line ending after this line would be found just where it was put.
+pub spec fn is_whole_line(line: [Int]) -> Bool {
+  not line.has('\n') and (line.size == 0 or line[line.size - 1] != '\r')
 }

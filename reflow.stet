@@ -7,7 +7,9 @@ must not panic
 import ./fill_rules { Style }
 import ./lines { Filler }
 import ./mail
-import ./mail_rules { parts_to_write, written }
+import ./mail_rules {
+  is_whole_line, lines_in, parts_to_write, quoted_words, words_at_depth, written,
+}
 import ./margin_rules { bare_text }
 import ./margins
 import ./rules
@@ -119,8 +121,16 @@ pub fn refill_mail(
   // The lines are just those that the rules give.
   claim codes_by_line(result) == written(parts, style, char_width)
 
+  // Nobody is given another person's words.
+  claim words_at_depth(codes_by_line(result))
+    == quoted_words(words_at_depth(lines_in(text)), as_reply)
+
+  // No line has an LF in it, or ends with a CR.
+  claim every line in codes_by_line(result) { is_whole_line(line) }
+
   claim terminates
 
+  proof mail_rules.words_come_out(text, as_reply, style, char_width)
   var lines = List<Text>()
   for done, block in mail.read(text, char_width) {
     invariant done <= parts.size

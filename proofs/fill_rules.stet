@@ -1,0 +1,98 @@
+// Shows that a filled line reads back with its words, and how wide it is.
+
+part of fill_rules
+
+pub spec fn are_words(words: [List<Int>]) -> Bool {
+  every word in words { is_word(word) }
+}
+
+// Whether this text has these words, and begins and ends with them.
+pub spec fn is_text_of(text: [Int], words: [List<Int>]) -> Bool {
+  words.size > 0
+    and words_in(text) == words
+    and text.size > 0
+    and not is_gap_code(text[0])
+    and not is_gap_code(text[text.size - 1])
+    and not text.has('\n')
+}
+
+pub proof fn spaces_are_gaps(count: Int, char_width: fn(Char) -> Width) {
+  require count >= 0
+  decreases count
+  claim spaces(count).size == count and every code in spaces(count) { code == ' ' }
+  claim width_of(spaces(count), char_width) == count * char_width(' ')
+
+  if count > 0 { spaces_are_gaps(count - 1, char_width) }
+}
+
+proof fn last_gap_leaves_enough(space_count: Int, gaps: Int) {
+  require 0 < gaps <= space_count
+  claim space_count / gaps >= 1 and space_count - space_count / gaps >= gaps - 1
+  claim if gaps == 1 { space_count / gaps == space_count }
+}
+
+proof fn spread_reads_back(words: [List<Int>], space_count: Int, char_width: fn(Char) -> Width) {
+  require words.size > 0, are_words(words)
+  require space_count >= words.size - 1, words.size > 1 or space_count == 0
+  decreases words.size
+
+  spec text = spread(words, space_count)
+  claim is_text_of(text, words)
+  claim width_of(text, char_width)
+    == words.sum(word => width_of(word, char_width)) + space_count * char_width(' ')
+
+  gaps = words.size - 1
+  terms.words_of_one(words[gaps])
+  if gaps > 0 {
+    last_gap = space_count / gaps
+    front = spread(words[..gaps], space_count - last_gap)
+    last_gap_leaves_enough(space_count, gaps)
+    spread_reads_back(words[..gaps], space_count - last_gap, char_width)
+    spaces_are_gaps(last_gap, char_width)
+    terms.words_around_gap(front, spaces(last_gap), words[gaps])
+    prove text == front + spaces(last_gap) + words[gaps]
+    prove width_of(text, char_width)
+      == width_of(front, char_width)
+        + last_gap * char_width(' ')
+        + width_of(words[gaps], char_width)
+  }
+}
+
+proof fn line_size_fits(words: [List<Int>], limit: Int, room: Int, char_width: fn(Char) -> Width) {
+  require words.size > 0
+  decreases limit
+
+  spec count = line_size(words, limit, room, char_width)
+  claim count == piece_size(words) or unpadded_width(words[..count], char_width) <= room
+
+  if 0 < limit <= words.size { line_size_fits(words, limit - 1, room, char_width) }
+}
+
+pub proof fn first_line_reads_back(
+  style: Style,
+  words: [List<Int>],
+  margin: [Int],
+  char_width: fn(Char) -> Width,
+) {
+  require words.size > 0, are_words(words)
+
+  spec line = style.first_line(words, margin, char_width).0
+  spec count = style.first_line(words, margin, char_width).1
+  claim margin.size <= line.size and line == margin + line[margin.size..]
+  claim is_text_of(line[margin.size..], words[..count])
+  claim width_of(line, char_width) <= style.width or is_one_piece(words[..count])
+
+  room = style.width - width_of(margin, char_width)
+  spare = room - unpadded_width(words[..count], char_width)
+  padding = padding_for(count, style.justify and count < words.size, spare, char_width(' '))
+  text = spread(words[..count], count - 1 + padding)
+  prove count == line_size(words, words.size, room, char_width) and line == margin + text
+  line_size_fits(words, words.size, room, char_width)
+  spread_reads_back(words[..count], count - 1 + padding, char_width)
+  if spare >= 0 {
+    prove padding * char_width(' ') <= spare
+    prove width_of(text, char_width) <= room
+  } else {
+    prove every at in 1..count { is_tied_word(words[at]) } by { prove not can_break(words, at) }
+  }
+}

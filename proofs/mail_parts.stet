@@ -1,0 +1,206 @@
+// Shows that the parts of any mail could be written one after another, and hold all of its words.
+
+part of mail_rules
+
+// Whether this part could follow one of the kind `above`, without joining it or changing its own.
+spec fn Part.can_follow(self, above: Kind) -> Bool {
+  opaque
+
+  has_words = @words.size > 0 and fill_rules.are_words(@words)
+  @depth >= 0 and not @kept.has('\n') and match @kind {
+    :blank | :signature | :code => @words.size == 0
+      and not has_mark(@kept)
+      and (is_dashes(@kept) or trimmed(@kept) == @kept)
+      and part_of(@depth, @kept, above) == self
+    :item => has_words
+      and is_marker_word(@words[0])
+      and @kept.all(is_gap_code)
+      and above is not :signature
+      and (is_shallow_indent(@kept) or above is :item)
+    :prose =>
+      has_words and @kept.size == 0 and not is_tied_word(@words[0]) and above is :blank | :code
+  }
+}
+
+pub spec fn are_in_order(parts: [Part]) -> Bool {
+  if parts.size == 0 { return true }
+  last = parts.size - 1
+  are_in_order(parts[..last])
+    and parts[last].can_follow(kind_above(parts[..last], parts[last].depth))
+}
+
+// The words of these parts, each with its depth.
+spec fn words_of_parts(parts: [Part]) -> List<(Int, List<Int>)> {
+  parts.flat_map(each => at_depth(each.depth, each.words + words_in(each.kept)))
+}
+
+proof fn words_are_words(text: [Int]) {
+  decreases text.size
+  claim fill_rules.are_words(words_in(text))
+
+  if text.find_where(is_gap_code) is some(end) {
+    words_are_words(text[end + 1..])
+    terms.words_around_gap(text[..end], [text[end]], text[end + 1..])
+    prove text == text[..end] + [text[end]] + text[end + 1..]
+    if end > 0 { terms.words_of_one(text[..end]) }
+  } else if text.size > 0 {
+    terms.words_of_one(text)
+  }
+}
+
+proof fn first_word_follows_indent(text: [Int]) {
+  require words_in(text).size > 0
+
+  spec at = indent_of(text).size
+  claim at < text.size and not is_gap_code(text[at]) and indent_of(text).all(is_gap_code)
+  claim words_in(text)[0].size > 0 and words_in(text)[0][0] == text[at]
+
+  terms.words_after_gap(text[..at], text[at..])
+  prove text == text[..at] + text[at..]
+  prove at < text.size
+  rest = text[at..]
+  end = rest.find_where(is_gap_code) else rest.size
+  first_word_is([], rest[..end], rest[end..])
+  prove rest == rest[..end] + rest[end..]
+}
+
+proof fn trimming_keeps_the_rest(text: [Int]) {
+  spec kept = trimmed(text)
+  claim words_in(kept) == words_in(text) and trimmed(kept) == kept and not is_dashes(kept)
+  claim kept.size == 0 or indent_of(kept) == indent_of(text)
+  claim has_mark(text) or not has_mark(kept)
+
+  terms.words_around_gap(kept, text[kept.size..], [])
+  prove text == kept + text[kept.size..]
+  find_join(kept, text[kept.size..], code => not is_gap_code(code))
+}
+
+proof fn part_can_follow(depth: Int, text: [Int], above: Kind) {
+  require depth >= 0, not has_mark(text), not text.has('\n')
+
+  spec next = part_of(depth, text, above)
+  claim next.words + words_in(next.kept) == words_in(text)
+  claim if next.kind is :prose and above is :item | :prose {
+    fill_rules.are_words(next.words) and next.kept.size == 0
+  } else {
+    next.can_follow(above)
+  }
+
+  words_are_words(text)
+  trimming_keeps_the_rest(text)
+  blank_is_trimmed_away(text)
+  if words_in(text).size > 0 {
+    first_word_follows_indent(text)
+    terms.words_after_gap(indent_of(text), [])
+  }
+
+  prove next.kind is :prose and above is :item | :prose or next.can_follow(above) by {
+    cases next.kind
+  }
+}
+
+proof fn line_keeps_order(parts: [Part], line: [Int]) {
+  require are_in_order(parts), not line.has('\n')
+  claim are_in_order(with_line(parts, line))
+  claim words_of_parts(with_line(parts, line))
+    == words_of_parts(parts) + at_depth(depth_of(line), words_in(text_of(line)))
+
+  above = kind_above(parts, depth_of(line))
+  next = part_of(depth_of(line), text_of(line), above)
+  part_can_follow(depth_of(line), text_of(line), above)
+  if next.kind is :prose and above is :item | :prose {
+    front = parts[..parts.size - 1]
+    last = parts[parts.size - 1]
+    longer = Part { ..last, words: last.words + next.words }
+    prove with_line(parts, line) == front + [longer]
+    prove last.can_follow(kind_above(front, last.depth))
+    prove longer.can_follow(kind_above(front, last.depth))
+    terms.words_after_gap(last.kept, [])
+    prove words_in(last.kept) == [] and next.words == words_in(text_of(line))
+    prove words_of_parts(parts) == words_of_parts(front) + at_depth(last.depth, last.words)
+    prove words_of_parts(front + [longer])
+      == words_of_parts(front) + at_depth(last.depth, longer.words)
+  } else {
+    prove with_line(parts, line) == parts + [next]
+  }
+}
+
+proof fn lines_are_in_order(lines: [List<Int>]) {
+  require every line in lines { not line.has('\n') }
+  decreases lines.size
+  claim are_in_order(parts_of(lines)) and words_of_parts(parts_of(lines)) == words_at_depth(lines)
+
+  if lines.size > 0 {
+    last = lines.size - 1
+    lines_are_in_order(lines[..last])
+    line_keeps_order(parts_of(lines[..last]), lines[last])
+  }
+}
+
+proof fn blank_end_has_no_words(parts: [Part]) {
+  require are_in_order(parts)
+  decreases parts.size
+  claim are_in_order(without_blank_end(parts))
+  claim words_of_parts(without_blank_end(parts)) == words_of_parts(parts)
+
+  if has_blank_end(parts) { blank_end_has_no_words(parts[..parts.size - 1]) }
+}
+
+proof fn quoted_part_can_follow(each: Part, above: Kind, as_reply: Bool) {
+  require each.can_follow(above)
+  claim each.depth >= 0 and each.quoted(as_reply).can_follow(above)
+
+  prove part_of(each.quoted(as_reply).depth, each.kept, above)
+    == part_of(each.depth, each.kept, above).quoted(as_reply)
+}
+
+proof fn quoting_keeps_order(parts: [Part], as_reply: Bool) {
+  require are_in_order(parts)
+  decreases parts.size
+
+  spec quoted = parts.map(each => each.quoted(as_reply))
+  claim are_in_order(quoted) and (has_blank_end(parts) or not has_blank_end(quoted))
+  claim words_of_parts(quoted) == quoted_words(words_of_parts(parts), as_reply)
+
+  if parts.size > 0 {
+    last = parts.size - 1
+    above = kind_above(parts[..last], parts[last].depth)
+    quoting_keeps_order(parts[..last], as_reply)
+    quoted_part_can_follow(parts[last], above, as_reply)
+    prove quoted[..last] == parts[..last].map(each => each.quoted(as_reply))
+    prove kind_above(quoted[..last], quoted[last].depth) == above
+    words = parts[last].words + words_in(parts[last].kept)
+    prove at_depth(quoted[last].depth, words)
+      == quoted_words(at_depth(parts[last].depth, words), as_reply)
+  }
+}
+
+proof fn lines_have_no_feed(text: [u8]) {
+  require is_utf8(text)
+  decreases text.size
+  claim every line in text.line_list() { is_utf8(line) and not utf8_chars(line).has('\n') }
+
+  if text.size > 0 {
+    end = text.find_or_end('\n')
+    first = text.line_list()[0]
+    utf8_chars_cut(text, first.size)
+    terms.ascii_is_a_character(first, '\n')
+    if end < text.size {
+      utf8_chars_cut(text, end + 1)
+      lines_have_no_feed(text[end + 1..])
+    }
+  }
+}
+
+pub proof fn parts_have_the_words(text: [u8], as_reply: Bool) {
+  require is_utf8(text)
+
+  spec parts = parts_to_write(text, as_reply)
+  claim are_in_order(parts) and not has_blank_end(parts)
+  claim words_of_parts(parts) == quoted_words(words_at_depth(lines_in(text)), as_reply)
+
+  lines_have_no_feed(text)
+  lines_are_in_order(lines_in(text))
+  blank_end_has_no_words(parts_of(lines_in(text)))
+  quoting_keeps_order(without_blank_end(parts_of(lines_in(text))), as_reply)
+}

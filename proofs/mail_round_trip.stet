@@ -1,0 +1,282 @@
+// Shows that the lines that are written for some parts read back as the same parts.
+
+part of mail_rules
+
+proof fn marks_read_back(depth: Int, text: [Int]) {
+  require depth >= 0, not has_mark(text)
+  decreases depth
+
+  spec line = marks_for(depth) + text
+  claim depth_of(line) == depth and text_of(line) == text
+  claim not marks_for(depth).has('\n')
+
+  if depth > 0 {
+    indent_is([], line)
+    prove has_mark(line) and after_first_mark(line) == marks_for(depth - 1) + text
+    marks_read_back(depth - 1, text)
+  }
+}
+
+proof fn bare_marks_read_back(depth: Int) {
+  require depth > 0
+  decreases depth
+
+  spec line = marks_for(depth)[..2 * depth - 1]
+  claim depth_of(line) == depth and text_of(line) == []
+  claim not line.has('\n') and line[line.size - 1] == '>'
+
+  indent_is([], line)
+  prove has_mark(line) and not has_mark([])
+  if depth > 1 {
+    prove after_first_mark(line) == marks_for(depth - 1)[..2 * depth - 3]
+    bare_marks_read_back(depth - 1)
+  } else {
+    prove after_first_mark(line) == []
+  }
+}
+
+// A line of words only has the marks that it was given, unless its first word begins with one.
+proof fn words_read_back(depth: Int, indent: [Int], text: [Int], words: [List<Int>]) {
+  require depth >= 0, indent.all(is_gap_code), not indent.has('\n')
+  require fill_rules.is_text_of(text, words), is_marker_word(words[0]) or not is_tied_word(words[0])
+
+  spec line = marks_for(depth) + indent + text
+  claim depth_of(line) == depth and text_of(line) == indent + text and is_whole_line(line)
+  claim words_in(indent + text) == words and indent_of(indent + text) == indent
+  claim not is_dashes(indent + text)
+
+  indent_is(indent, text)
+  indent_is([], text)
+  terms.words_after_gap(indent, text)
+  first_word_follows_indent(text)
+  prove text[0] != '>'
+  marks_read_back(depth, indent + text)
+  prove line == marks_for(depth) + (indent + text)
+}
+
+proof fn one_more_line(lines: [List<Int>], line: [Int]) {
+  claim parts_of(lines + [line]) == with_line(parts_of(lines), line)
+}
+
+proof fn later_lines_read_back(
+  lines: [List<Int>],
+  front: [Part],
+  open: Part,
+  words: [List<Int>],
+  indent: [Int],
+  style: Style,
+  char_width: fn(Char) -> Width,
+) {
+  require parts_of(lines) == front + [open], open.depth >= 0
+  require open.kind is :item or (open.kind is :prose and indent.size == 0)
+  require indent.all(is_gap_code), not indent.has('\n')
+  require fill_rules.are_words(words), words.size == 0 or not is_tied_word(words[0])
+  decreases words.size
+
+  spec margin = marks_for(open.depth) + indent
+  spec later = style.filled(words, margin, margin, char_width)
+  claim parts_of(lines + later) == front + [Part { ..open, words: open.words + words }]
+  claim every line in later { is_whole_line(line) }
+
+  if words.size > 0 {
+    (line, count) = style.first_line(words, margin, char_width)
+    text = line[margin.size..]
+    longer = Part { ..open, words: open.words + words[..count] }
+    fill_rules.first_line_reads_back(style, words, margin, char_width)
+    words_read_back(open.depth, indent, text, words[..count])
+    prove part_of(open.depth, indent + text, open.kind)
+      == Part { depth: open.depth, kind: :prose, kept: [], words: words[..count] }
+    prove with_line(front + [open], line) == front + [longer]
+    one_more_line(lines, line)
+    later_lines_read_back(lines + [line], front, longer, words[count..], indent, style, char_width)
+    rest = style.filled(words[count..], margin, margin, char_width)
+    prove later == [line] + rest
+    prove lines + later == lines + [line] + rest
+    prove longer.words + words[count..] == open.words + words
+  }
+}
+
+// Whether these lines, written after the others, add just this part to the mail.
+spec fn adds_part(lines: [List<Int>], added: [List<Int>], next: Part) -> Bool {
+  parts_of(lines + added) == parts_of(lines) + [next]
+    and every line in added { is_whole_line(line) }
+}
+
+proof fn paragraph_reads_back(
+  lines: [List<Int>],
+  next: Part,
+  style: Style,
+  char_width: fn(Char) -> Width,
+) {
+  spec above = kind_above(parts_of(lines), next.depth)
+
+  require next.kind is :prose, next.can_follow(above)
+
+  claim adds_part(lines, next.lines(style, char_width), next)
+
+  marks = marks_for(next.depth)
+  prove next.words.size > 0 and fill_rules.are_words(next.words) and next.depth >= 0
+  (line, count) = style.first_line(next.words, marks, char_width)
+  text = line[marks.size..]
+  open = Part { ..next, words: next.words[..count] }
+  fill_rules.first_line_reads_back(style, next.words, marks, char_width)
+  words_read_back(next.depth, [], text, open.words)
+  prove part_of(next.depth, text, above) == open
+  prove with_line(parts_of(lines), line) == parts_of(lines) + [open]
+  one_more_line(lines, line)
+  later_lines_read_back(
+    lines + [line],
+    parts_of(lines),
+    open,
+    next.words[count..],
+    [],
+    style,
+    char_width,
+  )
+  rest = style.filled(next.words[count..], marks, marks, char_width)
+  prove next.lines(style, char_width) == [line] + rest
+  prove lines + ([line] + rest) == lines + [line] + rest
+  prove open.words + next.words[count..] == next.words
+}
+
+// An item's first line has its marker, and then `count - 1` more of its words.
+proof fn marker_reads_back(lines: [List<Int>], next: Part, text: [Int], count: Int) {
+  spec above = kind_above(parts_of(lines), next.depth)
+
+  require next.kind is :item, next.can_follow(above), 0 < count <= next.words.size
+  require fill_rules.is_text_of(text, next.words[..count])
+
+  spec line = marks_for(next.depth) + next.kept + text
+  spec open = Part { ..next, words: next.words[..count] }
+  claim adds_part(lines, [line], open)
+
+  words_read_back(next.depth, next.kept, text, open.words)
+  prove part_of(next.depth, next.kept + text, above) == open
+  prove with_line(parts_of(lines), line) == parts_of(lines) + [open]
+  one_more_line(lines, line)
+}
+
+proof fn marker_comes_first(marker: [Int], text: [Int], words: [List<Int>]) {
+  require terms.is_word(marker), fill_rules.is_text_of(text, words)
+  claim fill_rules.is_text_of(marker + [Int(' ')] + text, [marker] + words)
+
+  terms.words_of_one(marker)
+  terms.words_around_gap(marker, [' '], text)
+}
+
+proof fn item_reads_back(
+  lines: [List<Int>],
+  next: Part,
+  style: Style,
+  char_width: fn(Char) -> Width,
+) {
+  require next.kind is :item, next.can_follow(kind_above(parts_of(lines), next.depth))
+  claim adds_part(lines, next.lines(style, char_width), next)
+
+  prove next.words.size > 0 and fill_rules.are_words(next.words) and next.depth >= 0
+  prove next.kept.all(is_gap_code) and not next.kept.has('\n')
+
+  start = marks_for(next.depth) + next.kept
+  marker = next.words[0]
+  words = next.words[1..]
+  if words.size == 0 {
+    terms.words_of_one(marker)
+    marker_reads_back(lines, next, marker, 1)
+    prove next.lines(style, char_width) == [start + marker]
+    prove next.words[..1] == next.words
+  } else {
+    first = start + marker + [Int(' ')]
+    indent = next.kept + spaces(marker.size + 1)
+    hanging = marks_for(next.depth) + indent
+    (line, count) = style.first_line(words, first, char_width)
+    text = line[first.size..]
+    open = Part { ..next, words: next.words[..count + 1] }
+    fill_rules.first_line_reads_back(style, words, first, char_width)
+    marker_comes_first(marker, text, words[..count])
+    prove open.words == [marker] + words[..count]
+    marker_reads_back(lines, next, marker + [Int(' ')] + text, count + 1)
+    prove line == start + (marker + [Int(' ')] + text)
+    fill_rules.spaces_are_gaps(marker.size + 1, char_width)
+    later_lines_read_back(
+      lines + [line],
+      parts_of(lines),
+      open,
+      words[count..],
+      indent,
+      style,
+      char_width,
+    )
+    rest = style.filled(words[count..], hanging, hanging, char_width)
+    prove hanging == start + spaces(marker.size + 1)
+    prove next.lines(style, char_width) == style.filled(words, first, hanging, char_width)
+    prove next.lines(style, char_width) == [line] + rest
+    prove lines + ([line] + rest) == lines + [line] + rest
+    prove open.words + words[count..] == next.words
+  }
+}
+
+proof fn kept_line_reads_back(
+  lines: [List<Int>],
+  next: Part,
+  style: Style,
+  char_width: fn(Char) -> Width,
+) {
+  spec above = kind_above(parts_of(lines), next.depth)
+
+  require next.kind is :blank | :signature | :code, next.can_follow(above)
+
+  claim adds_part(lines, next.lines(style, char_width), next)
+
+  prove next.depth >= 0
+    and not has_mark(next.kept)
+    and part_of(next.depth, next.kept, above) == next
+  marks = marks_for(next.depth)
+  is_bare = next.kept.size == 0 and next.depth > 0
+  line = if is_bare { marks[..marks.size - 1] } else { marks + next.kept }
+  if is_bare { bare_marks_read_back(next.depth) } else { marks_read_back(next.depth, next.kept) }
+  prove depth_of(line) == next.depth and text_of(line) == next.kept
+  prove is_whole_line(line)
+  prove next.lines(style, char_width) == [line]
+  prove with_line(parts_of(lines), line) == parts_of(lines) + [next]
+  one_more_line(lines, line)
+}
+
+pub proof fn parts_read_back(parts: [Part], style: Style, char_width: fn(Char) -> Width) {
+  require are_in_order(parts)
+  decreases parts.size
+
+  spec lines = written(parts, style, char_width)
+  claim parts_of(lines) == parts
+  claim every line in lines { is_whole_line(line) }
+
+  if parts.size > 0 {
+    front = parts[..parts.size - 1]
+    next = parts[parts.size - 1]
+    before = written(front, style, char_width)
+    parts_read_back(front, style, char_width)
+    match next.kind {
+      :blank | :signature | :code => kept_line_reads_back(before, next, style, char_width)
+      :item => item_reads_back(before, next, style, char_width)
+      :prose => paragraph_reads_back(before, next, style, char_width)
+    }
+
+    prove parts == front + [next]
+  }
+}
+
+pub proof fn words_come_out(
+  text: [u8],
+  as_reply: Bool,
+  style: Style,
+  char_width: fn(Char) -> Width,
+) {
+  require is_utf8(text)
+
+  spec lines = written(parts_to_write(text, as_reply), style, char_width)
+  claim words_at_depth(lines) == quoted_words(words_at_depth(lines_in(text)), as_reply)
+  claim every line in lines { is_whole_line(line) }
+
+  parts_have_the_words(text, as_reply)
+  parts_read_back(parts_to_write(text, as_reply), style, char_width)
+  lines_are_in_order(lines)
+}
