@@ -2,10 +2,10 @@
 
 part proofs/mail_text, proofs/mail_parts, proofs/mail_round_trip
 
-import ./fill_rules { Style }
+import ./fill_rules { Style, is_one_piece }
 import ./mail { Kind }
 import ./rules { spaces }
-import ./terms { codes_by_line, is_gap_code, is_marker_word, is_tied_word, words_in }
+import ./terms { codes_by_line, is_gap_code, is_marker_word, is_tied_word, width_of, words_in }
 import ./words { Width }
 
 pub spec fn lines_in(text: [u8]) -> List<List<Int>> { codes_by_line(text.line_list()) }
@@ -180,4 +180,19 @@ pub spec fn quoted_words(words: [(Int, List<Int>)], as_reply: Bool) -> List<(Int
 // Whether a line ending after this line would be found just where it was put.
 pub spec fn is_whole_line(line: [Int]) -> Bool {
   not line.has('\n') and (line.size == 0 or line[line.size - 1] != '\r')
+}
+
+// Whether the line has at most one unbreakable piece behind its marks, indent and marker.
+pub spec fn has_one_piece(line: [Int]) -> Bool {
+  words = words_in(text_of(line))
+  is_one_piece(if words.size > 0 and is_marker_word(words[0]) { words[1..] } else { words })
+}
+
+// Whether each line is within the width, or has one piece, or reads back as blank or kept.
+pub spec fn all_fit(lines: [List<Int>], width: Int, char_width: fn(Char) -> Width) -> Bool {
+  if lines.size == 0 { return true }
+  last = lines.size - 1
+  is_kept = parts_of(lines).last() is some(read) and read.kind is :blank | :signature | :code
+  all_fit(lines[..last], width, char_width)
+    and (width_of(lines[last], char_width) <= width or has_one_piece(lines[last]) or is_kept)
 }

@@ -125,12 +125,15 @@ pub fn refill_mail(
   claim words_at_depth(codes_by_line(result))
     == quoted_words(words_at_depth(lines_in(text)), as_reply)
 
+  // No line is too wide, unless it's blank or kept, or has just one unbreakable piece.
+  claim mail_rules.all_fit(codes_by_line(result), width, char_width)
+
   // No line has an LF in it, or ends with a CR.
   claim every line in codes_by_line(result) { is_whole_line(line) }
 
   claim terminates
 
-  proof mail_rules.words_come_out(text, as_reply, style, char_width)
+  proof mail_rules.rules_hold(text, as_reply, style, char_width)
   var lines = List<Text>()
   for done, block in mail.read(text, char_width) {
     invariant done <= parts.size

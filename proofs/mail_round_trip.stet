@@ -1,4 +1,5 @@
-// Shows that the lines that are written for some parts read back as the same parts.
+// Shows that the lines that are written for some parts read back as the same parts, and that
+// none is too wide without cause.
 
 part of mail_rules
 
@@ -58,6 +59,13 @@ proof fn one_more_line(lines: [List<Int>], line: [Int]) {
   claim parts_of(lines + [line]) == with_line(parts_of(lines), line)
 }
 
+proof fn one_more_fits(lines: [List<Int>], line: [Int], width: Int, char_width: fn(Char) -> Width) {
+  require width_of(line, char_width) <= width
+    or has_one_piece(line)
+    or (parts_of(lines + [line]).last() is some(read) and read.kind is :blank | :signature | :code)
+  claim all_fit(lines + [line], width, char_width) == all_fit(lines, width, char_width)
+}
+
 proof fn later_lines_read_back(
   lines: [List<Int>],
   front: [Part],
@@ -77,6 +85,9 @@ proof fn later_lines_read_back(
   spec later = style.filled(words, margin, margin, char_width)
   claim parts_of(lines + later) == front + [Part { ..open, words: open.words + words }]
   claim every line in later { is_whole_line(line) }
+  claim if all_fit(lines, style.width, char_width) {
+    all_fit(lines + later, style.width, char_width)
+  }
 
   if words.size > 0 {
     (line, count) = style.first_line(words, margin, char_width)
@@ -88,6 +99,7 @@ proof fn later_lines_read_back(
       == Part { depth: open.depth, kind: :prose, kept: [], words: words[..count] }
     prove with_line(front + [open], line) == front + [longer]
     one_more_line(lines, line)
+    one_more_fits(lines, line, style.width, char_width)
     later_lines_read_back(lines + [line], front, longer, words[count..], indent, style, char_width)
     rest = style.filled(words[count..], margin, margin, char_width)
     prove later == [line] + rest
@@ -113,6 +125,9 @@ proof fn paragraph_reads_back(
   require next.kind is :prose, next.can_follow(above)
 
   claim adds_part(lines, next.lines(style, char_width), next)
+  claim if all_fit(lines, style.width, char_width) {
+    all_fit(lines + next.lines(style, char_width), style.width, char_width)
+  }
 
   marks = marks_for(next.depth)
   prove next.words.size > 0 and fill_rules.are_words(next.words) and next.depth >= 0
@@ -124,6 +139,7 @@ proof fn paragraph_reads_back(
   prove part_of(next.depth, text, above) == open
   prove with_line(parts_of(lines), line) == parts_of(lines) + [open]
   one_more_line(lines, line)
+  one_more_fits(lines, line, style.width, char_width)
   later_lines_read_back(
     lines + [line],
     parts_of(lines),
@@ -149,6 +165,7 @@ proof fn marker_reads_back(lines: [List<Int>], next: Part, text: [Int], count: I
   spec line = marks_for(next.depth) + next.kept + text
   spec open = Part { ..next, words: next.words[..count] }
   claim adds_part(lines, [line], open)
+  claim has_one_piece(line) == is_one_piece(open.words[1..])
 
   words_read_back(next.depth, next.kept, text, open.words)
   prove part_of(next.depth, next.kept + text, above) == open
@@ -172,6 +189,9 @@ proof fn item_reads_back(
 ) {
   require next.kind is :item, next.can_follow(kind_above(parts_of(lines), next.depth))
   claim adds_part(lines, next.lines(style, char_width), next)
+  claim if all_fit(lines, style.width, char_width) {
+    all_fit(lines + next.lines(style, char_width), style.width, char_width)
+  }
 
   prove next.words.size > 0 and fill_rules.are_words(next.words) and next.depth >= 0
   prove next.kept.all(is_gap_code) and not next.kept.has('\n')
@@ -184,6 +204,7 @@ proof fn item_reads_back(
     marker_reads_back(lines, next, marker, 1)
     prove next.lines(style, char_width) == [start + marker]
     prove next.words[..1] == next.words
+    one_more_fits(lines, start + marker, style.width, char_width)
   } else {
     first = start + marker + [Int(' ')]
     indent = next.kept + spaces(marker.size + 1)
@@ -196,6 +217,8 @@ proof fn item_reads_back(
     prove open.words == [marker] + words[..count]
     marker_reads_back(lines, next, marker + [Int(' ')] + text, count + 1)
     prove line == start + (marker + [Int(' ')] + text)
+    prove open.words[1..] == words[..count]
+    one_more_fits(lines, line, style.width, char_width)
     fill_rules.spaces_are_gaps(marker.size + 1, char_width)
     later_lines_read_back(
       lines + [line],
@@ -226,6 +249,9 @@ proof fn kept_line_reads_back(
   require next.kind is :blank | :signature | :code, next.can_follow(above)
 
   claim adds_part(lines, next.lines(style, char_width), next)
+  claim if all_fit(lines, style.width, char_width) {
+    all_fit(lines + next.lines(style, char_width), style.width, char_width)
+  }
 
   prove next.depth >= 0
     and not has_mark(next.kept)
@@ -239,6 +265,7 @@ proof fn kept_line_reads_back(
   prove next.lines(style, char_width) == [line]
   prove with_line(parts_of(lines), line) == parts_of(lines) + [next]
   one_more_line(lines, line)
+  one_more_fits(lines, line, style.width, char_width)
 }
 
 pub proof fn parts_read_back(parts: [Part], style: Style, char_width: fn(Char) -> Width) {
@@ -248,6 +275,7 @@ pub proof fn parts_read_back(parts: [Part], style: Style, char_width: fn(Char) -
   spec lines = written(parts, style, char_width)
   claim parts_of(lines) == parts
   claim every line in lines { is_whole_line(line) }
+  claim all_fit(lines, style.width, char_width)
 
   if parts.size > 0 {
     front = parts[..parts.size - 1]
@@ -264,17 +292,13 @@ pub proof fn parts_read_back(parts: [Part], style: Style, char_width: fn(Char) -
   }
 }
 
-pub proof fn words_come_out(
-  text: [u8],
-  as_reply: Bool,
-  style: Style,
-  char_width: fn(Char) -> Width,
-) {
+pub proof fn rules_hold(text: [u8], as_reply: Bool, style: Style, char_width: fn(Char) -> Width) {
   require is_utf8(text)
 
   spec lines = written(parts_to_write(text, as_reply), style, char_width)
   claim words_at_depth(lines) == quoted_words(words_at_depth(lines_in(text)), as_reply)
   claim every line in lines { is_whole_line(line) }
+  claim all_fit(lines, style.width, char_width)
 
   parts_have_the_words(text, as_reply)
   parts_read_back(parts_to_write(text, as_reply), style, char_width)
