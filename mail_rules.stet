@@ -1,6 +1,6 @@
 // Says how a mail is read and written. It's only for the claims. A line is its code points here.
 
-part proofs/mail_text, proofs/mail_parts, proofs/mail_round_trip
+part proofs/mail_text, proofs/mail_parts, proofs/mail_round_trip, proofs/mail_again
 
 import ./fill_rules { Style, is_one_piece }
 import ./mail { Kind }

@@ -1,9 +1,11 @@
 // This file is only here for its proofs, and the package's users can't import it.
 
+import ./fill_rules { Style }
+import ./mail_rules
 import ./margin_rules { bare_text }
 import ./reflow { Layout, Width }
 import ./rules
-import ./terms { paragraphs_in }
+import ./terms { codes_by_line, paragraphs_in }
 
 // How a caller makes one text of some lines.
 pub data Endings { has_carriage_return: Bool, ends_last_line: Bool }
@@ -92,6 +94,34 @@ fn only_paragraphs_matter(
   a_lines == b_lines
 }
 
+// Refilling a refilled mail or a reply with the same settings, and without quoting it again,
+// changes nothing.
+fn refilling_a_mail_changes_nothing(
+  text: Str,
+  width: Width,
+  justify: Bool,
+  as_reply: Bool,
+  endings: Endings,
+  char_width: pure fn(Char) -> Width,
+) -> Bool {
+  claim result
+
+  lines = reflow.refill_mail(text, width, char_width, justify, as_reply)
+  again = reflow.refill_mail(text_of(lines, endings), width, char_width, justify)
+  proof mail_rules.mail_has_the_same_parts(
+    lines,
+    endings.between(),
+    endings.last(),
+    text,
+    as_reply,
+    Style { width, justify },
+    char_width,
+  )
+  prove codes_by_line(again) == codes_by_line(lines)
+  proof terms.same_codes_same_lines(again, lines)
+  again == lines
+}
+
 fn Endings.between(self) -> Str {
   if @has_carriage_return { "\r\n" } else { "\n" }
 }
@@ -127,5 +157,6 @@ pub fn in_any_font(
   _ = refilling_is_like_wrapping(
     text, layout, width, justify, endings, old_font.char_width, font.char_width,
   )
+  _ = refilling_a_mail_changes_nothing(text, width, justify, as_reply, endings, font.char_width)
   _ = only_paragraphs_matter(text, other_text, layout, font.char_width)
 }

@@ -60,3 +60,15 @@ pub proof fn ascii_is_its_bytes(text: [u8]) {
     ascii_is_its_bytes(text[utf8_width(text[0])..])
   }
 }
+
+pub proof fn same_codes_same_lines(a: [List<u8>], b: [List<u8>]) {
+  require every line in a { is_utf8(line) }, every line in b { is_utf8(line) }
+  require codes_by_line(a) == codes_by_line(b)
+  claim a == b
+
+  prove a.size == b.size
+  prove every at in 0..a.size { a[at] == b[at] } by {
+    prove utf8_chars(a[at]) == codes_by_line(a)[at] and utf8_chars(b[at]) == codes_by_line(b)[at]
+    utf8_back(a[at], b[at])
+  }
+}

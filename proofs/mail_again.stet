@@ -1,0 +1,99 @@
+// Shows that the lines of a refilled mail, joined into a text, have the parts that were written.
+
+part of mail_rules
+
+spec fn is_ending(ending: [u8]) -> Bool { ending == ['\n'] or ending == ['\r', '\n'] }
+
+spec fn are_whole(lines: [List<u8>]) -> Bool {
+  every line in lines {
+    not line.has('\n') and (line.size == 0 or line[line.size - 1] != '\r')
+  }
+}
+
+proof fn line_is_whole(line: [u8]) {
+  require is_utf8(line), is_whole_line(utf8_chars(line))
+  claim not line.has('\n') and (line.size == 0 or line[line.size - 1] != '\r')
+
+  terms.ascii_is_a_character(line, '\n')
+  if line.size > 0 and line[line.size - 1] == '\r' {
+    utf8_chars_cut(line, line.size - 1)
+    prove line[line.size - 1..] == ['\r']
+  }
+}
+
+proof fn line_is_cut_off(line: [u8], ending: [u8], rest: [u8]) {
+  require are_whole([line]), is_ending(ending)
+  claim (line + ending + rest).line_list() == [line] + rest.line_list()
+
+  text = line + ending + rest
+  end = line.size + ending.size - 1
+  skip_to_is(text, 0, '\n', end)
+  prove text[..line.size] == line and text[end + 1..] == rest
+}
+
+proof fn joined_lines_are_cut_apart(lines: [List<u8>], ending: [u8], last_ending: [u8]) {
+  require lines.size > 0, lines[lines.size - 1].size > 0, are_whole(lines)
+  require is_ending(ending), last_ending == ending or last_ending == []
+  decreases lines.size
+  claim (lines.join(ending) + last_ending).line_list() == lines
+
+  if lines.size > 1 {
+    joined_lines_are_cut_apart(lines[1..], ending, last_ending)
+    prove lines.join(ending) == lines[0] + ending + lines[1..].join(ending)
+    line_is_cut_off(lines[0], ending, lines[1..].join(ending) + last_ending)
+  } else if last_ending != [] {
+    line_is_cut_off(lines[0], ending, [])
+  }
+}
+
+proof fn empty_line_is_a_blank_end(lines: [List<Int>]) {
+  require lines.size > 0, lines[lines.size - 1] == []
+  claim has_blank_end(parts_of(lines))
+
+  front = parts_of(lines[..lines.size - 1])
+  prove depth_of([]) == 0 and text_of([]) == [] and words_in([]) == []
+  next = part_of(0, [], kind_above(front, 0))
+  prove next.kind is :blank | :signature and next.kept == [] and next.words == []
+  prove with_line(front, []) == front + [next]
+}
+
+// The lines may end with LF or CR LF, and the last one needn't have an ending.
+pub proof fn mail_has_the_same_parts(
+  lines: [List<u8>],
+  ending: [u8],
+  last_ending: [u8],
+  text: [u8],
+  as_reply: Bool,
+  style: Style,
+  char_width: fn(Char) -> Width,
+) {
+  spec parts = parts_to_write(text, as_reply)
+
+  require is_utf8(text), every line in lines { is_utf8(line) }
+  require codes_by_line(lines) == written(parts, style, char_width)
+  require ending == ['\n'] or ending == ['\r', '\n'], last_ending == ending or last_ending == []
+
+  claim parts_to_write(lines.join(ending) + last_ending, false) == parts
+
+  joined = lines.join(ending) + last_ending
+  codes = codes_by_line(lines)
+  parts_have_the_words(text, as_reply)
+  parts_read_back(parts, style, char_width)
+  if lines.size > 0 {
+    prove every at in 0..lines.size { are_whole([lines[at]]) } by {
+      prove is_whole_line(codes[at])
+      line_is_whole(lines[at])
+    }
+
+    if lines[lines.size - 1].size == 0 { empty_line_is_a_blank_end(codes) }
+    joined_lines_are_cut_apart(lines, ending, last_ending)
+  } else if last_ending != [] {
+    line_is_cut_off([], ending, [])
+    prove lines_in(joined) == [[]]
+    empty_line_is_a_blank_end([[]])
+    prove parts_of([[]]).size == 1
+  }
+
+  prove without_blank_end(parts_of(lines_in(joined))) == parts
+  prove parts.map(each => each.quoted(false)) == parts
+}
