@@ -197,23 +197,20 @@ fn plan_line(
 
   if taken == words.size { return (taken, 0) }
 
+  // No width is negative, so once one word hasn't fitted, no longer line does.
   spec most = taken
   prove every more in most + 1..=words.size {
     margin_width + span(words[..more], space_width) > width
-  } by {
-    span_grows(words, most + 1, more, space_width)
   }
 
   // The next line takes all of the piece that's given back, so no word is given back twice.
   while keeps_ties and is_tied(words[taken].text) {
-    invariant 1 <= taken <= most and (keeps_ties or taken == most)
     invariant used == margin_width + span(words[..taken], space_width)
     invariant 0 <= used <= 1 << 121 and (taken == 1 or used <= width)
     invariant every later in taken + 1..=most { not can_break(codes_of(words), later) }
     decreases taken
 
     if taken == 1 { return (first_piece_size(words), 0) }
-    proof span_grows(words, taken - 1, taken, space_width)
     taken -= 1
     used -= space_width + words[taken].width
   }
@@ -230,11 +227,7 @@ fn first_piece_size(words: [Word]) -> Size {
   claim result == piece_size(codes_of(words))
 
   var size = 1
-  while size < words.size and is_tied(words[size].text) {
-    invariant 1 <= size <= piece_size(codes_of(words))
-
-    size += 1
-  }
+  while size < words.size and is_tied(words[size].text) { size += 1 }
 
   size
 }

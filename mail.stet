@@ -49,7 +49,6 @@ pub fn read(text: Str, char_width: pure fn(Char) -> Width) -> List<Block> {
   spec var done = List<List<Int>>()
   while not rest.is_empty() {
     invariant done + lines_in(rest) == lines_in(text) and as_parts(blocks) == parts_of(done)
-    invariant every block in blocks { block.is_measured(char_width) }
     decreases rest.size
 
     (line, after) = cut_line(rest)
@@ -60,7 +59,6 @@ pub fn read(text: Str, char_width: pure fn(Char) -> Width) -> List<Block> {
 
   while blocks.last() is some(last) and last.depth == 0 and last.is_blank() {
     invariant without_blank_end(as_parts(blocks)) == without_blank_end(parts_of(lines_in(text)))
-    invariant every block in blocks { block.is_measured(char_width) }
     decreases blocks.size
 
     _ = blocks.pop()
@@ -96,7 +94,6 @@ fn add_line(edit blocks: List<Block>, line: Str, char_width: pure fn(Char) -> Wi
   above: Kind = if blocks.last() is some(last) and last.depth == depth { last.kind } else { :blank }
   block = Block.of(depth, text, above, char_width)
   spec before = as_parts(blocks)
-  prove above == mail_rules.kind_above(before, depth)
   if block.kind is :prose and above is :item | :prose {
     spec end = before.size - 1
     spec longer = Part { ..before[end], words: before[end].words + block.part().words }
@@ -152,9 +149,7 @@ fn cut_marks(line: Str) -> (Size, Str) {
 
   var depth = 0, text = line
   while after_mark(text) is some(rest) {
-    invariant 0 <= depth <= line.size - text.size
     invariant depth + depth_of(utf8_chars(text)) == depth_of(utf8_chars(line))
-    invariant text_of(utf8_chars(text)) == text_of(utf8_chars(line))
     decreases text.size
 
     depth += 1
@@ -162,7 +157,6 @@ fn cut_marks(line: Str) -> (Size, Str) {
   }
 
   proof terms.ascii_is_a_character(line, '\n')
-  proof terms.ascii_is_a_character(text, '\n')
   (depth, text)
 }
 
@@ -172,7 +166,6 @@ fn after_mark(text: Str) -> Str? {
   claim if result is some(rest) { utf8_chars(rest) == after_first_mark(utf8_chars(text)) }
 
   (indent, unindented) = cut_run(text, of_gaps: true)
-  proof mail_rules.indent_is(utf8_chars(indent), utf8_chars(unindented))
   if not is_shallow(indent) { return none }
   rest = try unindented.strip_prefix(">")
   prove utf8_chars(unindented) == [Int('>')] + utf8_chars(rest)
@@ -182,7 +175,6 @@ fn after_mark(text: Str) -> Str? {
 fn is_shallow(indent: Str) -> Bool {
   claim result == is_shallow_indent(utf8_chars(indent))
 
-  proof terms.ascii_is_its_bytes(indent)
   indent is "" | " " | "  " | "   "
 }
 

@@ -117,7 +117,6 @@ fn refilling_a_mail_changes_nothing(
     Style { width, justify },
     char_width,
   )
-  prove codes_by_line(again) == codes_by_line(lines)
   proof terms.same_codes_same_lines(again, lines)
   again == lines
 }

@@ -33,7 +33,6 @@ pub fn is_gap(c: Char) -> Bool {
 pub fn is_marker(word: Str) -> Bool {
   claim result == is_marker_word(utf8_chars(word))
 
-  proof terms.ascii_is_its_bytes(word)
   if word is "-" | "*" | "+" { return true }
   2 <= word.size <= 4
     and word.bytes[word.size - 1] is '.' | ')'

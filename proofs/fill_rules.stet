@@ -25,12 +25,6 @@ pub proof fn spaces_are_gaps(count: Int, char_width: fn(Char) -> Width) {
   if count > 0 { spaces_are_gaps(count - 1, char_width) }
 }
 
-proof fn last_gap_leaves_enough(space_count: Int, gaps: Int) {
-  require 0 < gaps <= space_count
-  claim space_count / gaps >= 1 and space_count - space_count / gaps >= gaps - 1
-  claim if gaps == 1 { space_count / gaps == space_count }
-}
-
 proof fn spread_reads_back(words: [List<Int>], space_count: Int, char_width: fn(Char) -> Width) {
   require words.size > 0, are_words(words)
   require space_count >= words.size - 1, words.size > 1 or space_count == 0
@@ -46,15 +40,9 @@ proof fn spread_reads_back(words: [List<Int>], space_count: Int, char_width: fn(
   if gaps > 0 {
     last_gap = space_count / gaps
     front = spread(words[..gaps], space_count - last_gap)
-    last_gap_leaves_enough(space_count, gaps)
     spread_reads_back(words[..gaps], space_count - last_gap, char_width)
     spaces_are_gaps(last_gap, char_width)
     terms.words_around_gap(front, spaces(last_gap), words[gaps])
-    prove text == front + spaces(last_gap) + words[gaps]
-    prove width_of(text, char_width)
-      == width_of(front, char_width)
-        + last_gap * char_width(' ')
-        + width_of(words[gaps], char_width)
   }
 }
 
@@ -85,14 +73,6 @@ pub proof fn first_line_reads_back(
   room = style.width - width_of(margin, char_width)
   spare = room - unpadded_width(words[..count], char_width)
   padding = padding_for(count, style.justify and count < words.size, spare, char_width(' '))
-  text = spread(words[..count], count - 1 + padding)
-  prove count == line_size(words, words.size, room, char_width) and line == margin + text
   line_size_fits(words, words.size, room, char_width)
   spread_reads_back(words[..count], count - 1 + padding, char_width)
-  if spare >= 0 {
-    prove padding * char_width(' ') <= spare
-    prove width_of(text, char_width) <= room
-  } else {
-    prove every at in 1..count { is_tied_word(words[at]) } by { prove not can_break(words, at) }
-  }
 }

@@ -99,20 +99,10 @@ proof fn line_reads_back(
   spaced_is_spread(words, words.size - 1, padding, char_width)
 }
 
-proof fn span_grows(words: [Word], count: Int, more: Int, space_width: Int) {
-  require 0 < count <= more <= words.size, space_width >= 0
-  decreases more
-  claim 0 <= span(words[..count], space_width) <= span(words[..more], space_width)
-
-  if more > count { span_grows(words, count, more - 1, space_width) }
-}
-
 proof fn span_is_measured(words: [Word], count: Int, char_width: fn(Char) -> Width) {
   require are_measured(words, char_width), 0 <= count <= words.size
   claim span(words[..count], char_width(' '))
     == unpadded_width(codes_of(words)[..count], char_width)
-
-  prove codes_of(words)[..count] == codes_of(words[..count])
 }
 
 proof fn longest_line_is_chosen(
@@ -127,7 +117,6 @@ proof fn longest_line_is_chosen(
   decreases limit
   claim line_size(codes_of(words), limit, room, char_width) == count
 
-  span_is_measured(words, limit, char_width)
   if limit > count or (limit > 0 and count == piece_size(codes_of(words))) {
     longest_line_is_chosen(words, count, limit - 1, room, char_width)
   }
@@ -161,8 +150,5 @@ proof fn is_first_line(
   longest_line_is_chosen(words, count, words.size, room, char_width)
   span_is_measured(words, count, char_width)
   spaced_is_spread(words[..count], count - 1, padding, char_width)
-  prove shares(padding, count - 1, count - 1) == padding
   prove codes_of(words)[..count] == codes_of(words[..count])
-  prove utf8_chars(line)
-    == utf8_chars(margin) + spread(codes_of(words)[..count], count - 1 + padding)
 }

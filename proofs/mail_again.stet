@@ -13,12 +13,6 @@ spec fn are_whole(lines: [List<u8>]) -> Bool {
 proof fn line_is_whole(line: [u8]) {
   require is_utf8(line), is_whole_line(utf8_chars(line))
   claim not line.has('\n') and (line.size == 0 or line[line.size - 1] != '\r')
-
-  terms.ascii_is_a_character(line, '\n')
-  if line.size > 0 and line[line.size - 1] == '\r' {
-    utf8_chars_cut(line, line.size - 1)
-    prove line[line.size - 1..] == ['\r']
-  }
 }
 
 proof fn line_is_cut_off(line: [u8], ending: [u8], rest: [u8]) {
@@ -28,7 +22,6 @@ proof fn line_is_cut_off(line: [u8], ending: [u8], rest: [u8]) {
   text = line + ending + rest
   end = line.size + ending.size - 1
   skip_to_is(text, 0, '\n', end)
-  prove text[..line.size] == line and text[end + 1..] == rest
 }
 
 proof fn joined_lines_are_cut_apart(lines: [List<u8>], ending: [u8], last_ending: [u8]) {
@@ -39,22 +32,13 @@ proof fn joined_lines_are_cut_apart(lines: [List<u8>], ending: [u8], last_ending
 
   if lines.size > 1 {
     joined_lines_are_cut_apart(lines[1..], ending, last_ending)
-    prove lines.join(ending) == lines[0] + ending + lines[1..].join(ending)
     line_is_cut_off(lines[0], ending, lines[1..].join(ending) + last_ending)
-  } else if last_ending != [] {
-    line_is_cut_off(lines[0], ending, [])
   }
 }
 
 proof fn empty_line_is_a_blank_end(lines: [List<Int>]) {
   require lines.size > 0, lines[lines.size - 1] == []
   claim has_blank_end(parts_of(lines))
-
-  front = parts_of(lines[..lines.size - 1])
-  prove depth_of([]) == 0 and text_of([]) == [] and words_in([]) == []
-  next = part_of(0, [], kind_above(front, 0))
-  prove next.kind is :blank | :signature and next.kept == [] and next.words == []
-  prove with_line(front, []) == front + [next]
 }
 
 // The lines may end with LF or CR LF, and the last one needn't have an ending.

@@ -38,14 +38,7 @@ proof fn words_are_words(text: [Int]) {
   decreases text.size
   claim fill_rules.are_words(words_in(text))
 
-  if text.find_where(is_gap_code) is some(end) {
-    words_are_words(text[end + 1..])
-    terms.words_around_gap(text[..end], [text[end]], text[end + 1..])
-    prove text == text[..end] + [text[end]] + text[end + 1..]
-    if end > 0 { terms.words_of_one(text[..end]) }
-  } else if text.size > 0 {
-    terms.words_of_one(text)
-  }
+  if text.find_where(is_gap_code) is some(end) { words_are_words(text[end + 1..]) }
 }
 
 proof fn first_word_follows_indent(text: [Int]) {
@@ -56,12 +49,6 @@ proof fn first_word_follows_indent(text: [Int]) {
   claim words_in(text)[0].size > 0 and words_in(text)[0][0] == text[at]
 
   terms.words_after_gap(text[..at], text[at..])
-  prove text == text[..at] + text[at..]
-  prove at < text.size
-  rest = text[at..]
-  end = rest.find_where(is_gap_code) else rest.size
-  first_word_is([], rest[..end], rest[end..])
-  prove rest == rest[..end] + rest[end..]
 }
 
 proof fn trimming_keeps_the_rest(text: [Int]) {
@@ -71,8 +58,6 @@ proof fn trimming_keeps_the_rest(text: [Int]) {
   claim has_mark(text) or not has_mark(kept)
 
   terms.words_around_gap(kept, text[kept.size..], [])
-  prove text == kept + text[kept.size..]
-  find_join(kept, text[kept.size..], code => not is_gap_code(code))
 }
 
 proof fn part_can_follow(depth: Int, text: [Int], above: Kind) {
@@ -89,14 +74,9 @@ proof fn part_can_follow(depth: Int, text: [Int], above: Kind) {
   words_are_words(text)
   trimming_keeps_the_rest(text)
   blank_is_trimmed_away(text)
-  if words_in(text).size > 0 {
-    first_word_follows_indent(text)
-    terms.words_after_gap(indent_of(text), [])
-  }
+  if words_in(text).size > 0 { first_word_follows_indent(text) }
 
-  prove next.kind is :prose and above is :item | :prose or next.can_follow(above) by {
-    cases next.kind
-  }
+  prove next.kind is :prose and above is :item | :prose or next.can_follow(above)
 }
 
 proof fn line_keeps_order(parts: [Part], line: [Int]) {
@@ -112,10 +92,8 @@ proof fn line_keeps_order(parts: [Part], line: [Int]) {
     front = parts[..parts.size - 1]
     last = parts[parts.size - 1]
     longer = Part { ..last, words: last.words + next.words }
-    prove with_line(parts, line) == front + [longer]
     prove last.can_follow(kind_above(front, last.depth))
     prove longer.can_follow(kind_above(front, last.depth))
-    terms.words_after_gap(last.kept, [])
     prove words_in(last.kept) == [] and next.words == words_in(text_of(line))
     prove words_of_parts(parts) == words_of_parts(front) + at_depth(last.depth, last.words)
     prove words_of_parts(front + [longer])
@@ -149,9 +127,6 @@ proof fn blank_end_has_no_words(parts: [Part]) {
 proof fn quoted_part_can_follow(each: Part, above: Kind, as_reply: Bool) {
   require each.can_follow(above)
   claim each.depth >= 0 and each.quoted(as_reply).can_follow(above)
-
-  prove part_of(each.quoted(as_reply).depth, each.kept, above)
-    == part_of(each.depth, each.kept, above).quoted(as_reply)
 }
 
 proof fn quoting_keeps_order(parts: [Part], as_reply: Bool) {
@@ -167,8 +142,6 @@ proof fn quoting_keeps_order(parts: [Part], as_reply: Bool) {
     above = kind_above(parts[..last], parts[last].depth)
     quoting_keeps_order(parts[..last], as_reply)
     quoted_part_can_follow(parts[last], above, as_reply)
-    prove quoted[..last] == parts[..last].map(each => each.quoted(as_reply))
-    prove kind_above(quoted[..last], quoted[last].depth) == above
     words = parts[last].words + words_in(parts[last].kept)
     prove at_depth(quoted[last].depth, words)
       == quoted_words(at_depth(parts[last].depth, words), as_reply)
@@ -183,12 +156,8 @@ proof fn lines_have_no_feed(text: [u8]) {
   if text.size > 0 {
     end = text.find_or_end('\n')
     first = text.line_list()[0]
-    utf8_chars_cut(text, first.size)
     terms.ascii_is_a_character(first, '\n')
-    if end < text.size {
-      utf8_chars_cut(text, end + 1)
-      lines_have_no_feed(text[end + 1..])
-    }
+    if end < text.size { lines_have_no_feed(text[end + 1..]) }
   }
 }
 

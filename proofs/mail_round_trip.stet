@@ -11,11 +11,7 @@ proof fn marks_read_back(depth: Int, text: [Int]) {
   claim depth_of(line) == depth and text_of(line) == text
   claim not marks_for(depth).has('\n')
 
-  if depth > 0 {
-    indent_is([], line)
-    prove has_mark(line) and after_first_mark(line) == marks_for(depth - 1) + text
-    marks_read_back(depth - 1, text)
-  }
+  if depth > 0 { marks_read_back(depth - 1, text) }
 }
 
 proof fn bare_marks_read_back(depth: Int) {
@@ -26,14 +22,7 @@ proof fn bare_marks_read_back(depth: Int) {
   claim depth_of(line) == depth and text_of(line) == []
   claim not line.has('\n') and line[line.size - 1] == '>'
 
-  indent_is([], line)
-  prove has_mark(line) and not has_mark([])
-  if depth > 1 {
-    prove after_first_mark(line) == marks_for(depth - 1)[..2 * depth - 3]
-    bare_marks_read_back(depth - 1)
-  } else {
-    prove after_first_mark(line) == []
-  }
+  if depth > 1 { bare_marks_read_back(depth - 1) }
 }
 
 // A line of words only has the marks that it was given, unless its first word begins with one.
@@ -46,13 +35,8 @@ proof fn words_read_back(depth: Int, indent: [Int], text: [Int], words: [List<In
   claim words_in(indent + text) == words and indent_of(indent + text) == indent
   claim not is_dashes(indent + text)
 
-  indent_is(indent, text)
-  indent_is([], text)
   terms.words_after_gap(indent, text)
-  first_word_follows_indent(text)
-  prove text[0] != '>'
   marks_read_back(depth, indent + text)
-  prove line == marks_for(depth) + (indent + text)
 }
 
 proof fn one_more_line(lines: [List<Int>], line: [Int]) {
@@ -130,7 +114,6 @@ proof fn paragraph_reads_back(
   }
 
   marks = marks_for(next.depth)
-  prove next.words.size > 0 and fill_rules.are_words(next.words) and next.depth >= 0
   (line, count) = style.first_line(next.words, marks, char_width)
   text = line[marks.size..]
   open = Part { ..next, words: next.words[..count] }
@@ -138,7 +121,6 @@ proof fn paragraph_reads_back(
   words_read_back(next.depth, [], text, open.words)
   prove part_of(next.depth, text, above) == open
   prove with_line(parts_of(lines), line) == parts_of(lines) + [open]
-  one_more_line(lines, line)
   one_more_fits(lines, line, style.width, char_width)
   later_lines_read_back(
     lines + [line],
@@ -168,17 +150,12 @@ proof fn marker_reads_back(lines: [List<Int>], next: Part, text: [Int], count: I
   claim has_one_piece(line) == is_one_piece(open.words[1..])
 
   words_read_back(next.depth, next.kept, text, open.words)
-  prove part_of(next.depth, next.kept + text, above) == open
   prove with_line(parts_of(lines), line) == parts_of(lines) + [open]
-  one_more_line(lines, line)
 }
 
 proof fn marker_comes_first(marker: [Int], text: [Int], words: [List<Int>]) {
   require terms.is_word(marker), fill_rules.is_text_of(text, words)
   claim fill_rules.is_text_of(marker + [Int(' ')] + text, [marker] + words)
-
-  terms.words_of_one(marker)
-  terms.words_around_gap(marker, [' '], text)
 }
 
 proof fn item_reads_back(
@@ -200,11 +177,7 @@ proof fn item_reads_back(
   marker = next.words[0]
   words = next.words[1..]
   if words.size == 0 {
-    terms.words_of_one(marker)
     marker_reads_back(lines, next, marker, 1)
-    prove next.lines(style, char_width) == [start + marker]
-    prove next.words[..1] == next.words
-    one_more_fits(lines, start + marker, style.width, char_width)
   } else {
     first = start + marker + [Int(' ')]
     indent = next.kept + spaces(marker.size + 1)
@@ -214,11 +187,8 @@ proof fn item_reads_back(
     open = Part { ..next, words: next.words[..count + 1] }
     fill_rules.first_line_reads_back(style, words, first, char_width)
     marker_comes_first(marker, text, words[..count])
-    prove open.words == [marker] + words[..count]
     marker_reads_back(lines, next, marker + [Int(' ')] + text, count + 1)
     prove line == start + (marker + [Int(' ')] + text)
-    prove open.words[1..] == words[..count]
-    one_more_fits(lines, line, style.width, char_width)
     fill_rules.spaces_are_gaps(marker.size + 1, char_width)
     later_lines_read_back(
       lines + [line],
@@ -229,12 +199,7 @@ proof fn item_reads_back(
       style,
       char_width,
     )
-    rest = style.filled(words[count..], hanging, hanging, char_width)
-    prove hanging == start + spaces(marker.size + 1)
     prove next.lines(style, char_width) == style.filled(words, first, hanging, char_width)
-    prove next.lines(style, char_width) == [line] + rest
-    prove lines + ([line] + rest) == lines + [line] + rest
-    prove open.words + words[count..] == next.words
   }
 }
 
@@ -253,19 +218,8 @@ proof fn kept_line_reads_back(
     all_fit(lines + next.lines(style, char_width), style.width, char_width)
   }
 
-  prove next.depth >= 0
-    and not has_mark(next.kept)
-    and part_of(next.depth, next.kept, above) == next
-  marks = marks_for(next.depth)
   is_bare = next.kept.size == 0 and next.depth > 0
-  line = if is_bare { marks[..marks.size - 1] } else { marks + next.kept }
   if is_bare { bare_marks_read_back(next.depth) } else { marks_read_back(next.depth, next.kept) }
-  prove depth_of(line) == next.depth and text_of(line) == next.kept
-  prove is_whole_line(line)
-  prove next.lines(style, char_width) == [line]
-  prove with_line(parts_of(lines), line) == parts_of(lines) + [next]
-  one_more_line(lines, line)
-  one_more_fits(lines, line, style.width, char_width)
 }
 
 pub proof fn parts_read_back(parts: [Part], style: Style, char_width: fn(Char) -> Width) {
@@ -287,8 +241,6 @@ pub proof fn parts_read_back(parts: [Part], style: Style, char_width: fn(Char) -
       :item => item_reads_back(before, next, style, char_width)
       :prose => paragraph_reads_back(before, next, style, char_width)
     }
-
-    prove parts == front + [next]
   }
 }
 

@@ -6,10 +6,6 @@ pub proof fn indent_is(indent: [Int], rest: [Int]) {
   require every code in indent { is_gap_code(code) }
   require rest.size == 0 or not is_gap_code(rest[0])
   claim indent_of(indent + rest) == indent
-
-  if rest.size > 0 {
-    find_at(indent + rest, code => not is_gap_code(code), indent.size)
-  }
 }
 
 pub proof fn blank_is_trimmed_away(text: [Int]) {
@@ -29,10 +25,7 @@ pub proof fn first_word_is(indent: [Int], word: [Int], rest: [Int]) {
 
   terms.words_after_gap(indent, word + rest)
   terms.words_of_one(word)
-  if rest.size > 0 {
-    terms.words_around_gap(word, rest[..1], rest[1..])
-    terms.words_after_gap(rest[..1], rest[1..])
-  }
+  if rest.size > 0 { terms.words_around_gap(word, rest[..1], rest[1..]) }
 }
 
 pub proof fn marks_are_repeated(depth: Int) {
@@ -58,9 +51,5 @@ pub proof fn spaces_are_repeated(count: Int) {
   decreases count
   claim utf8_chars(" ".repeat(count)) == spaces(count)
 
-  if count > 0 {
-    spaces_are_repeated(count - 1)
-    repeats_join_(" ", count - 1, 1)
-    prove " ".repeat(1) == " "
-  }
+  if count > 0 { spaces_are_repeated(count - 1) }
 }

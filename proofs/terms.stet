@@ -55,10 +55,7 @@ pub proof fn ascii_is_its_bytes(text: [u8]) {
     codes.size == text.size and every i in 0..text.size { codes[i] == text[i] }
   }
 
-  if text.size > 0 {
-    utf8_rest(text)
-    ascii_is_its_bytes(text[utf8_width(text[0])..])
-  }
+  if text.size > 0 { ascii_is_its_bytes(text[utf8_width(text[0])..]) }
 }
 
 pub proof fn same_codes_same_lines(a: [List<u8>], b: [List<u8>]) {
@@ -66,9 +63,5 @@ pub proof fn same_codes_same_lines(a: [List<u8>], b: [List<u8>]) {
   require codes_by_line(a) == codes_by_line(b)
   claim a == b
 
-  prove a.size == b.size
-  prove every at in 0..a.size { a[at] == b[at] } by {
-    prove utf8_chars(a[at]) == codes_by_line(a)[at] and utf8_chars(b[at]) == codes_by_line(b)[at]
-    utf8_back(a[at], b[at])
-  }
+  prove every at in 0..a.size { a[at] == b[at] } by { utf8_back(a[at], b[at]) }
 }
