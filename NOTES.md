@@ -24,9 +24,9 @@ For every call:
 - A lone CR, a form feed and Unicode's line and paragraph separators are whitespace like any other, and don't end a line or a paragraph. A byte order mark is an ordinary character.
 - If a space has no width, justifying adds none.
 
-For `wrap`, `refill` and `strip_margins`:
-- A run of blank lines becomes one, and those before the first paragraph and after the last are dropped, except by `strip_margins`.
-- A line that lacks the prefix keeps all of its words, even one that looks like an indent. They come out behind the prefix like the rest, so an answer that's typed straight below a quote becomes part of it.
+For `wrap` and `refill`:
+- A run of blank lines becomes one, and those before the first paragraph and after the last are dropped.
+- In refilling, a line that lacks the prefix keeps all of its words, even one that looks like an indent. They come out behind the prefix like the rest, so an answer that's typed straight below a quote becomes part of it.
 - Refilling accepts a prefix or an indent that has lost its trailing whitespace, of any kind that separates words, but not as the start of a longer word. With the prefix `"> "`, the lines `>` and `>\tyes` lose their `>`, and `>yes` keeps it.
 - Refilling only strips the first indent from a paragraph's first line, and the hanging indent from the others. So list items need a blank line between them to stay apart.
 

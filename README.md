@@ -1,6 +1,6 @@
 # reflow
 
-A Stet package that wraps and refills paragraphs, with prefixes, hanging indents and justification. Each line takes as many words as will fit. You supply the function that gives a character's width, in columns, printer dots or any other whole unit.
+A Stet package that wraps and refills paragraphs, with prefixes, hanging indents and justification, and refills whole mails. Each line takes as many words as will fit. You supply the function that gives a character's width, in columns, printer dots or any other whole unit.
 
 Add it to a program with `stet add PATH/TO/THIS/FOLDER local/reflow`, and then:
 
@@ -86,13 +86,13 @@ fn main() {
 
 Words, line endings, filling and justifying are as above.
 
-A line's **marks** are the `>` signs that it begins with. Each may have up to three spaces before it, and takes one space after it. Their number is the line's **depth**, and the rest is its text. Every line comes out behind `> ` once for each depth, or once more in a reply. A change of depth ends any paragraph, item or signature, and adds no blank line.
+A line's **marks** are the `>` signs that it begins with. Each may have up to three spaces before it, and takes one space after it if there is one. Their number is the line's **depth**, and the rest is its text. Every line comes out behind `> ` once for each depth, or once more in a reply. A change of depth ends any paragraph, item or signature, and adds no blank line.
 
 The first of these that fits a line's text decides what it is:
 1. **Blank:** it has no words. It comes out as its marks without the last space, whatever the width, but unquoted ones at the mail's end are dropped. It ends a paragraph or an item, but not a signature.
 2. **Signature:** it's exactly `-- `, or follows such a line with no change of depth. It's kept.
 3. **Code:** it's indented by anything other than zero to three spaces, and the line above isn't part of an item at this depth. It's kept.
-4. **Item:** its first word is a marker, which is `-`, `*`, `+`, or one to three digits and then `.` or `)`. It keeps its indent. The next word shares the marker's line, after one space that's never widened. Later lines hang by the indent, a space for each character of the marker, and one more.
+4. **Item:** its first word is a marker, which is `-`, `*`, `+`, or one to three digits 0-9 and then `.` or `)`. It keeps its indent. The next word shares the marker's line, after one space that's never widened. Later lines hang by the indent, a space for each character of the marker, and one more.
 5. **Prose:** anything else. It continues the item or paragraph on the line above, or else begins a paragraph, which has no indent.
 
 A **kept** line is never joined, wrapped or justified, so it may be too wide. It only loses its trailing whitespace, and `-- ` doesn't lose even that.
@@ -119,13 +119,20 @@ These hold if you join the lines with LF or with CR LF, whether or not you end t
 - Refilling the output of `wrap` or `refill` with the same settings changes nothing.
 - Refilling the output of `wrap` with the same margins, but another width, width function or `justify`, gives the same lines as wrapping the original.
 
-`wrap` and `refill` are also proved to end, and not to panic, as long as your function does the same and memory lasts.
+These hold for `refill_mail`, with any text, width and width function:
+- The lines are just those that the rules under Mail give. Each line of a paragraph or an item takes as many pieces as will fit, and is justified as above.
+- Nobody is given another person's words. Read back as a mail, every word of the result, markers included, is intact, there once, in order, and at the depth it had, or exactly one deeper in a reply.
+- No line is wider than the width, unless it's blank or kept, or holds at most one unbreakable piece behind its marks, indent and marker.
+- No line has an LF in it, or ends with a CR. A lone CR stays if it's inside a kept line or an item's indent.
+- Refilling the result as a mail changes nothing, if you use the same width, width function and `justify`, and don't quote it again. You may join the lines with LF or with CR LF, and needn't end the last one.
 
-The claims are in reflow.stet and proved.stet. They use the definitions in terms.stet, rules.stet and margin_rules.stet, so they only mean as much as those do. No proof can say whether a sender meant `>` as a prefix or as a word.
+`wrap`, `refill` and `refill_mail` are also proved to end, and not to panic, as long as your function does the same and memory lasts.
+
+The claims are in reflow.stet and proved.stet. They use the definitions in terms.stet, rules.stet, margin_rules.stet, fill_rules.stet and mail_rules.stet, so they only mean as much as those do. No proof can say whether a sender meant `>` as a prefix or as a word.
 
 ## What's only tested
-- That the work is linear. test/linear.sh counts the work on eleven awkward kinds of input, and fails if 32 times the input takes over 34 times the work. It does the like for every mix of some shapes of text, long margins, widths and fonts, by the bytes read and written. test/large.stet runs the eleven at 1 to 10 MB, where each takes a fraction of a second.
+- That the work is linear. test/linear.sh counts the work on eleven awkward kinds of input, and fails if 32 times the input takes over 34 times the work. It does the like for every mix of some shapes of text, long margins, widths and fonts, by the bytes read and written. test/large.stet runs the eleven at 1 to 10 MB, where each takes a fraction of a second. test/large_mail.stet has twelve awkward mails, which are counted and run in the same way.
 - That a program can be released without proving anything about its width function. test/importer.sh adds the package to one, and releases it.
-- That the definitions say what this page does. The tests compare wrapping and stripping with plain versions, on generated texts and on mails with trimmed, changed or missing margins.
+- That the definitions say what this page does. The tests compare wrapping and stripping with plain versions, on generated texts and on mails with trimmed, changed or missing margins. They do the same for `refill_mail`, on generated mails with every kind of line.
 
 A `Width` and a `Margin` are checked at run time, where the compiler can't prove that yours are valid.
