@@ -1,7 +1,8 @@
 # Notes
 
 ## Open questions
-- **Should a lone CR stay in a mail's kept line, or before an item's marker?** It does, since it doesn't end a line, and that text is written as it is. So a line from `refill_mail` can have a CR inside it, which one from `wrap` can't. A reader that breaks lines there would show the rest without its quote marks. It could become a space instead.
+- **Should a short line join the line above, even if refilling would then lose its break?** The ticket lets it join, but rule 9 outranks that. At width 30 and limit 12, `Please send it to:\nAnn Lee\nUK` would give `Please send it to: Ann Lee` and `UK`. That first line isn't short, so refilling would join `UK` to it. So here `Ann Lee` begins a new line, which is a second exception to rule 3. The other ways out are to drop its break, which runs the address together, or to give up rule 9 when there's a limit. Rule 9 also overrules the ticket on justifying, and after a lone marker: see the last three rules below.
+- **Should the break after a short line stay if the next word is tied?** It doesn't, since tied words are one piece. In `- a\n    > b`, the `>` would hang by two spaces and become a quote, against rule 8. It could stay in an item that hangs by four spaces or more, but ties are the same in every item.
 
 ## Rules that must always hold
 For `wrap` and `refill`:
@@ -13,11 +14,13 @@ For `wrap` and `refill`:
 6. Refilling the output with the same settings changes nothing.
 7. The work is linear in the text read and written.
 
-For `refill_mail`, rules 4 and 7 hold too, and so does rule 3, with tied words as one piece. So do these:
+For `refill_mail`, rules 4 and 7 hold too. So does rule 3, with tied words as one piece, except where a line ends early to keep a short line's break. So do these:
 
 8. Nobody is given another person's words. Read back as a mail, every word of the result, markers included, is intact, there once, in order, and at the depth it had, or exactly one deeper in a reply.
-9. Refilling the result as a mail, with the same width, width function and justifying, and without quoting it again, changes nothing.
+9. Refilling the result as a mail, with the same width, width function, justifying and limit for short lines, and without quoting it again, changes nothing.
 10. No line is too wide unless it's blank, or holds one unbreakable piece behind its marks, indent and marker. A kept line is one piece.
+11. With a limit of 0, no line is short, so every answer is as it was before there was a limit.
+12. A paragraph that has only short lines, each of which fits the width, comes out line for line.
 
 ## Other rules
 For every call:
@@ -34,3 +37,8 @@ For `refill_mail`:
 - The CR of a CR LF isn't part of a line's text, so `-- ` begins a signature before either ending.
 - A line that holds only tied words is justified like any other, unless it's already too wide.
 - The space after an item's marker is never widened, even if the next word is tied to the marker.
+- A lone CR stays if it's inside a kept line, or before an item's marker.
+- The space after a marker counts toward whether its line is short. A marker that's alone on its line doesn't count toward the next line.
+- A line that comes out short is never justified, even if only wrapping made it so. One that ends with a short line's words, but is full and isn't short itself, is justified like any other.
+- A short line doesn't join the line above if together they wouldn't be short, and the next piece would still fit after them. It begins a new line, and the one above isn't justified.
+- If it can't begin a new line there, because it follows a lone marker or its first word is tied, it joins and loses its break.
