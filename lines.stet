@@ -5,6 +5,7 @@ part proofs/lines
 import ./fill_rules { Style, can_break, line_size, padding_for, piece_size }
 import ./reflow { Layout }
 import ./rules { Frame, body, is_evenly_spaced, padding_of, spaces, spread, unpadded_width }
+import ./short_lines { Passage }
 import ./terms { codes_by_line, is_gap_code, is_word, width_of, words_in }
 import ./words { TextWidth, Width, Word, are_measured, codes_of, is_tied, measure }
 
@@ -18,24 +19,16 @@ fn LineStart.of(text: Str, char_width: pure fn(Char) -> Width) -> LineStart {
   LineStart { text, width: measure(text, char_width) }
 }
 
-pub type Filler {
-  first: LineStart,
-  hanging: LineStart,
-  width: Width,
-  justify: Bool,
-  pub readonly keeps_ties: Bool,  // Never breaks a line before a tied word.
-}
+pub type Filler { first: LineStart, hanging: LineStart, width: Width, justify: Bool }
 
 pub fn Filler.new(layout: Layout, char_width: pure fn(Char) -> Width) -> Filler {
   claim result.frame() == rules.frame_of(layout) and result.is_measured(char_width)
-  claim not result.keeps_ties
 
   Filler {
     first: LineStart.of("{layout.prefix}{layout.first_indent}", char_width),
     hanging: LineStart.of("{layout.prefix}{layout.hanging_indent}", char_width),
     width: layout.width,
     justify: layout.justify,
-    keeps_ties: false,
   }
 }
 
@@ -48,32 +41,18 @@ pub fn Filler.for_mail(
   char_width: pure fn(Char) -> Width,
 ) -> Filler {
   claim result.frame() == Frame { first: first.bytes, hanging: hanging.bytes, width, justify }
-  claim result.is_measured(char_width) and result.keeps_ties
+  claim result.is_measured(char_width)
 
   Filler {
     first: LineStart.of(first, char_width),
     hanging: LineStart.of(hanging, char_width),
     width,
     justify,
-    keeps_ties: true,
   }
 }
 
 pub spec fn Filler.frame(self) -> Frame {
   Frame { first: @first.text.bytes, hanging: @hanging.text.bytes, width: @width, justify: @justify }
-}
-
-pub spec fn Filler.style(self) -> Style { Style { width: @width, justify: @justify } }
-
-// The lines that a mail's words fill, from a paragraph's first line or from a later one.
-pub spec fn Filler.filled(
-  self,
-  words: [Word],
-  is_first: Bool,
-  char_width: fn(Char) -> Width,
-) -> List<List<Int>> {
-  margin = if is_first { @frame().first } else { @frame().hanging }
-  @style().filled(codes_of(words), utf8_chars(margin), utf8_chars(@frame().hanging), char_width)
 }
 
 pub spec fn Filler.is_measured(self, char_width: fn(Char) -> Width) -> Bool {
@@ -85,24 +64,17 @@ pub spec fn Filler.is_measured(self, char_width: fn(Char) -> Width) -> Bool {
 pub fn Filler.fill(self, words: [Word], char_width: pure fn(Char) -> Width) -> List<Text> {
   // As a `proved require`, this would make each importer prove that its function never panics.
   spec is_measured = @is_measured(char_width) and are_measured(words, char_width)
-  claim if is_measured and not @keeps_ties {
+  claim if is_measured {
     @frame().words_on(result) == codes_of(words) and @frame().is_wrapped(result, char_width)
   }
-
-  claim if is_measured and @keeps_ties { codes_by_line(result) == @filled(words, true, char_width) }
 
   var lines = List<Text>(), done = 0
   while done < words.size {
     // `done` is 0 just for the first line, so that's the one with the first indent.
     invariant 0 <= done <= words.size and (done == 0) == lines.is_empty()
-    invariant if is_measured and not @keeps_ties {
+    invariant if is_measured {
       @frame().words_on(lines) == codes_of(words[..done])
         and @frame().is_wrapped_before(lines, codes_at(words, done), char_width)
-    }
-
-    invariant if is_measured and @keeps_ties {
-      codes_by_line(lines) + @filled(words[done..], done == 0, char_width)
-        == @filled(words, true, char_width)
     }
 
     decreases words.size - done
@@ -126,29 +98,55 @@ fn Filler.next_line(
   spec is_measured = @is_measured(char_width) and are_measured(words, char_width)
   spec margin = if is_first { @frame().first } else { @frame().hanging }
   claim 1 <= result.1 <= words.size
-  claim if is_measured and not @keeps_ties {
+  claim if is_measured {
     words_in(body(result.0, margin)) == codes_of(words[..result.1])
       and @frame().is_good_line(result.0, margin, codes_at(words, result.1), char_width)
   }
 
-  claim if is_measured and @keeps_ties {
-    [utf8_chars(result.0)] + @filled(words[result.1..], false, char_width)
-      == @filled(words, is_first, char_width)
-  }
-
   start = if is_first { @first } else { @hanging }
-  (count, padding) = plan_line(words, start.width, @width, char_width(' '), @justify, @keeps_ties)
+  (count, padding) =
+    plan_line(words, start.width, @width, char_width(' '), @justify, keeps_ties: false)
   line = write_line(start.text, words[..count], padding)
   proof if is_measured {
     line_reads_back(line, start.text, words[..count], padding, char_width)
   }
 
-  proof if is_measured and @keeps_ties {
-    is_first_line(line, start.text, words, count, padding, @style(), char_width)
-    prove codes_of(words[count..]) == codes_of(words)[count..]
+  (line, count)
+}
+
+// Returns the lines of a mail's paragraph or item. No line breaks before a tied word.
+pub fn Filler.fill_passage(self, passage: Passage) -> List<Text> {
+  words = passage.words
+  var lines = List<Text>(), done = 0, passed = 0
+  while done < words.size {
+    decreases words.size - done
+
+    while passed < passage.breaks.size and passage.breaks[passed] <= done { passed += 1 }
+
+    start = if done == 0 { @first } else { @hanging }
+    (count, padding) = @plan_passage_line(passage, done, passed, start.width)
+    lines.push(write_line(start.text, words[done..done + count], padding))
+    done += count
   }
 
-  (line, count)
+  lines
+}
+
+// Returns how many words go on the line that begins at the word `start`, and how many spaces to add
+// to its gaps. `passed` counts the sender's breaks that are no later than `start`.
+fn Filler.plan_passage_line(
+  self,
+  passage: Passage,
+  start: Size,
+  passed: Size,
+  margin_width: TextWidth,
+) -> (Size, Padding) {
+  if passage.early_end(start, passed, @width - margin_width) is some(end) {
+    return (end - start, 0)
+  }
+
+  rest = passage.words[start..]
+  plan_line(rest, margin_width, @width, passage.space_width, @justify, keeps_ties: true)
 }
 
 spec fn codes_at(words: [Word], at: Int) -> List<Int>? {

@@ -8,8 +8,9 @@ import ./mail_rules {
 }
 import ./margins { without_trailing_gap }
 import ./rules
+import ./short_lines { Passage }
 import ./terms { codes_by_line, words_in }
-import ./words { Width, Word, are_measured, codes_of, cut_run, first_paragraph, is_marker }
+import ./words { Width, Word, are_measured, codes_of, cut_run, first_paragraph, is_marker, measure }
 
 // A blank line doesn't end a signature, so one that's inside it has the kind `signature`.
 pub type Kind = blank | signature | code | item | prose
@@ -20,7 +21,8 @@ pub data Block {
   kind: Kind,
   kept: Str = "",  // A kept line's text, or the whitespace before an item's marker.
   marker: Str = "",
-  words: List<Word> = [],  // A paragraph's words, or those that follow an item's marker.
+  words: List<Word> = [],   // A paragraph's words, or those that follow an item's marker.
+  breaks: List<Size> = [],  // How many of those come before each of its lines but the first.
 }
 
 pub spec fn Block.part(self) -> Part {
@@ -97,7 +99,9 @@ fn add_line(edit blocks: List<Block>, line: Str, char_width: pure fn(Char) -> Wi
   if block.kind is :prose and above is :item | :prose {
     spec end = before.size - 1
     spec longer = Part { ..before[end], words: before[end].words + block.part().words }
-    blocks[blocks.size - 1].words.append(block.words)
+    edit open = blocks[blocks.size - 1]
+    open.breaks.push(open.words.size)
+    open.words.append(block.words)
     prove blocks[end].part() == longer
     prove as_parts(blocks) == before[..end] + [longer]
   } else {
@@ -184,6 +188,7 @@ pub fn Block.lines(
   char_width: pure fn(Char) -> Width,
   justify: Bool,
   as_reply: Bool,
+  short_limit: Width,
 ) -> List<Text> {
   claim if @is_measured(char_width) {
     codes_by_line(result) == @part().quoted(as_reply).lines(Style { width, justify }, char_width)
@@ -206,8 +211,22 @@ pub fn Block.lines(
       prove utf8_chars(first) == start + utf8_chars(@marker) + [Int(' ')]
       prove utf8_chars(hanging) == start + rules.spaces(@marker.size + 1)
       prove @part().words[1..] == codes_of(@words)
-      Filler.for_mail(first, hanging, width, justify, char_width).fill(@words, char_width)
+      filler = Filler.for_mail(first, hanging, width, justify, char_width)
+      filler.fill_passage(@passage(short_limit, char_width))
     }
-    :prose => Filler.for_mail(marks, marks, width, justify, char_width).fill(@words, char_width)
+    :prose => {
+      filler = Filler.for_mail(marks, marks, width, justify, char_width)
+      filler.fill_passage(@passage(short_limit, char_width))
+    }
+  }
+}
+
+fn Block.passage(self, short_limit: Width, char_width: pure fn(Char) -> Width) -> Passage {
+  Passage {
+    words: @words,
+    breaks: @breaks,
+    marker_width: if @kind is :item { measure(@marker, char_width) } else { none },
+    space_width: char_width(' '),
+    short_limit,
   }
 }

@@ -107,13 +107,15 @@ pub fn strip_margins(text: Str, layout: Layout) -> Text {
 }
 
 // Refills a whole mail, and returns the lines without line endings. Each depth of quoting is filled
-// by itself. With `as_reply`, every line is quoted once more. README.md has the rules.
+// by itself. With `as_reply`, every line is quoted once more. The break after a line stays if its
+// words are narrower than `short_limit`. README.md has the rules.
 pub fn refill_mail(
   text: Str,
   width: Width,
   char_width: pure fn(Char) -> Width,
   justify: Bool = false,
   as_reply: Bool = false,
+  short_limit: Width = 0,
 ) -> List<Text> {
   spec style = Style { width, justify }
   spec parts = parts_to_write(text, as_reply)
@@ -140,7 +142,7 @@ pub fn refill_mail(
       and codes_by_line(lines) == written(parts[..done], style, char_width)
 
     prove parts[done] == block.part().quoted(as_reply)
-    lines.append(block.lines(width, char_width, justify, as_reply))
+    lines.append(block.lines(width, char_width, justify, as_reply, short_limit))
   }
 
   lines
