@@ -146,7 +146,11 @@ fn Filler.plan_passage_line(
   }
 
   rest = passage.words[start..]
-  plan_line(rest, margin_width, @width, passage.space_width, @justify, keeps_ties: true)
+  (count, padding) =
+    plan_line(rest, margin_width, @width, passage.space_width, @justify, keeps_ties: true)
+
+  // A second refill would keep the break after a short line, and take its padding out.
+  (count, if passage.is_short(start, start + count) { 0 } else { padding })
 }
 
 spec fn codes_at(words: [Word], at: Int) -> List<Int>? {
@@ -219,7 +223,7 @@ fn plan_line(
 }
 
 // Counts the first word and those that are tied to it.
-fn first_piece_size(words: [Word]) -> Size {
+pub fn first_piece_size(words: [Word]) -> Size {
   require not words.is_empty()
   claim 1 <= result <= words.size
   claim result == piece_size(codes_of(words))

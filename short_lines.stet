@@ -1,5 +1,7 @@
-// Decides where a mail's line ends early, to keep the break after a short line.
+// Decides where a mail's line ends early, to keep the break after a short line. A second refill
+// only sees which lines came out short, and has to make the same choices from that.
 
+import ./lines { first_piece_size }
 import ./words { TextWidth, Width, Word, is_tied }
 
 // The words of a paragraph or an item, and the lines that they were sent on.
@@ -16,14 +18,28 @@ pub data Passage {
 pub fn Passage.early_end(self, start: Size, passed: Size, room: i128) -> Size? {
   var spare = room + @space_width, end = start
   for line in passed..@breaks.size {
-    spare = try @room_after(@words[end..@breaks[line]], spare)
+    joint = end
     end = @breaks[line]
+    spare = try @room_after(@words[joint..end], spare)
 
     // A tied word can't begin a line, even after a short one, or it might invent a quote.
-    if not is_tied(@words[end].text) and @was_short(line) { return end }
+    if is_tied(@words[end].text) or not @was_short(line) { continue }
+    if room + @space_width - spare <= @short_room(is_first: start == 0) { return end }
+
+    // A second refill would only break here if the line is full. If it isn't, the short line has to
+    // begin a new one.
+    if joint > start and not is_tied(@words[joint].text) {
+      next_piece = @words[end..end + first_piece_size(@words[end..])]
+      return if @room_after(next_piece, spare) is none { none } else { joint }
+    }
   }
 
   none
+}
+
+// Whether a line of the words from `start` to `end` comes out short.
+pub fn Passage.is_short(self, start: Size, end: Size) -> Bool {
+  @room_after(@words[start..end], @short_room(is_first: start == 0)) is not none
 }
 
 // Whether the sender's line with this index was short.

@@ -97,3 +97,35 @@ test "a negative limit is a caller's mistake, like a negative width" {
   sim.allow_panics(1)
   expect tasks.isolated(() => refilled("", width, short_limit)) fails tasks.StopReport { .. }
 }
+
+// In the rest of these, always following the ticket would let a second refill change the mail.
+
+test "a short line begins a new line, if joining the one above would lose its break" {
+  lines: List<Text> = ["Please send it to:", "Ann Lee", "UK"]
+  expect refilled(lines.join("\n"), 30, 12) == lines
+  expect justified(lines.join("\n"), 30, 12) == lines
+}
+
+test "a short line still joins the one above, if the next piece won't fit after it" {
+  expect refilled("Please send it to:\nAnn Lee\nLeeds", 30, 12)
+    == ["Please send it to: Ann Lee", "Leeds"]
+  expect refilled("Please send it to:\nAnn Lee\nUK - EU", 30, 12)
+    == ["Please send it to: Ann Lee", "UK - EU"]
+}
+
+test "a full line that isn't short is justified, even before a kept break" {
+  expect justified("Please send it to:\nAnn Lee\nLeeds", 30, 12)
+    == ["Please  send  it  to:  Ann Lee", "Leeds"]
+}
+
+test "a line that only wrapping made short isn't justified" {
+  expect justified("a b cccccccccccc", 12, 4) == ["a b", "cccccccccccc"]
+  expect justified("- a b cccccccccc", 12, 6) == ["- a b", "  cccccccccc"]
+  expect justified("- a b cccccccccc", 12, 5) == ["- a        b", "  cccccccccc"]
+}
+
+test "a short line loses its break if it has to join a line, and they aren't short together" {
+  expect refilled("-\ntea cup\nand a saucer", 30, 8) == ["- tea cup and a saucer"]
+  expect refilled("- a tea cup\n    > b\nand a saucer", 30, 8) == ["- a tea cup > b and a saucer"]
+  expect refilled("-\ntea cup\nmilk\nsugar", 30, 8) == ["- tea cup", "  milk", "  sugar"]
+}

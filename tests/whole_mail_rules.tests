@@ -66,16 +66,30 @@ fn mail_of(lines: [Line]) -> Text {
 type Small = Int where 0 <= it <= 3
 type LineWidth = Int where 0 <= it <= 30
 
-data Settings { width: LineWidth, letter: Small, space: Small, other: Small, justify: Bool }
+data Settings {
+  width: LineWidth,
+  letter: Small,
+  space: Small,
+  other: Small,
+  justify: Bool,
+  short_limit: LineWidth,
+}
+
+// Most callers give no limit, so every mail is tried without one too.
+fn Settings.with_and_without_limit(self) -> List<Settings> {
+  [self, Settings { ..self, short_limit: 0 }]
+}
 
 fn Settings.char_width(self, c: Char) -> Int {
   if c == 'a' { @letter } else if c == ' ' { @space } else { @other }
 }
 
-fn Settings.fits(self, text: Str) -> Bool { text.char_list().sum(c => @char_width(c)) <= @width }
+fn Settings.measure(self, text: Str) -> Int { text.char_list().sum(c => @char_width(c)) }
+
+fn Settings.fits(self, text: Str) -> Bool { @measure(text) <= @width }
 
 fn Settings.refill(self, text: Str, as_reply: Bool) -> List<Text> {
-  reflow.refill_mail(text, @width, c => @char_width(c), @justify, as_reply)
+  reflow.refill_mail(text, @width, c => @char_width(c), @justify, as_reply, @short_limit)
 }
 
 fn words_of(text: Str) -> List<Text> { text.replace("\u{3000}", " ").words().map(word => "{word}") }
@@ -203,8 +217,9 @@ test "refilling a mail agrees with a plain version" (
   as_reply: Bool,
 ) {
   whole = mail_of(lines)
+  no_limit = Settings { ..settings, short_limit: 0 }
   for mail in [whole[..], whole.trim_suffix("\n")] {
-    expect settings.refill(mail, as_reply) == settings.plain_refill(mail, as_reply)
+    expect no_limit.refill(mail, as_reply) == no_limit.plain_refill(mail, as_reply)
   }
 }
 
@@ -218,8 +233,10 @@ test "nobody is given another person's words" (
   as_reply: Bool,
 ) {
   mail = mail_of(lines)
-  expect words_at_depth(settings.refill(mail, as_reply).join("\n"), 0)
-    == words_at_depth(mail, Int(as_reply))
+  for tried in settings.with_and_without_limit() {
+    expect words_at_depth(tried.refill(mail, as_reply).join("\n"), 0)
+      == words_at_depth(mail, Int(as_reply))
+  }
 }
 
 test "only one unbreakable piece makes a mail's line too wide" (
@@ -227,11 +244,13 @@ test "only one unbreakable piece makes a mail's line too wide" (
   settings: Settings,
   as_reply: Bool,
 ) {
-  refilled = settings.refill(mail_of(lines), as_reply)
-  read = plain_read(refilled.join("\n"))
-  for index, line in refilled {
-    words = read[index].words[Int(read[index].role is :item)..]
-    expect settings.fits(line) or read[index].role is :kept or pieces_of(words).size <= 1
+  for tried in settings.with_and_without_limit() {
+    refilled = tried.refill(mail_of(lines), as_reply)
+    read = plain_read(refilled.join("\n"))
+    for index, line in refilled {
+      words = read[index].words[Int(read[index].role is :item)..]
+      expect tried.fits(line) or read[index].role is :kept or pieces_of(words).size <= 1
+    }
   }
 }
 
@@ -242,10 +261,12 @@ test "refilling the result as a mail changes nothing" (
   as_reply: Bool,
 ) {
   for mail in [mail_of(lines), any_text] {
-    refilled = settings.refill(mail, as_reply)
-    for end in ["\n", "\r\n"] {
-      expect settings.refill(refilled.join(end), as_reply: false) == refilled
-      expect settings.refill(refilled.join(end) + end, as_reply: false) == refilled
+    for tried in settings.with_and_without_limit() {
+      refilled = tried.refill(mail, as_reply)
+      for end in ["\n", "\r\n"] {
+        expect tried.refill(refilled.join(end), as_reply: false) == refilled
+        expect tried.refill(refilled.join(end) + end, as_reply: false) == refilled
+      }
     }
   }
 }
