@@ -159,36 +159,79 @@ fn Settings.plain_justified(self, margin: Str, words: [Text]) -> Text {
   "{margin}{padded.join(" ")}"
 }
 
-// Tries each piece on the end of the line, and measures the whole line again.
-fn Settings.plain_fill(self, first: Str, hanging: Str, words: [Text]) -> List<Text> {
-  var lines = List<Text>(), margin: Text = first, line = List<Text>()
-  for piece in pieces_of(words) {
-    if not line.is_empty() and not @fits("{margin}{(line + piece).join(" ")}") {
-      lines.push(@plain_justified(margin, line))
-      margin = hanging
-      line.clear()
-    }
+fn Settings.is_short(self, words: [Text]) -> Bool { @measure(words.join(" ")) < @short_limit }
 
-    line.extend(piece)
+// `ticket_only` leaves out the exceptions that stop a second refill from changing a mail.
+type Rules = ticket_only | all
+
+// Tries each piece on the end of the line, and measures the whole line again. `sent` has the words
+// of each of the sender's lines, and they begin with `marker` if there is one.
+fn Settings.plain_fill(
+  self,
+  first: Str,
+  hanging: Str,
+  marker: [Text],
+  sent: [List<Text>],
+  rules: Rules,
+) -> List<Text> {
+  words = sent.flat_map(line => line)
+  var short_starts_by_end = Map<Int, Int>(), count = 0
+  for line in sent {
+    if @is_short(line) { short_starts_by_end[count + line.size] = count }
+    count += line.size
   }
 
-  lines + ["{margin}{line.join(" ")}".trim_suffix(" ")]
+  var piece_ends = List<Int>()
+  for piece in pieces_of(words[marker.size..]) {
+    piece_ends.push((piece_ends.last() else marker.size) + piece.size)
+  }
+
+  var lines = List<Text>(), margin: Text = first, start = marker.size, at = 0
+  while at + 1 < piece_ends.size {
+    end = piece_ends[at]
+    line = words[start..end]
+    is_short = @is_short(if lines.is_empty() { words[..end] } else { line })
+    is_full = not @fits("{margin}{words[start..piece_ends[at + 1]].join(" ")}")
+    short_start = short_starts_by_end.get(end)
+    if short_start is not none and (is_short or rules is :ticket_only) {
+      lines.push("{margin}{line.join(" ")}")
+    } else if is_full and is_short and rules is :all {
+      lines.push("{margin}{line.join(" ")}")
+    } else if is_full {
+      lines.push(@plain_justified(margin, line))
+    } else if short_start is some(joint)
+        and joint > start
+        and piece_ends.find(joint) is some(back) {
+      lines.push("{margin}{words[start..joint].join(" ")}")
+      at = back
+    } else {
+      at += 1
+      continue
+    }
+
+    margin = hanging
+    start = piece_ends[at]
+    at += 1
+  }
+
+  lines + ["{margin}{words[start..].join(" ")}".trim_suffix(" ")]
 }
 
-fn Settings.plain_refill(self, mail: Str, as_reply: Bool) -> List<Text> {
+fn Settings.plain_refill(self, mail: Str, as_reply: Bool, rules: Rules = :all) -> List<Text> {
   var read = plain_read(mail), lines = List<Text>(), at = 0
   while read.last() is some(last) and last.role is :blank and last.depth == 0 { _ = read.pop() }
 
   while at < read.size {
     line = read[at]
     marks = "> ".repeat(line.depth + Int(as_reply))
-    var words = copy line.words
+    words = line.words
+    var sent: List<List<Text>> = [words]
     at += 1
     while line.role is :item | :prose
         and read.get(at) is some(next)
         and next.role is :prose
         and next.depth == line.depth {
-      words.extend(next.words)
+      sent.push(next.words)
       at += 1
     }
 
@@ -202,9 +245,9 @@ fn Settings.plain_refill(self, mail: Str, as_reply: Bool) -> List<Text> {
       :item => {
         first = "{marks}{line.indent}{words[0]} "
         hanging = "{marks}{line.indent}{" ".repeat(words[0].size)} "
-        lines.append(@plain_fill(first, hanging, words[1..]))
+        lines.append(@plain_fill(first, hanging, words[..1], sent, rules))
       }
-      :prose => lines.append(@plain_fill(marks, marks, words))
+      :prose => lines.append(@plain_fill(marks, marks, [], sent, rules))
     }
   }
 
@@ -217,9 +260,10 @@ test "refilling a mail agrees with a plain version" (
   as_reply: Bool,
 ) {
   whole = mail_of(lines)
-  no_limit = Settings { ..settings, short_limit: 0 }
   for mail in [whole[..], whole.trim_suffix("\n")] {
-    expect no_limit.refill(mail, as_reply) == no_limit.plain_refill(mail, as_reply)
+    for tried in settings.with_and_without_limit() {
+      expect tried.refill(mail, as_reply) == tried.plain_refill(mail, as_reply)
+    }
   }
 }
 
@@ -269,4 +313,79 @@ test "refilling the result as a mail changes nothing" (
       }
     }
   }
+}
+
+// Those mails seldom have a long paragraph or item. These are just one, and are tried at every
+// limit, since a short line only matters at some.
+table Opening | text: Str {
+  paragraph   | ""
+  item        | "- "
+  long_item   | " 10. "
+  lone_marker | "-\n"
+}
+
+table Token | text: Str {
+  letter    | "a"
+  word      | "bb"
+  long_word | "aabba"
+  with_tie  | "a -"
+  with_mark | "    > b"
+}
+
+type Tokens = List<Token> where 1 <= it.size <= 3
+type Sent = List<Tokens> where it.size <= 8
+
+fn passage_of(opening: Opening, sent: Sent) -> Text {
+  opening.text + sent.map(line => line.map(token => token.text).join(" ")).join("\n")
+}
+
+fn Settings.at_every_limit(self) -> List<Settings> {
+  List.filled_by(16, short_limit => Settings { ..self, short_limit })
+}
+
+test "short lines agree with the plain version, and keep every word at its depth" (
+  opening: Opening,
+  sent: Sent,
+  settings: Settings,
+) {
+  mail = passage_of(opening, sent)
+  for tried in settings.at_every_limit() {
+    refilled = tried.refill(mail, as_reply: false)
+    expect refilled == tried.plain_refill(mail, as_reply: false)
+    expect words_at_depth(refilled.join("\n"), 0) == words_at_depth(mail, 0)
+  }
+}
+
+test "the ticket only gives way where a second refill would change its answer" (
+  opening: Opening,
+  sent: Sent,
+  settings: Settings,
+) {
+  mail = passage_of(opening, sent)
+  for tried in settings.at_every_limit() {
+    refilled = tried.refill(mail, as_reply: false)
+    asked = tried.plain_refill(mail, as_reply: false, :ticket_only)
+    asked_again = tried.plain_refill(asked.join("\n"), as_reply: false, :ticket_only)
+    expect tried.refill(refilled.join("\n"), as_reply: false) == refilled
+    expect refilled == asked or asked_again != asked
+  }
+}
+
+test "a paragraph of short lines that fit comes out line for line" (
+  sent: Sent,
+  settings: Settings,
+) {
+  lines = sent
+    .map(line => words_of(line.map(token => token.text).join(" ")))
+    .map(words => (["b"] + words).join(" "))
+  widest = lines.map(line => settings.measure(line)).max() else 0
+  reply = reflow.refill_mail(
+    lines.join("\n"),
+    settings.measure("> ") + widest + settings.width,
+    c => settings.char_width(c),
+    settings.justify,
+    as_reply: true,
+    short_limit: widest + 1 + settings.short_limit,
+  )
+  expect reply == lines.map(line => "> {line}")
 }
