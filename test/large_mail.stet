@@ -19,6 +19,11 @@ type Case =
   | long_pieces_that_just_dont_fit
   | long_indent_and_one_line
   | long_indent_and_a_few_lines
+  | many_kept_breaks
+  | many_short_lines_that_cant_join
+  | many_short_lines_that_must_join
+  | one_long_line_under_the_limit
+  | long_pieces_after_short_lines
 
 data Sample { text: Text, width: Int, line_count: Int }
 
@@ -40,9 +45,24 @@ fn Case.sample(self, count: Int) -> Sample {
     :long_pieces_that_just_dont_fit => ("a{tied} ".repeat(10), 2 * tied.size + 4, 10)
     :long_indent_and_one_line => ("- a\n{gap}- {"b\n".repeat(count)}", Int.max_value(), 2)
     :long_indent_and_a_few_lines => ("- a\n{gap}- {words}", 2 * count + 4, 6)
+    :many_kept_breaks => ("a\n".repeat(count), Int.max_value(), count)
+    :many_short_lines_that_cant_join => ("a\nwörd\n".repeat(count / 2), Int.max_value(), count)
+    :many_short_lines_that_must_join =>
+      ("- {words}{"\n    >\nwörd".repeat(count / 2)}", Int.max_value(), 1)
+    :one_long_line_under_the_limit => ("{words}\na", 52, count / 10 + 1)
+    :long_pieces_after_short_lines => ("wörd\na\nb{tied}\n".repeat(10), tied.size + 3, 20)
   }
 
   Sample { text, width, line_count }
+}
+
+table short_limit_for(case: Case) -> Int {
+  :many_kept_breaks                => 2
+  :many_short_lines_that_cant_join => 2
+  :many_short_lines_that_must_join => 2
+  :one_long_line_under_the_limit   => Int.max_value()
+  :long_pieces_after_short_lines   => 2
+  else                             => 0
 }
 
 data WrongResult { case: Text, problem: Text }
@@ -50,8 +70,11 @@ data WrongResult { case: Text, problem: Text }
 // Quotes the mail for a reply, and then refills the result.
 fn Case.check(self, count: Int) {
   sample = @sample(count)
-  lines = reflow.refill_mail(sample.text, sample.width, _ => 1, justify: true, as_reply: true)
-  again = reflow.refill_mail(lines.join("\n"), sample.width, _ => 1, justify: true)
+  limit = short_limit_for(self)
+  lines =
+    reflow.refill_mail(sample.text, sample.width, _ => 1, justify: true, as_reply: true, limit)
+  again =
+    reflow.refill_mail(lines.join("\n"), sample.width, _ => 1, justify: true, short_limit: limit)
   if lines.size != sample.line_count {
     fail WrongResult { case: @name, problem: "{lines.size} lines" }
   }
