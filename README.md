@@ -34,9 +34,9 @@ fn main() {
 | `wrap(text, layout, char_width)` | Returns the lines, without line endings. |
 | `refill(text, layout, char_width)` | Strips the layout's prefix and indents from the text, and wraps it afresh. |
 | `strip_margins(text, layout)` | Only strips them. Wrap its result with another layout to change the prefix. |
-| `refill_mail(text, width, char_width, justify, as_reply)` | Refills a whole mail, with its quotes, lists, code and signature, and can quote it for a reply. The last two are false unless you pass them. |
+| `refill_mail(text, width, char_width, justify, as_reply, short_limit)` | Refills a whole mail, with its quotes, lists, code and signature, and can quote it for a reply. Unless you pass them, `justify` and `as_reply` are false, and `short_limit` is 0. |
 
-A `Layout` has a `width`, and optionally a `prefix` for every line, a `first_indent` that follows it on a paragraph's first line, a `hanging_indent` that follows it on the others, and `justify`. demo/main.stet refills a quote, replies to a whole mail, and fits a label in a proportional font.
+A `Layout` has a `width`, and optionally a `prefix` for every line, a `first_indent` that follows it on a paragraph's first line, a `hanging_indent` that follows it on the others, and `justify`. demo/main.stet refills a quote, replies to a whole mail, keeps an address apart, and fits a label in a proportional font.
 
 ## How text is treated
 - **Words** are separated by any Unicode whitespace, tabs included, and each run of it becomes one space. The no-break spaces U+00A0, U+2007 and U+202F are part of their word. A word is never split, so one that's too wide gets a line to itself.
@@ -44,7 +44,7 @@ A `Layout` has a `width`, and optionally a `prefix` for every line, a `first_ind
 - **Prefixes and indents** are written as they are, and measured by your function, even a tab.
 - **Justifying** shares whole spaces evenly among a line's gaps, and the leftmost get what's left over. If a space is wider than 1, a line may fall short by less than a space. A line with one word isn't padded.
 - **Refilling** takes the prefix and the indent off each line once, so the second `>` of a nested quote is a word. Use `refill_mail` for a text that has several depths. An indent that doesn't come straight after the prefix is a word too, as in `>\t- a` with the prefix `"> "`.
-- **A caller's mistakes** panic: a negative width, or a line break in a prefix or an indent. To test outside input first, use `reflow.Width.of` and `reflow.Margin.of`.
+- **A caller's mistakes** panic: a negative width or `short_limit`, or a line break in a prefix or an indent. To test outside input first, use `reflow.Width.of` and `reflow.Margin.of`.
 
 ## Mail
 This quotes a mail for a reply:
@@ -100,6 +100,33 @@ A **kept** line is never joined, wrapped or justified, so it may be too wide. It
 A word that begins with `>`, or is a marker, is **tied** to the word before it, so that wrapping can't invent a quote or an item. Tied words are one unbreakable piece, and their gaps are justified like any other.
 
 No rule can tell what a sender meant by a line that begins with `12.`, so these rules decide. It's an item, even if it was only the end of a sentence.
+
+### Short lines
+Filling runs an address or a sign-off together. To keep its lines apart, pass a `short_limit`, in the same unit as the width:
+
+```stet
+mail = "> Acme Ltd\n> 12 High Street\n> Leeds\n\nBest,\nPriya"
+lines = reflow.refill_mail(mail, 30, unicode.char_width, as_reply: true, short_limit: 15)
+```
+```text
+> > Acme Ltd
+> > 12 High Street
+> > Leeds
+>
+> Best,
+> Priya
+```
+
+A line of a paragraph or an item is **short** if its words, with one space between each two, are narrower than the limit. Its marks and indent don't count, but an item's marker does. With a limit of 0, no line is short.
+
+The break after a short line stays. The next line's words begin a new line, and hang as usual in an item. The line that ends at the break isn't justified. Otherwise a short line is filled like any other: it may join a line above it that isn't short, and it's wrapped if it doesn't fit. A marker still shares its line with the next word, and a tied word with the one before it.
+
+Refilling the result with the same limit has to change nothing, and a second refill only sees which lines came out short. So there are three exceptions:
+- A short line doesn't join the line above if together they wouldn't be short, and the next piece would still fit after them. It begins a new line instead, and the one above isn't justified.
+- If it can't begin a new line there, because it follows a lone marker or its first word is tied, it joins and loses its break.
+- A line that comes out short is never justified, even if only wrapping made it so. A full line that isn't short is justified even before a kept break.
+
+A limit can only guess at what a sender meant. A long line of an address is still joined to the next, and a line that was only short because a long link came next keeps its break.
 
 ## What's proved
 These hold for `wrap`, with any text, layout and width function:

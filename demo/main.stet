@@ -23,6 +23,8 @@ const whole_mail = """
       make  all   install
   """
 
+const address = "> Acme Ltd\n> 12 High Street\n> Leeds\n\nBest,\nPriya"
+
 const ingredients = """
   wheat flour, water, whole milk (12\u{a0}%), sunflower oil, millet, yeast, sea salt,
   vitamin\u{a0}B1
@@ -48,6 +50,9 @@ fn main() {
 
   reply = reflow.refill_mail(whole_mail, 28, unicode.char_width, as_reply: true)
   print_lines("A whole mail, quoted for a reply:", reply)
+
+  apart = reflow.refill_mail(address, 30, unicode.char_width, as_reply: true, short_limit: 15)
+  print_lines("A reply that keeps short lines apart:", apart)
 
   label = Layout { width: 220, first_indent: "Contains: ", hanging_indent: "    " }
   print_lines("A label that's 220 dots wide:", reflow.wrap(ingredients, label, dots))

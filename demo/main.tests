@@ -1,6 +1,6 @@
 import system { FakeStdout }
 
-test "the demo prints three replies and a label" {
+test "the demo prints four replies and a label" {
   var stdout = FakeStdout.new()
   with Console = edit stdout { main() }
   expect stdout.out.utf8_lossy() == """
@@ -32,6 +32,14 @@ test "the demo prints three replies and a label" {
     >   first:
     >
     >     make  all   install
+
+    A reply that keeps short lines apart:
+    > > Acme Ltd
+    > > 12 High Street
+    > > Leeds
+    >
+    > Best,
+    > Priya
 
     A label that's 220 dots wide:
     Contains: wheat flour, water,
