@@ -6,7 +6,7 @@ import ./rules { spaces, spread, unpadded_width }
 import ./terms { is_gap_code, is_tied_word, is_word, width_of, words_in }
 import ./words { Width }
 
-pub spec data Style { width: Int, justify: Bool }
+pub spec data Style { width: Int, justify: Bool, short_limit: Int }
 
 // Whether a line may end after `count` of these words.
 pub spec fn can_break(words: [List<Int>], count: Int) -> Bool {

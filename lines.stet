@@ -2,10 +2,11 @@
 
 part proofs/lines
 
-import ./fill_rules { Style, can_break, line_size, padding_for, piece_size }
+import ./fill_rules { can_break, padding_for, piece_size }
 import ./reflow { Layout }
 import ./rules { Frame, body, is_evenly_spaced, padding_of, spaces, spread, unpadded_width }
 import ./short_lines { Passage }
+import ./short_rules { Filling, Margin, are_breaks }
 import ./terms { codes_by_line, is_gap_code, is_word, width_of, words_in }
 import ./words { TextWidth, Width, Word, are_measured, codes_of, is_tied, measure }
 
@@ -114,18 +115,37 @@ fn Filler.next_line(
   (line, count)
 }
 
+pub spec fn Filler.filling(self, passage: Passage) -> Filling {
+  Filling {
+    flow: passage.flow(),
+    first: Margin { text: utf8_chars(@first.text), room: @width - @first.width },
+    hanging: Margin { text: utf8_chars(@hanging.text), room: @width - @hanging.width },
+    justify: @justify,
+  }
+}
+
 // Returns the lines of a mail's paragraph or item. No line breaks before a tied word.
 pub fn Filler.fill_passage(self, passage: Passage) -> List<Text> {
+  proved require are_breaks(passage.breaks, passage.words.size)
+  spec filling = @filling(passage)
+  claim codes_by_line(result) == filling.lines(passage.breaks, 0)
+
   words = passage.words
   var lines = List<Text>(), done = 0, passed = 0
   while done < words.size {
+    invariant 0 <= done <= words.size and 0 <= passed <= passage.breaks.size
+    invariant every i in 0..passed { passage.breaks[i] <= done }
+    invariant codes_by_line(lines) + filling.lines(passage.breaks, done)
+      == filling.lines(passage.breaks, 0)
     decreases words.size - done
 
     while passed < passage.breaks.size and passage.breaks[passed] <= done { passed += 1 }
 
     start = if done == 0 { @first } else { @hanging }
     (count, padding) = @plan_passage_line(passage, done, passed, start.width)
-    lines.push(write_line(start.text, words[done..done + count], padding))
+    line = write_line(start.text, words[done..done + count], padding)
+    proof is_filled_line(line, start.text, words, done, done + count, filling)
+    lines.push(line)
     done += count
   }
 
@@ -141,6 +161,12 @@ fn Filler.plan_passage_line(
   passed: Size,
   margin_width: TextWidth,
 ) -> (Size, Padding) {
+  spec filling = @filling(passage)
+  proved require passage.is_at(start, passed)
+    and filling.margin(start).room == @width - margin_width
+  claim start + result.0 == filling.end(passage.breaks, start)
+  claim result.1 == filling.padding(start, start + result.0)
+
   if passage.early_end(start, passed, @width - margin_width) is some(end) {
     return (end - start, 0)
   }
@@ -148,6 +174,9 @@ fn Filler.plan_passage_line(
   rest = passage.words[start..]
   (count, padding) =
     plan_line(rest, margin_width, @width, passage.space_width, @justify, keeps_ties: true)
+
+  proof span_is_width(passage, start, count)
+  proof longest_line_is_chosen(passage, start, count, passage.words.size, @width - margin_width)
 
   // A second refill would keep the break after a short line, and take its padding out.
   (count, if passage.is_short(start, start + count) { 0 } else { padding })

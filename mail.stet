@@ -9,7 +9,8 @@ import ./mail_rules {
 import ./margins { without_trailing_gap }
 import ./rules
 import ./short_lines { Passage }
-import ./terms { codes_by_line, words_in }
+import ./short_rules { are_breaks }
+import ./terms { codes_by_line, width_of, words_in }
 import ./words { Width, Word, are_measured, codes_of, cut_run, first_paragraph, is_marker, measure }
 
 // A blank line doesn't end a signature, so one that's inside it has the kind `signature`.
@@ -21,13 +22,19 @@ pub data Block {
   kind: Kind,
   kept: Str = "",  // A kept line's text, or the whitespace before an item's marker.
   marker: Str = "",
-  words: List<Word> = [],   // A paragraph's words, or those that follow an item's marker.
-  breaks: List<Size> = [],  // How many of those come before each of its lines but the first.
+  words: List<Word> = [],  // A paragraph's words, or those that follow an item's marker.
+  breaks: List<Int> = [],  // How many of those come before each of its lines but the first.
 }
 
 pub spec fn Block.part(self) -> Part {
   marker = if @kind is :item { [utf8_chars(@marker)] } else { List<List<Int>>() }
-  Part { depth: @depth, kind: @kind, kept: utf8_chars(@kept), words: marker + codes_of(@words) }
+  Part {
+    depth: @depth,
+    kind: @kind,
+    kept: utf8_chars(@kept),
+    words: marker + codes_of(@words),
+    breaks: @breaks,
+  }
 }
 
 pub spec fn as_parts(blocks: [Block]) -> List<Part> { blocks.map(block => block.part()) }
@@ -35,6 +42,8 @@ pub spec fn as_parts(blocks: [Block]) -> List<Part> { blocks.map(block => block.
 pub spec fn Block.is_measured(self, char_width: fn(Char) -> Width) -> Bool {
   are_measured(@words, char_width) and @marker.size == utf8_chars(@marker).size
 }
+
+pub spec fn Block.has_valid_breaks(self) -> Bool { are_breaks(@breaks, @words.size) }
 
 fn Block.is_blank(self) -> Bool {
   claim result == (@part().kept.size == 0 and @part().words.size == 0)
@@ -46,6 +55,7 @@ pub fn read(text: Str, char_width: pure fn(Char) -> Width) -> List<Block> {
   from text
   claim as_parts(result) == without_blank_end(parts_of(lines_in(text)))
   claim every block in result { block.is_measured(char_width) }
+  claim every block in result { block.has_valid_breaks() }
 
   var blocks = List<Block>(), rest = text
   spec var done = List<List<Int>>()
@@ -92,13 +102,17 @@ fn add_line(edit blocks: List<Block>, line: Str, char_width: pure fn(Char) -> Wi
     every block in blocks { block.is_measured(char_width) }
   }
 
+  claim if not line.has('\n') and every block in old blocks { block.has_valid_breaks() } {
+    every block in blocks { block.has_valid_breaks() }
+  }
+
   (depth, text) = cut_marks(line)
   above: Kind = if blocks.last() is some(last) and last.depth == depth { last.kind } else { :blank }
   block = Block.of(depth, text, above, char_width)
   spec before = as_parts(blocks)
   if block.kind is :prose and above is :item | :prose {
     spec end = before.size - 1
-    spec longer = Part { ..before[end], words: before[end].words + block.part().words }
+    spec longer = before[end].with_words(block.part().words)
     edit open = blocks[blocks.size - 1]
     open.breaks.push(open.words.size)
     open.words.append(block.words)
@@ -114,7 +128,8 @@ fn add_line(edit blocks: List<Block>, line: Str, char_width: pure fn(Char) -> Wi
 fn Block.of(depth: Size, text: Str, above: Kind, char_width: pure fn(Char) -> Width) -> Block {
   from text
   claim if not text.has('\n') { result.part() == part_of(depth, utf8_chars(text), above) }
-  claim result.is_measured(char_width)
+  claim result.is_measured(char_width) and result.breaks.is_empty()
+  claim if result.kind is :prose and not text.has('\n') { result.words.size > 0 }
 
   proof terms.ascii_is_its_bytes(text)
   prove (text == "-- ") == mail_rules.is_dashes(utf8_chars(text))
@@ -190,8 +205,14 @@ pub fn Block.lines(
   as_reply: Bool,
   short_limit: Width,
 ) -> List<Text> {
+  proved require @has_valid_breaks()
+  spec style = Style { width, justify, short_limit }
   claim if @is_measured(char_width) {
-    codes_by_line(result) == @part().quoted(as_reply).lines(Style { width, justify }, char_width)
+    codes_by_line(result) == @part().quoted(as_reply).lines(style, char_width)
+  }
+
+  prove if @is_measured(char_width) {
+    @words.map(word => Int(word.width)) == codes_of(@words).map(word => width_of(word, char_width))
   }
 
   marks = "> ".repeat(@depth + Int(as_reply))
@@ -212,10 +233,20 @@ pub fn Block.lines(
       prove utf8_chars(hanging) == start + rules.spaces(@marker.size + 1)
       prove @part().words[1..] == codes_of(@words)
       filler = Filler.for_mail(first, hanging, width, justify, char_width)
+      prove if @is_measured(char_width) {
+        filler.filling(@passage(short_limit, char_width))
+          == @part().quoted(as_reply).filling(style, char_width)
+      }
+
       filler.fill_passage(@passage(short_limit, char_width))
     }
     :prose => {
       filler = Filler.for_mail(marks, marks, width, justify, char_width)
+      prove if @is_measured(char_width) {
+        filler.filling(@passage(short_limit, char_width))
+          == @part().quoted(as_reply).filling(style, char_width)
+      }
+
       filler.fill_passage(@passage(short_limit, char_width))
     }
   }

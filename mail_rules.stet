@@ -5,6 +5,7 @@ part proofs/mail_text, proofs/mail_parts, proofs/mail_round_trip, proofs/mail_ag
 import ./fill_rules { Style, is_one_piece }
 import ./mail { Kind }
 import ./rules { spaces }
+import ./short_rules { Filling, Flow, Margin, are_breaks }
 import ./terms { codes_by_line, is_gap_code, is_marker_word, is_tied_word, width_of, words_in }
 import ./words { Width }
 
@@ -61,8 +62,21 @@ pub spec fn trimmed(text: [Int]) -> [Int] {
   }
 }
 
-// `kept` is a kept line's text, or an item's indent. An item's first word is its marker.
-pub spec data Part { depth: Int, kind: Kind, kept: List<Int>, words: List<List<Int>> }
+// `kept` is a kept line's text, or an item's indent. An item's first word is its marker. `breaks`
+// says how many words came before each of the part's lines but the first, not counting a marker.
+pub spec data Part {
+  depth: Int,
+  kind: Kind,
+  kept: List<Int>,
+  words: List<List<Int>>,
+  breaks: List<Int> = [],
+}
+
+pub spec fn Part.word_count(self) -> Int { @words.size - Int(@kind is :item) }
+
+pub spec fn Part.with_words(self, words: [List<Int>]) -> Part {
+  Part { ..self, words: @words + words, breaks: @breaks + [@word_count()] }
+}
 
 pub spec fn is_dashes(text: [Int]) -> Bool {
   text.size == 3 and text[0] == '-' and text[1] == '-' and text[2] == ' '
@@ -106,7 +120,7 @@ pub spec fn with_line(parts: [Part], line: [Int]) -> List<Part> {
   next = part_of(depth_of(line), text_of(line), above)
   if next.kind is :prose and above is :item | :prose {
     last = parts[parts.size - 1]
-    parts[..parts.size - 1] + [Part { ..last, words: last.words + next.words }]
+    parts[..parts.size - 1] + [last.with_words(next.words)]
   } else {
     parts + [next]
   }
@@ -137,19 +151,36 @@ pub spec fn marks_for(depth: Int) -> List<Int> {
   if depth <= 0 { [] } else { [Int('>'), Int(' ')] + marks_for(depth - 1) }
 }
 
+// Whether this is a paragraph, or an item that has more than its marker.
+pub spec fn Part.is_filled(self) -> Bool { @kind is :prose or (@kind is :item and @words.size > 1) }
+
+pub spec fn Part.filling(self, style: Style, char_width: fn(Char) -> Width) -> Filling {
+  marks = marks_for(@depth)
+  has_marker = @kind is :item and @words.size > 0
+  words = if has_marker { @words[1..] } else { @words }
+  first = if has_marker { marks + @kept + @words[0] + [Int(' ')] } else { marks }
+  hanging = if has_marker { marks + @kept + spaces(@words[0].size + 1) } else { marks }
+  Filling {
+    flow: Flow {
+      words,
+      widths: words.map(word => width_of(word, char_width)),
+      marker_width: if has_marker { width_of(@words[0], char_width) } else { none },
+      space_width: char_width(' '),
+      short_limit: style.short_limit,
+    },
+    first: Margin { text: first, room: style.width - width_of(first, char_width) },
+    hanging: Margin { text: hanging, room: style.width - width_of(hanging, char_width) },
+    justify: style.justify,
+  }
+}
+
 pub spec fn Part.lines(self, style: Style, char_width: fn(Char) -> Width) -> List<List<Int>> {
   opaque
 
-  marks = marks_for(@depth)
-  if @kind is :prose { return style.filled(@words, marks, marks, char_width) }
-  if @kind is :item and @words.size > 0 {
-    start = marks + @kept
-    marker = @words[0]
-    if @words.size == 1 { return [start + marker] }
-    hanging = start + spaces(marker.size + 1)
-    return style.filled(@words[1..], start + marker + [Int(' ')], hanging, char_width)
-  }
+  if @is_filled() { return @filling(style, char_width).lines(@breaks, 0) }
 
+  marks = marks_for(@depth)
+  if @kind is :item and @words.size == 1 { return [marks + @kept + @words[0]] }
   if @kept.size == 0 and @depth > 0 { [marks[..marks.size - 1]] } else { [marks + @kept] }
 }
 

@@ -101,20 +101,28 @@ fn refilling_a_mail_changes_nothing(
   width: Width,
   justify: Bool,
   as_reply: Bool,
+  short_limit: Width,
   endings: Endings,
   char_width: pure fn(Char) -> Width,
 ) -> Bool {
   claim result
 
-  lines = reflow.refill_mail(text, width, char_width, justify, as_reply)
-  again = reflow.refill_mail(text_of(lines, endings), width, char_width, justify)
+  lines = reflow.refill_mail(text, width, char_width, justify, as_reply, short_limit)
+  again = reflow.refill_mail(
+    text_of(lines, endings),
+    width,
+    char_width,
+    justify,
+    as_reply: false,
+    short_limit,
+  )
   proof mail_rules.mail_has_the_same_parts(
     lines,
     endings.between(),
     endings.last(),
     text,
     as_reply,
-    Style { width, justify },
+    Style { width, justify, short_limit },
     char_width,
   )
   proof terms.same_codes_same_lines(again, lines)
@@ -145,17 +153,20 @@ pub fn in_any_font(
   width: Width,
   justify: Bool,
   as_reply: Bool,
+  short_limit: Width,
   endings: Endings,
   font: Font,
   old_font: Font,
 ) {
   _ = reflow.wrap(text, layout, font.char_width)
   _ = reflow.refill(text, layout, font.char_width)
-  _ = reflow.refill_mail(text, width, font.char_width, justify, as_reply)
+  _ = reflow.refill_mail(text, width, font.char_width, justify, as_reply, short_limit)
   _ = refilling_changes_nothing(text, layout, endings, font.char_width)
   _ = refilling_is_like_wrapping(
     text, layout, width, justify, endings, old_font.char_width, font.char_width,
   )
-  _ = refilling_a_mail_changes_nothing(text, width, justify, as_reply, endings, font.char_width)
+  _ = refilling_a_mail_changes_nothing(
+    text, width, justify, as_reply, short_limit, endings, font.char_width,
+  )
   _ = only_paragraphs_matter(text, other_text, layout, font.char_width)
 }

@@ -117,7 +117,7 @@ pub fn refill_mail(
   as_reply: Bool = false,
   short_limit: Width = 0,
 ) -> List<Text> {
-  spec style = Style { width, justify }
+  spec style = Style { width, justify, short_limit }
   spec parts = parts_to_write(text, as_reply)
 
   // The lines are just those that the rules give.

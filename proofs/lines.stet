@@ -99,56 +99,53 @@ proof fn line_reads_back(
   spaced_is_spread(words, words.size - 1, padding, char_width)
 }
 
-proof fn span_is_measured(words: [Word], count: Int, char_width: fn(Char) -> Width) {
-  require are_measured(words, char_width), 0 <= count <= words.size
-  claim span(words[..count], char_width(' '))
-    == unpadded_width(codes_of(words)[..count], char_width)
+proof fn span_is_width(passage: Passage, start: Int, count: Int) {
+  require 0 <= start, 0 <= count, start + count <= passage.words.size
+  claim span(passage.words[start..][..count], passage.space_width)
+    == passage.flow().width(start, start + count)
+
+  prove passage.flow().widths[start..start + count]
+    == passage.words[start..][..count].map(word => Int(word.width))
 }
 
-proof fn longest_line_is_chosen(
-  words: [Word],
-  count: Int,
-  limit: Int,
-  room: Int,
-  char_width: fn(Char) -> Width,
-) {
-  require are_measured(words, char_width), is_longest_line(words, count, room, char_width(' '))
-  require 0 <= limit <= words.size, count <= limit or count == piece_size(codes_of(words))
-  decreases limit
-  claim line_size(codes_of(words), limit, room, char_width) == count
+proof fn longest_line_is_chosen(passage: Passage, start: Int, count: Int, limit: Int, room: Int) {
+  require 0 <= start <= limit <= passage.words.size
 
-  if limit > count or (limit > 0 and count == piece_size(codes_of(words))) {
-    longest_line_is_chosen(words, count, limit - 1, room, char_width)
+  spec rest = passage.words[start..]
+
+  require is_longest_line(rest, count, room, passage.space_width)
+  require start + count <= limit or count == piece_size(codes_of(rest))
+  decreases limit
+
+  claim passage.flow().last_end(start, limit, room) == start + count
+
+  prove codes_of(rest) == passage.flow().words[start..]
+  span_is_width(passage, start, limit - start)
+  prove limit == start
+    or can_break(codes_of(rest), limit - start) == can_break(passage.flow().words, limit)
+  if limit > start + count or (limit > start and count == piece_size(codes_of(rest))) {
+    longest_line_is_chosen(passage, start, count, limit - 1, room)
   }
 }
 
-proof fn is_first_line(
+proof fn is_filled_line(
   line: [u8],
   margin: [u8],
   words: [Word],
-  count: Int,
-  padding: Int,
-  style: Style,
-  char_width: fn(Char) -> Width,
+  start: Int,
+  end: Int,
+  filling: Filling,
 ) {
-  spec room = style.width - width_of(utf8_chars(margin), char_width)
-  spec space = char_width(' ')
+  spec padding = filling.padding(start, end)
 
-  require is_utf8(margin), are_measured(words, char_width)
-  require is_longest_line(words, count, room, space)
-  require padding == padding_for(
-    count,
-    style.justify and count < words.size,
-    room - span(words[..count], space),
-    space,
-  )
-  require line == margin + spaced(words[..count], count - 1, padding)
+  require is_utf8(margin), utf8_chars(margin) == filling.margin(start).text
+  require codes_of(words) == filling.flow.words, 0 <= start < end <= words.size
+  require line == margin + spaced(words[start..end], end - start - 1, padding)
 
-  claim style.first_line(codes_of(words), utf8_chars(margin), char_width)
-    == (utf8_chars(line), count)
+  claim utf8_chars(line) == filling.line(start, end)
 
-  longest_line_is_chosen(words, count, words.size, room, char_width)
-  span_is_measured(words, count, char_width)
-  spaced_is_spread(words[..count], count - 1, padding, char_width)
-  prove codes_of(words)[..count] == codes_of(words[..count])
+  // These say nothing of widths that's needed here, so any width function will do.
+  spaced_reads_back(words[start..end], end - start - 1, padding, _ => 0)
+  spaced_is_spread(words[start..end], end - start - 1, padding, _ => 0)
+  prove codes_of(words)[start..end] == codes_of(words[start..end])
 }
