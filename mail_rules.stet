@@ -190,6 +190,12 @@ pub spec fn written(parts: [Part], style: Style, char_width: fn(Char) -> Width) 
   written(parts[..last], style, char_width) + parts[last].lines(style, char_width)
 }
 
+// A part as it reads back once it's written, which only changes where its lines break.
+pub spec fn Part.refilled(self, style: Style, char_width: fn(Char) -> Width) -> Part {
+  breaks = if @is_filled() { @filling(style, char_width).new_breaks(@breaks) } else { List<Int>() }
+  Part { ..self, breaks }
+}
+
 // The parts that `refill_mail` writes.
 pub spec fn parts_to_write(text: [u8], as_reply: Bool) -> List<Part> {
   without_blank_end(parts_of(lines_in(text))).map(each => each.quoted(as_reply))

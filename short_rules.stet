@@ -2,10 +2,12 @@
 // A position counts the words before it, and `breaks` has the position of each of the sender's
 // lines but the first.
 
-part proofs/short_rules
+part proofs/short_rules, proofs/short_again
 
-import ./fill_rules { can_break, padding_for, piece_size }
-import ./rules { spread }
+import ./fill_rules { are_words, can_break, is_one_piece, is_text_of, padding_for, piece_size }
+import ./rules { spread, unpadded_width }
+import ./terms { width_of }
+import ./words { Width }
 
 pub spec fn are_breaks(breaks: [Int], word_count: Int) -> Bool {
   (every at in breaks { 0 <= at < word_count }) and every i in 0..breaks.size {
@@ -128,4 +130,17 @@ pub spec fn Filling.lines(self, breaks: [Int], start: Int) -> List<List<Int>> {
   if not (0 <= start < @flow.words.size) { return [] }
   end = @end(breaks, start)
   [@line(start, end)] + @lines(breaks, end)
+}
+
+// Where those lines begin.
+pub spec fn Filling.starts(self, breaks: [Int], start: Int) -> List<Int> {
+  decreases @flow.words.size - start
+
+  if not (0 <= start < @flow.words.size) { return [] }
+  [start] + @starts(breaks, @end(breaks, start))
+}
+
+// The breaks between the lines that are written.
+pub spec fn Filling.new_breaks(self, breaks: [Int]) -> List<Int> {
+  @starts(breaks, @end(breaks, 0))
 }

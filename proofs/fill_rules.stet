@@ -25,7 +25,11 @@ pub proof fn spaces_are_gaps(count: Int, char_width: fn(Char) -> Width) {
   if count > 0 { spaces_are_gaps(count - 1, char_width) }
 }
 
-proof fn spread_reads_back(words: [List<Int>], space_count: Int, char_width: fn(Char) -> Width) {
+pub proof fn spread_reads_back(
+  words: [List<Int>],
+  space_count: Int,
+  char_width: fn(Char) -> Width,
+) {
   require words.size > 0, are_words(words)
   require space_count >= words.size - 1, words.size > 1 or space_count == 0
   decreases words.size
@@ -44,35 +48,4 @@ proof fn spread_reads_back(words: [List<Int>], space_count: Int, char_width: fn(
     spaces_are_gaps(last_gap, char_width)
     terms.words_around_gap(front, spaces(last_gap), words[gaps])
   }
-}
-
-proof fn line_size_fits(words: [List<Int>], limit: Int, room: Int, char_width: fn(Char) -> Width) {
-  require words.size > 0
-  decreases limit
-
-  spec count = line_size(words, limit, room, char_width)
-  claim count == piece_size(words) or unpadded_width(words[..count], char_width) <= room
-
-  if 0 < limit <= words.size { line_size_fits(words, limit - 1, room, char_width) }
-}
-
-pub proof fn first_line_reads_back(
-  style: Style,
-  words: [List<Int>],
-  margin: [Int],
-  char_width: fn(Char) -> Width,
-) {
-  require words.size > 0, are_words(words)
-
-  spec line = style.first_line(words, margin, char_width).0
-  spec count = style.first_line(words, margin, char_width).1
-  claim margin.size <= line.size and line == margin + line[margin.size..]
-  claim is_text_of(line[margin.size..], words[..count])
-  claim width_of(line, char_width) <= style.width or is_one_piece(words[..count])
-
-  room = style.width - width_of(margin, char_width)
-  spare = room - unpadded_width(words[..count], char_width)
-  padding = padding_for(count, style.justify and count < words.size, spare, char_width(' '))
-  line_size_fits(words, words.size, room, char_width)
-  spread_reads_back(words[..count], count - 1 + padding, char_width)
 }

@@ -1,4 +1,4 @@
-// Shows that the lines of a refilled mail, joined into a text, have the parts that were written.
+// Shows that the lines of a refilled mail, joined into a text, would be written the same again.
 
 part of mail_rules
 
@@ -41,6 +41,42 @@ proof fn empty_line_is_a_blank_end(lines: [List<Int>]) {
   claim has_blank_end(parts_of(lines))
 }
 
+proof fn part_is_written_again(
+  each: Part,
+  above: Kind,
+  style: Style,
+  char_width: fn(Char) -> Width,
+) {
+  require each.can_follow(above)
+  claim each.refilled(style, char_width).lines(style, char_width) == each.lines(style, char_width)
+
+  if each.is_filled() {
+    filling = each.filling(style, char_width)
+    prove each.refilled(style, char_width).filling(style, char_width) == filling
+    short_rules.same_lines(filling, each.breaks)
+  }
+}
+
+proof fn parts_are_written_again(parts: [Part], style: Style, char_width: fn(Char) -> Width) {
+  require are_in_order(parts)
+  decreases parts.size
+
+  spec again = parts.map(each => each.refilled(style, char_width))
+  claim written(again, style, char_width) == written(parts, style, char_width)
+
+  if parts.size > 0 {
+    last = parts.size - 1
+    parts_are_written_again(parts[..last], style, char_width)
+    part_is_written_again(
+      parts[last],
+      kind_above(parts[..last], parts[last].depth),
+      style,
+      char_width,
+    )
+    prove again[..last] == parts[..last].map(each => each.refilled(style, char_width))
+  }
+}
+
 // The lines may end with LF or CR LF, and the last one needn't have an ending.
 pub proof fn mail_has_the_same_parts(
   lines: [List<u8>],
@@ -57,12 +93,16 @@ pub proof fn mail_has_the_same_parts(
   require codes_by_line(lines) == written(parts, style, char_width)
   require ending == ['\n'] or ending == ['\r', '\n'], last_ending == ending or last_ending == []
 
-  claim parts_to_write(lines.join(ending) + last_ending, false) == parts
+  spec again = parts.map(each => each.refilled(style, char_width))
+  claim parts_to_write(lines.join(ending) + last_ending, false) == again
+  claim written(again, style, char_width) == written(parts, style, char_width)
 
   joined = lines.join(ending) + last_ending
   codes = codes_by_line(lines)
   parts_have_the_words(text, as_reply)
   parts_read_back(parts, style, char_width)
+  parts_are_written_again(parts, style, char_width)
+  prove not has_blank_end(again)
   if lines.size > 0 {
     prove every at in 0..lines.size { are_whole([lines[at]]) } by {
       prove is_whole_line(codes[at])
@@ -78,6 +118,6 @@ pub proof fn mail_has_the_same_parts(
     prove parts_of([[]]).size == 1
   }
 
-  prove without_blank_end(parts_of(lines_in(joined))) == parts
-  prove parts.map(each => each.quoted(false)) == parts
+  prove without_blank_end(parts_of(lines_in(joined))) == again
+  prove again.map(each => each.quoted(false)) == again
 }

@@ -6,7 +6,8 @@ part of mail_rules
 spec fn Part.can_follow(self, above: Kind) -> Bool {
   opaque
 
-  has_words = @words.size > 0 and fill_rules.are_words(@words)
+  has_words =
+    @words.size > 0 and fill_rules.are_words(@words) and are_breaks(@breaks, @word_count())
   @depth >= 0 and not @kept.has('\n') and match @kind {
     :blank | :signature | :code => @words.size == 0
       and not has_mark(@kept)
@@ -66,7 +67,7 @@ proof fn part_can_follow(depth: Int, text: [Int], above: Kind) {
   spec next = part_of(depth, text, above)
   claim next.words + words_in(next.kept) == words_in(text)
   claim if next.kind is :prose and above is :item | :prose {
-    fill_rules.are_words(next.words) and next.kept.size == 0
+    next.words.size > 0 and fill_rules.are_words(next.words) and next.kept.size == 0
   } else {
     next.can_follow(above)
   }
@@ -91,7 +92,7 @@ proof fn line_keeps_order(parts: [Part], line: [Int]) {
   if next.kind is :prose and above is :item | :prose {
     front = parts[..parts.size - 1]
     last = parts[parts.size - 1]
-    longer = Part { ..last, words: last.words + next.words }
+    longer = last.with_words(next.words)
     prove last.can_follow(kind_above(front, last.depth))
     prove longer.can_follow(kind_above(front, last.depth))
     prove words_in(last.kept) == [] and next.words == words_in(text_of(line))

@@ -50,45 +50,68 @@ proof fn one_more_fits(lines: [List<Int>], line: [Int], width: Int, char_width: 
   claim all_fit(lines + [line], width, char_width) == all_fit(lines, width, char_width)
 }
 
+// `open` is the part so far, which has the filling's words up to `start`.
 proof fn later_lines_read_back(
   lines: [List<Int>],
   front: [Part],
   open: Part,
-  words: [List<Int>],
+  filling: Filling,
+  breaks: [Int],
+  start: Int,
   indent: [Int],
-  style: Style,
+  width: Int,
   char_width: fn(Char) -> Width,
 ) {
+  spec words = filling.flow.words
+
   require parts_of(lines) == front + [open], open.depth >= 0
   require open.kind is :item or (open.kind is :prose and indent.size == 0)
   require indent.all(is_gap_code), not indent.has('\n')
-  require fill_rules.are_words(words), words.size == 0 or not is_tied_word(words[0])
-  decreases words.size
+  require filling.is_measured(width, char_width),
+    filling.hanging.text == marks_for(open.depth) + indent
+  require fill_rules.are_words(words), 0 < start <= words.size, fill_rules.can_break(words, start)
+  require open.word_count() == start
+  decreases words.size - start
 
-  spec margin = marks_for(open.depth) + indent
-  spec later = style.filled(words, margin, margin, char_width)
-  claim parts_of(lines + later) == front + [Part { ..open, words: open.words + words }]
-  claim every line in later { is_whole_line(line) }
-  claim if all_fit(lines, style.width, char_width) {
-    all_fit(lines + later, style.width, char_width)
+  spec later = filling.lines(breaks, start)
+  spec whole = Part {
+    ..open,
+    words: open.words + words[start..],
+    breaks: open.breaks + filling.starts(breaks, start),
   }
 
-  if words.size > 0 {
-    (line, count) = style.first_line(words, margin, char_width)
-    text = line[margin.size..]
-    longer = Part { ..open, words: open.words + words[..count] }
-    fill_rules.first_line_reads_back(style, words, margin, char_width)
-    words_read_back(open.depth, indent, text, words[..count])
+  claim parts_of(lines + later) == front + [whole]
+  claim every line in later { is_whole_line(line) }
+  claim if all_fit(lines, width, char_width) { all_fit(lines + later, width, char_width) }
+
+  if start < words.size {
+    end = filling.end(breaks, start)
+    line = filling.line(start, end)
+    text = line[filling.hanging.text.size..]
+    longer = open.with_words(words[start..end])
+    short_rules.line_reads_back(filling, breaks, start, width, char_width)
+    words_read_back(open.depth, indent, text, words[start..end])
     prove part_of(open.depth, indent + text, open.kind)
-      == Part { depth: open.depth, kind: :prose, kept: [], words: words[..count] }
+      == Part { depth: open.depth, kind: :prose, kept: [], words: words[start..end] }
     prove with_line(front + [open], line) == front + [longer]
     one_more_line(lines, line)
-    one_more_fits(lines, line, style.width, char_width)
-    later_lines_read_back(lines + [line], front, longer, words[count..], indent, style, char_width)
-    rest = style.filled(words[count..], margin, margin, char_width)
+    one_more_fits(lines, line, width, char_width)
+    later_lines_read_back(
+      lines + [line],
+      front,
+      longer,
+      filling,
+      breaks,
+      end,
+      indent,
+      width,
+      char_width,
+    )
+    rest = filling.lines(breaks, end)
     prove later == [line] + rest
     prove lines + later == lines + [line] + rest
-    prove longer.words + words[count..] == open.words + words
+    prove longer.words + words[end..] == whole.words
+    prove longer.breaks + filling.starts(breaks, end) == whole.breaks
   }
 }
 
@@ -108,33 +131,41 @@ proof fn paragraph_reads_back(
 
   require next.kind is :prose, next.can_follow(above)
 
-  claim adds_part(lines, next.lines(style, char_width), next)
+  claim adds_part(lines, next.lines(style, char_width), next.refilled(style, char_width))
   claim if all_fit(lines, style.width, char_width) {
     all_fit(lines + next.lines(style, char_width), style.width, char_width)
   }
 
-  marks = marks_for(next.depth)
-  (line, count) = style.first_line(next.words, marks, char_width)
-  text = line[marks.size..]
-  open = Part { ..next, words: next.words[..count] }
-  fill_rules.first_line_reads_back(style, next.words, marks, char_width)
+  prove next.words.size > 0 and fill_rules.are_words(next.words) and next.depth >= 0
+  prove next.kept.size == 0 and not is_tied_word(next.words[0]) and above is :blank | :code
+
+  filling = next.filling(style, char_width)
+  end = filling.end(next.breaks, 0)
+  line = filling.line(0, end)
+  text = line[marks_for(next.depth).size..]
+  open = Part { ..next, words: next.words[..end], breaks: [] }
+  short_rules.line_reads_back(filling, next.breaks, 0, style.width, char_width)
   words_read_back(next.depth, [], text, open.words)
   prove part_of(next.depth, text, above) == open
   prove with_line(parts_of(lines), line) == parts_of(lines) + [open]
+  one_more_line(lines, line)
   one_more_fits(lines, line, style.width, char_width)
   later_lines_read_back(
     lines + [line],
     parts_of(lines),
     open,
-    next.words[count..],
+    filling,
+    next.breaks,
+    end,
     [],
-    style,
+    style.width,
     char_width,
   )
-  rest = style.filled(next.words[count..], marks, marks, char_width)
+  rest = filling.lines(next.breaks, end)
   prove next.lines(style, char_width) == [line] + rest
   prove lines + ([line] + rest) == lines + [line] + rest
-  prove open.words + next.words[count..] == next.words
+  prove open.words + next.words[end..] == next.words
+  prove parts_of(lines + [line] + rest) == parts_of(lines) + [next.refilled(style, char_width)]
 }
 
 // An item's first line has its marker, and then `count - 1` more of its words.
@@ -145,7 +176,7 @@ proof fn marker_reads_back(lines: [List<Int>], next: Part, text: [Int], count: I
   require fill_rules.is_text_of(text, next.words[..count])
 
   spec line = marks_for(next.depth) + next.kept + text
-  spec open = Part { ..next, words: next.words[..count] }
+  spec open = Part { ..next, words: next.words[..count], breaks: [] }
   claim adds_part(lines, [line], open)
   claim has_one_piece(line) == is_one_piece(open.words[1..])
 
@@ -165,7 +196,7 @@ proof fn item_reads_back(
   char_width: fn(Char) -> Width,
 ) {
   require next.kind is :item, next.can_follow(kind_above(parts_of(lines), next.depth))
-  claim adds_part(lines, next.lines(style, char_width), next)
+  claim adds_part(lines, next.lines(style, char_width), next.refilled(style, char_width))
   claim if all_fit(lines, style.width, char_width) {
     all_fit(lines + next.lines(style, char_width), style.width, char_width)
   }
@@ -179,27 +210,34 @@ proof fn item_reads_back(
   if words.size == 0 {
     marker_reads_back(lines, next, marker, 1)
   } else {
-    first = start + marker + [Int(' ')]
+    filling = next.filling(style, char_width)
     indent = next.kept + spaces(marker.size + 1)
-    hanging = marks_for(next.depth) + indent
-    (line, count) = style.first_line(words, first, char_width)
-    text = line[first.size..]
-    open = Part { ..next, words: next.words[..count + 1] }
-    fill_rules.first_line_reads_back(style, words, first, char_width)
-    marker_comes_first(marker, text, words[..count])
-    marker_reads_back(lines, next, marker + [Int(' ')] + text, count + 1)
+    end = filling.end(next.breaks, 0)
+    line = filling.line(0, end)
+    text = line[filling.first.text.size..]
+    open = Part { ..next, words: next.words[..end + 1], breaks: [] }
+    short_rules.line_reads_back(filling, next.breaks, 0, style.width, char_width)
+    marker_comes_first(marker, text, words[..end])
+    marker_reads_back(lines, next, marker + [Int(' ')] + text, end + 1)
     prove line == start + (marker + [Int(' ')] + text)
+    one_more_fits(lines, line, style.width, char_width)
     fill_rules.spaces_are_gaps(marker.size + 1, char_width)
     later_lines_read_back(
       lines + [line],
       parts_of(lines),
       open,
-      words[count..],
+      filling,
+      next.breaks,
+      end,
       indent,
-      style,
+      style.width,
       char_width,
     )
-    prove next.lines(style, char_width) == style.filled(words, first, hanging, char_width)
+    rest = filling.lines(next.breaks, end)
+    prove next.lines(style, char_width) == [line] + rest
+    prove lines + ([line] + rest) == lines + [line] + rest
+    prove open.words + words[end..] == next.words
+    prove parts_of(lines + [line] + rest) == parts_of(lines) + [next.refilled(style, char_width)]
   }
 }
 
@@ -213,11 +251,12 @@ proof fn kept_line_reads_back(
 
   require next.kind is :blank | :signature | :code, next.can_follow(above)
 
-  claim adds_part(lines, next.lines(style, char_width), next)
+  claim adds_part(lines, next.lines(style, char_width), next.refilled(style, char_width))
   claim if all_fit(lines, style.width, char_width) {
     all_fit(lines + next.lines(style, char_width), style.width, char_width)
   }
 
+  prove next.breaks == []
   is_bare = next.kept.size == 0 and next.depth > 0
   if is_bare { bare_marks_read_back(next.depth) } else { marks_read_back(next.depth, next.kept) }
 }
@@ -227,7 +266,7 @@ pub proof fn parts_read_back(parts: [Part], style: Style, char_width: fn(Char) -
   decreases parts.size
 
   spec lines = written(parts, style, char_width)
-  claim parts_of(lines) == parts
+  claim parts_of(lines) == parts.map(each => each.refilled(style, char_width))
   claim every line in lines { is_whole_line(line) }
   claim all_fit(lines, style.width, char_width)
 
@@ -236,12 +275,20 @@ pub proof fn parts_read_back(parts: [Part], style: Style, char_width: fn(Char) -
     next = parts[parts.size - 1]
     before = written(front, style, char_width)
     parts_read_back(front, style, char_width)
+    prove kind_above(parts_of(before), next.depth) == kind_above(front, next.depth)
     match next.kind {
       :blank | :signature | :code => kept_line_reads_back(before, next, style, char_width)
       :item => item_reads_back(before, next, style, char_width)
       :prose => paragraph_reads_back(before, next, style, char_width)
     }
   }
+}
+
+proof fn same_words(parts: [Part], style: Style, char_width: fn(Char) -> Width) {
+  decreases parts.size
+  claim words_of_parts(parts.map(each => each.refilled(style, char_width))) == words_of_parts(parts)
+
+  if parts.size > 0 { same_words(parts[..parts.size - 1], style, char_width) }
 }
 
 pub proof fn rules_hold(text: [u8], as_reply: Bool, style: Style, char_width: fn(Char) -> Width) {
@@ -254,5 +301,6 @@ pub proof fn rules_hold(text: [u8], as_reply: Bool, style: Style, char_width: fn
 
   parts_have_the_words(text, as_reply)
   parts_read_back(parts_to_write(text, as_reply), style, char_width)
+  same_words(parts_to_write(text, as_reply), style, char_width)
   lines_are_in_order(lines)
 }

@@ -96,3 +96,63 @@ pub proof fn distant_lines_end_nothing(
     distant_lines_end_nothing(flow, breaks, line + 1, start, room)
   }
 }
+
+pub spec fn Filling.is_measured(self, width: Int, char_width: fn(Char) -> Width) -> Bool {
+  @flow.widths == @flow.words.map(word => width_of(word, char_width))
+    and @flow.space_width == char_width(' ')
+    and @first.room == width - width_of(@first.text, char_width)
+    and @hanging.room == width - width_of(@hanging.text, char_width)
+}
+
+proof fn width_is_measured(
+  filling: Filling,
+  start: Int,
+  end: Int,
+  width: Int,
+  char_width: fn(Char) -> Width,
+) {
+  spec flow = filling.flow
+
+  require filling.is_measured(width, char_width), 0 <= start <= end <= flow.words.size
+
+  claim flow.has_widths()
+  claim flow.width(start, end) == unpadded_width(flow.words[start..end], char_width)
+
+  prove flow.widths[start..end] == flow.words[start..end].map(word => width_of(word, char_width))
+}
+
+pub proof fn line_reads_back(
+  filling: Filling,
+  breaks: [Int],
+  start: Int,
+  width: Int,
+  char_width: fn(Char) -> Width,
+) {
+  spec flow = filling.flow
+
+  require filling.is_measured(width, char_width),
+    are_words(flow.words),
+    0 <= start < flow.words.size
+
+  spec end = filling.end(breaks, start)
+  spec line = filling.line(start, end)
+  spec margin = filling.margin(start).text
+  claim margin.size <= line.size and line == margin + line[margin.size..]
+  claim is_text_of(line[margin.size..], flow.words[start..end])
+  claim width_of(line, char_width) <= width or is_one_piece(flow.words[start..end])
+
+  room = filling.margin(start).room
+  padding = filling.padding(start, end)
+  text = spread(flow.words[start..end], end - start - 1 + padding)
+  width_is_measured(filling, start, end, width, char_width)
+  full_line_reaches(flow, start, end, room)
+  fill_rules.spread_reads_back(flow.words[start..end], end - start - 1 + padding, char_width)
+  prove line == margin + text
+  prove width_of(text, char_width) == flow.width(start, end) + padding * flow.space_width
+  if flow.width(start, end) <= room {
+    prove flow.width(start, end) + padding * flow.space_width <= room
+  } else {
+    prove every at in start + 1..end { not can_break(flow.words, at) }
+    prove is_one_piece(flow.words[start..end])
+  }
+}
