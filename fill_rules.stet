@@ -72,6 +72,7 @@ pub spec fn Style.first_line(
   (margin + spread(words[..count], count - 1 + padding), count)
 }
 
+// The lines of these words when no line is short.
 pub spec fn Style.filled(
   self,
   words: [List<Int>],

@@ -1,11 +1,15 @@
 // Says how a mail is read and written. It's only for the claims. A line is its code points here.
 
-part proofs/mail_text, proofs/mail_parts, proofs/mail_round_trip, proofs/mail_again
+part proofs/mail_text
+part proofs/mail_parts
+part proofs/mail_round_trip
+part proofs/mail_again
+part proofs/mail_short_lines
 
 import ./fill_rules { Style, is_one_piece }
 import ./mail { Kind }
-import ./rules { spaces }
-import ./short_rules { Filling, Flow, Margin, are_breaks }
+import ./rules { spaces, spread, unpadded_width }
+import ./short_rules { Filling, Flow, Margin, are_breaks, sent_lines }
 import ./terms { codes_by_line, is_gap_code, is_marker_word, is_tied_word, width_of, words_in }
 import ./words { Width }
 
@@ -232,4 +236,36 @@ pub spec fn all_fit(lines: [List<Int>], width: Int, char_width: fn(Char) -> Widt
   is_kept = parts_of(lines).last() is some(read) and read.kind is :blank | :signature | :code
   all_fit(lines[..last], width, char_width)
     and (width_of(lines[last], char_width) <= width or has_one_piece(lines[last]) or is_kept)
+}
+
+// Whether a paragraph or an item is filled with no regard for the sender's lines.
+pub spec fn Part.is_filled_plainly(self, style: Style, char_width: fn(Char) -> Width) -> Bool {
+  filling = @filling(style, char_width)
+  plain = style.filled(filling.flow.words, filling.first.text, filling.hanging.text, char_width)
+  not @is_filled() or @lines(style, char_width) == plain
+}
+
+// Whether the break after each short line is still there once the part is written. An item may lose
+// one that's next to a tied word or a lone marker.
+pub spec fn Part.keeps_short_breaks(self, style: Style, char_width: fn(Char) -> Width) -> Bool {
+  flow = @filling(style, char_width).flow
+  not @is_filled() or every line in 0..@breaks.size {
+    if flow.was_short(@breaks, line) and (@kind is :prose or flow.stands_alone(@breaks, line)) {
+      @refilled(style, char_width).breaks.has(@breaks[line])
+    }
+  }
+}
+
+// Whether this is a paragraph whose lines are all short, and each fits behind its marks.
+pub spec fn Part.has_only_short_lines(self, style: Style, char_width: fn(Char) -> Width) -> Bool {
+  room = style.width - width_of(marks_for(@depth), char_width)
+  @kind is :prose and every words in sent_lines(@words, @breaks, 0) {
+    unpadded_width(words, char_width) < style.short_limit
+      and unpadded_width(words, char_width) <= room
+  }
+}
+
+// A paragraph's lines as they were sent, with one space between each two words.
+pub spec fn Part.line_for_line(self) -> List<List<Int>> {
+  sent_lines(@words, @breaks, 0).map(words => marks_for(@depth) + spread(words, words.size - 1))
 }

@@ -8,7 +8,7 @@ import ./fill_rules { Style }
 import ./lines { Filler }
 import ./mail
 import ./mail_rules {
-  is_whole_line, lines_in, parts_to_write, quoted_words, words_at_depth, written,
+  is_whole_line, lines_in, parts_of, parts_to_write, quoted_words, words_at_depth, written,
 }
 import ./margin_rules { bare_text }
 import ./margins
@@ -133,9 +133,26 @@ pub fn refill_mail(
   // No line has an LF in it, or ends with a CR.
   claim every line in codes_by_line(result) { is_whole_line(line) }
 
+  // With a limit of 0, the sender's lines make no difference to how words are filled.
+  claim if short_limit == 0 {
+    every each in parts { each.is_filled_plainly(style, char_width) }
+  }
+
+  // Read back, the result has the same parts, and still has the break after each short line.
+  claim parts_of(codes_by_line(result)) == parts.map(each => each.refilled(style, char_width))
+  claim every each in parts { each.keeps_short_breaks(style, char_width) }
+
+  // A paragraph of short lines that all fit comes out line for line.
+  claim every each in parts {
+    if each.has_only_short_lines(style, char_width) {
+      each.lines(style, char_width) == each.line_for_line()
+    }
+  }
+
   claim terminates
 
   proof mail_rules.rules_hold(text, as_reply, style, char_width)
+  proof mail_rules.parts_keep_promises(parts, style, char_width)
   var lines = List<Text>()
   for done, block in mail.read(text, char_width) {
     invariant done <= parts.size

@@ -2,9 +2,11 @@
 // A position counts the words before it, and `breaks` has the position of each of the sender's
 // lines but the first.
 
-part proofs/short_rules, proofs/short_again
+part proofs/short_rules, proofs/short_again, proofs/short_breaks
 
-import ./fill_rules { are_words, can_break, is_one_piece, is_text_of, padding_for, piece_size }
+import ./fill_rules {
+  Style, are_words, can_break, is_one_piece, is_text_of, padding_for, piece_size,
+}
 import ./rules { spread, unpadded_width }
 import ./terms { width_of }
 import ./words { Width }
@@ -20,6 +22,20 @@ pub spec fn start_of(breaks: [Int], line: Int) -> Int {
   if 0 < line <= breaks.size { breaks[line - 1] } else { 0 }
 }
 
+pub spec fn end_of(breaks: [Int], line: Int, word_count: Int) -> Int {
+  if 0 <= line < breaks.size { breaks[line] } else { word_count }
+}
+
+// The words of each of the sender's lines, from the one with this index.
+pub spec fn sent_lines(words: [List<Int>], breaks: [Int], from: Int) -> List<List<List<Int>>> {
+  decreases breaks.size + 1 - from
+
+  start = start_of(breaks, from)
+  end = end_of(breaks, from, words.size)
+  if from > breaks.size or not (0 <= start <= end <= words.size) { return [] }
+  [words[start..end]] + sent_lines(words, breaks, from + 1)
+}
+
 // The words of a paragraph, or those that follow an item's marker, and how wide they are.
 pub spec data Flow {
   words: List<List<Int>>,
@@ -30,7 +46,10 @@ pub spec data Flow {
 }
 
 pub spec fn Flow.has_widths(self) -> Bool {
-  @widths.size == @words.size and @space_width >= 0 and every width in @widths { width >= 0 }
+  @widths.size == @words.size
+    and @space_width >= 0
+    and (@marker_width else 0) >= 0
+    and every width in @widths { width >= 0 }
 }
 
 // The width of some of the words, with one space between each two.
@@ -47,6 +66,14 @@ pub spec fn Flow.is_short(self, start: Int, end: Int, is_first: Bool) -> Bool {
 // Whether the sender's line with this index was short, and had another after it.
 pub spec fn Flow.was_short(self, breaks: [Int], line: Int) -> Bool {
   0 <= line < breaks.size and @is_short(start_of(breaks, line), breaks[line], line == 0)
+}
+
+// Whether neither that line nor the next has to share a line with the word before it, as a tied
+// word does, and so does the first after a marker.
+pub spec fn Flow.stands_alone(self, breaks: [Int], line: Int) -> Bool {
+  0 <= line < breaks.size
+    and can_break(@words, breaks[line])
+    and (line == 0 or can_break(@words, breaks[line - 1]))
 }
 
 // The last place, up to `limit`, where the line from `start` can end and still fit in the room. If

@@ -18,8 +18,11 @@ spec fn Part.can_follow(self, above: Kind) -> Bool {
       and @kept.all(is_gap_code)
       and above is not :signature
       and (is_shallow_indent(@kept) or above is :item)
-    :prose =>
-      has_words and @kept.size == 0 and not is_tied_word(@words[0]) and above is :blank | :code
+    :prose => has_words
+      and @kept.size == 0
+      and not is_tied_word(@words[0])
+      and above is :blank | :code
+      and every at in @breaks { fill_rules.can_break(@words, at) }
   }
 }
 
@@ -67,7 +70,10 @@ proof fn part_can_follow(depth: Int, text: [Int], above: Kind) {
   spec next = part_of(depth, text, above)
   claim next.words + words_in(next.kept) == words_in(text)
   claim if next.kind is :prose and above is :item | :prose {
-    next.words.size > 0 and fill_rules.are_words(next.words) and next.kept.size == 0
+    next.words.size > 0
+      and fill_rules.are_words(next.words)
+      and next.kept.size == 0
+      and (above is :item or not is_tied_word(next.words[0]))
   } else {
     next.can_follow(above)
   }

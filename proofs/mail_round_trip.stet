@@ -298,6 +298,9 @@ pub proof fn rules_hold(text: [u8], as_reply: Bool, style: Style, char_width: fn
   claim words_at_depth(lines) == quoted_words(words_at_depth(lines_in(text)), as_reply)
   claim every line in lines { is_whole_line(line) }
   claim all_fit(lines, style.width, char_width)
+  claim are_in_order(parts_to_write(text, as_reply))
+  claim parts_of(lines)
+    == parts_to_write(text, as_reply).map(each => each.refilled(style, char_width))
 
   parts_have_the_words(text, as_reply)
   parts_read_back(parts_to_write(text, as_reply), style, char_width)

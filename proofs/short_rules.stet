@@ -100,11 +100,12 @@ pub proof fn distant_lines_end_nothing(
 pub spec fn Filling.is_measured(self, width: Int, char_width: fn(Char) -> Width) -> Bool {
   @flow.widths == @flow.words.map(word => width_of(word, char_width))
     and @flow.space_width == char_width(' ')
+    and (@flow.marker_width else 0) >= 0
     and @first.room == width - width_of(@first.text, char_width)
     and @hanging.room == width - width_of(@hanging.text, char_width)
 }
 
-proof fn width_is_measured(
+pub proof fn width_is_measured(
   filling: Filling,
   start: Int,
   end: Int,
