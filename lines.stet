@@ -134,7 +134,6 @@ pub fn Filler.fill_passage(self, passage: Passage) -> List<Text> {
   var lines = List<Text>(), done = 0, passed = 0
   while done < words.size {
     invariant 0 <= done <= words.size and 0 <= passed <= passage.breaks.size
-    invariant every i in 0..passed { passage.breaks[i] <= done }
     invariant codes_by_line(lines) + filling.lines(passage.breaks, done)
       == filling.lines(passage.breaks, 0)
     decreases words.size - done
@@ -175,7 +174,6 @@ fn Filler.plan_passage_line(
   (count, padding) =
     plan_line(rest, margin_width, @width, passage.space_width, @justify, keeps_ties: true)
 
-  proof span_is_width(passage, start, count)
   proof longest_line_is_chosen(passage, start, count, passage.words.size, @width - margin_width)
 
   // A second refill would keep the break after a short line, and take its padding out.
@@ -220,7 +218,6 @@ fn plan_line(
   var used: i128 = margin_width + words[0].width, taken = 1
   while taken < words.size and used + space_width + words[taken].width <= width {
     invariant 1 <= taken <= words.size and used == margin_width + span(words[..taken], space_width)
-    invariant 0 <= used <= 1 << 121 and (taken == 1 or used <= width)
 
     used += space_width + words[taken].width
     taken += 1

@@ -117,7 +117,6 @@ fn add_line(edit blocks: List<Block>, line: Str, char_width: pure fn(Char) -> Wi
     open.breaks.push(open.words.size)
     open.words.append(block.words)
     prove blocks[end].part() == longer
-    prove as_parts(blocks) == before[..end] + [longer]
   } else {
     blocks.push(block)
   }

@@ -53,7 +53,6 @@ pub fn Passage.early_end(self, start: Size, passed: Size, room: Room) -> Size? {
   for line in passed..@breaks.size {
     invariant end == (if line == passed { start } else { @breaks[line - 1] }) and start <= end
     invariant spare == room - flow.width(start, end) and spare <= room + @space_width
-    invariant line == passed or spare >= 0
     invariant chosen == flow.first_end(@breaks, line, start, full)
 
     joint = end
@@ -117,10 +116,7 @@ fn Passage.room_after(self, start: Size, end: Size, room: i128) -> i128? {
   var spare = room
   for at in start..end {
     invariant spare == room - @space_width - @flow().width(start, at)
-    invariant spare <= room and (0 <= spare or (at == start and spare == room))
 
-    proof short_rules.widths_add_up(@flow(), start, at, at + 1)
-    proof short_rules.widths_add_up(@flow(), start, at + 1, end)
     spare -= @space_width + @words[at].width
     if spare < 0 { return none }
   }

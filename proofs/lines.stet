@@ -103,9 +103,6 @@ proof fn span_is_width(passage: Passage, start: Int, count: Int) {
   require 0 <= start, 0 <= count, start + count <= passage.words.size
   claim span(passage.words[start..][..count], passage.space_width)
     == passage.flow().width(start, start + count)
-
-  prove passage.flow().widths[start..start + count]
-    == passage.words[start..][..count].map(word => Int(word.width))
 }
 
 proof fn longest_line_is_chosen(passage: Passage, start: Int, count: Int, limit: Int, room: Int) {
@@ -121,8 +118,6 @@ proof fn longest_line_is_chosen(passage: Passage, start: Int, count: Int, limit:
 
   prove codes_of(rest) == passage.flow().words[start..]
   span_is_width(passage, start, limit - start)
-  prove limit == start
-    or can_break(codes_of(rest), limit - start) == can_break(passage.flow().words, limit)
   if limit > start + count or (limit > start and count == piece_size(codes_of(rest))) {
     longest_line_is_chosen(passage, start, count, limit - 1, room)
   }

@@ -52,7 +52,6 @@ proof fn part_is_written_again(
 
   if each.is_filled() {
     filling = each.filling(style, char_width)
-    prove each.refilled(style, char_width).filling(style, char_width) == filling
     short_rules.same_lines(filling, each.breaks)
   }
 }
@@ -73,7 +72,6 @@ proof fn parts_are_written_again(parts: [Part], style: Style, char_width: fn(Cha
       style,
       char_width,
     )
-    prove again[..last] == parts[..last].map(each => each.refilled(style, char_width))
   }
 }
 

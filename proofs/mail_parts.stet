@@ -82,8 +82,6 @@ proof fn part_can_follow(depth: Int, text: [Int], above: Kind) {
   trimming_keeps_the_rest(text)
   blank_is_trimmed_away(text)
   if words_in(text).size > 0 { first_word_follows_indent(text) }
-
-  prove next.kind is :prose and above is :item | :prose or next.can_follow(above)
 }
 
 proof fn line_keeps_order(parts: [Part], line: [Int]) {
@@ -101,12 +99,8 @@ proof fn line_keeps_order(parts: [Part], line: [Int]) {
     longer = last.with_words(next.words)
     prove last.can_follow(kind_above(front, last.depth))
     prove longer.can_follow(kind_above(front, last.depth))
-    prove words_in(last.kept) == [] and next.words == words_in(text_of(line))
-    prove words_of_parts(parts) == words_of_parts(front) + at_depth(last.depth, last.words)
     prove words_of_parts(front + [longer])
       == words_of_parts(front) + at_depth(last.depth, longer.words)
-  } else {
-    prove with_line(parts, line) == parts + [next]
   }
 }
 
@@ -149,9 +143,6 @@ proof fn quoting_keeps_order(parts: [Part], as_reply: Bool) {
     above = kind_above(parts[..last], parts[last].depth)
     quoting_keeps_order(parts[..last], as_reply)
     quoted_part_can_follow(parts[last], above, as_reply)
-    words = parts[last].words + words_in(parts[last].kept)
-    prove at_depth(quoted[last].depth, words)
-      == quoted_words(at_depth(parts[last].depth, words), as_reply)
   }
 }
 

@@ -110,8 +110,6 @@ proof fn later_lines_read_back(
     rest = filling.lines(breaks, end)
     prove later == [line] + rest
     prove lines + later == lines + [line] + rest
-    prove longer.words + words[end..] == whole.words
-    prove longer.breaks + filling.starts(breaks, end) == whole.breaks
   }
 }
 
@@ -220,7 +218,6 @@ proof fn item_reads_back(
     marker_comes_first(marker, text, words[..end])
     marker_reads_back(lines, next, marker + [Int(' ')] + text, end + 1)
     prove line == start + (marker + [Int(' ')] + text)
-    one_more_fits(lines, line, style.width, char_width)
     fill_rules.spaces_are_gaps(marker.size + 1, char_width)
     later_lines_read_back(
       lines + [line],
@@ -235,9 +232,6 @@ proof fn item_reads_back(
     )
     rest = filling.lines(next.breaks, end)
     prove next.lines(style, char_width) == [line] + rest
-    prove lines + ([line] + rest) == lines + [line] + rest
-    prove open.words + words[end..] == next.words
-    prove parts_of(lines + [line] + rest) == parts_of(lines) + [next.refilled(style, char_width)]
   }
 }
 
@@ -256,7 +250,6 @@ proof fn kept_line_reads_back(
     all_fit(lines + next.lines(style, char_width), style.width, char_width)
   }
 
-  prove next.breaks == []
   is_bare = next.kept.size == 0 and next.depth > 0
   if is_bare { bare_marks_read_back(next.depth) } else { marks_read_back(next.depth, next.kept) }
 }
@@ -275,7 +268,6 @@ pub proof fn parts_read_back(parts: [Part], style: Style, char_width: fn(Char) -
     next = parts[parts.size - 1]
     before = written(front, style, char_width)
     parts_read_back(front, style, char_width)
-    prove kind_above(parts_of(before), next.depth) == kind_above(front, next.depth)
     match next.kind {
       :blank | :signature | :code => kept_line_reads_back(before, next, style, char_width)
       :item => item_reads_back(before, next, style, char_width)

@@ -43,8 +43,6 @@ proof fn part_keeps_promises(each: Part, above: Kind, style: Style, char_width: 
   if each.is_filled() {
     filling = each.filling(style, char_width)
     flow = filling.flow
-    prove flow.has_widths() and are_breaks(each.breaks, flow.words.size)
-    prove each.kind is :item or every at in each.breaks { fill_rules.can_break(each.words, at) }
     if style.short_limit == 0 {
       short_rules.no_limit_fills_plainly(filling, each.breaks, 0, style, char_width)
     }

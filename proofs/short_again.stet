@@ -32,7 +32,6 @@ proof fn early_end_shows(filling: Filling, breaks: [Int], line: Int, start: Int)
       early_end_shows(filling, breaks, line + 1, start)
     } else if end < breaks[line] {
       ends_by(flow, breaks, 0, line, end, filling.full_end(end))
-      widths_add_up(flow, end, next, breaks[line])
     }
   }
 }
@@ -57,9 +56,6 @@ proof fn same_end(filling: Filling, breaks: [Int], again: [Int], line: Int, star
     next = filling.end(breaks, end)
     prove again[line + 1..] == filling.starts(breaks, next)
     prove line + 1 < again.size and again[line + 1] == next
-    widths_add_up(flow, start, end, next)
-    prove flow.end_for(again, line, start) is none
-    prove flow.end_for(again, line + 1, start) == end
     prove flow.first_end(again, line + 1, start, full) == end
   }
 }
@@ -77,11 +73,7 @@ proof fn same_later_lines(filling: Filling, breaks: [Int], again: [Int], line: I
   claim filling.lines(again, start) == filling.lines(breaks, start)
 
   same_end(filling, breaks, again, line, start)
-  if end < flow.words.size {
-    prove line < again.size and again[line] == end
-    prove again[line + 1..] == filling.starts(breaks, filling.end(breaks, end))
-    same_later_lines(filling, breaks, again, line + 1, end)
-  }
+  if end < flow.words.size { same_later_lines(filling, breaks, again, line + 1, end) }
 }
 
 pub proof fn same_lines(filling: Filling, breaks: [Int]) {

@@ -8,9 +8,6 @@ proof fn no_line_ends_early(flow: Flow, breaks: [Int], line: Int, start: Int, fu
   claim flow.first_end(breaks, line, start, full) == full
 
   if 0 <= line < breaks.size and breaks[line] < full {
-    if start < breaks[line] { is_never_short(flow, start, breaks[line], start == 0) }
-    joint = start_of(breaks, line)
-    if start < joint < breaks[line] { is_never_short(flow, joint, breaks[line], line == 0) }
     no_line_ends_early(flow, breaks, line + 1, start, full)
   }
 }
@@ -39,9 +36,6 @@ proof fn last_end_is_line_size(
     == start + fill_rules.line_size(words[start..], limit - start, room, char_width)
 
   if limit > start {
-    width_is_measured(filling, start, limit, width, char_width)
-    prove words[start..][..limit - start] == words[start..limit]
-    prove can_break(words[start..], limit - start) == can_break(words, limit)
     last_end_is_line_size(filling, start, limit - 1, room, width, char_width)
   }
 }
@@ -69,10 +63,6 @@ pub proof fn no_limit_fills_plainly(
     is_never_short(flow, start, end, start == 0)
     last_end_is_line_size(filling, start, flow.words.size, margin.room, style.width, char_width)
     width_is_measured(filling, start, end, style.width, char_width)
-    prove flow.words[start..][..end - start] == flow.words[start..end]
-    prove style.first_line(flow.words[start..], margin.text, char_width)
-      == (filling.line(start, end), end - start)
-    prove flow.words[start..][end - start..] == flow.words[end..]
     no_limit_fills_plainly(filling, breaks, end, style, char_width)
   }
 }
@@ -87,9 +77,6 @@ pub proof fn short_break_stays(filling: Filling, breaks: [Int], line: Int, start
   spec end = filling.end(breaks, start)
   claim filling.starts(breaks, end).has(breaks[line])
 
-  joint = start_of(breaks, line)
-  if joint <= start { widths_add_up(flow, joint, start, breaks[line]) }
-  prove flow.end_for(breaks, line, start) is not none
   ends_by(flow, breaks, 0, line, start, filling.full_end(start))
   if end < breaks[line] { short_break_stays(filling, breaks, line, end) }
 }
@@ -131,7 +118,6 @@ pub proof fn lines_are_kept(filling: Filling, breaks: [Int], from: Int) {
   claim filling.lines(breaks, start_of(breaks, from)) == sent_lines(flow.words, breaks, from)
     .map(words => filling.first.text + spread(words, words.size - 1))
 
-  prove filling.can_keep(breaks, from)
   line_is_kept(filling, breaks, from)
   if from < breaks.size { lines_are_kept(filling, breaks, from + 1) }
 }

@@ -8,8 +8,6 @@ pub proof fn widths_add_up(flow: Flow, start: Int, at: Int, end: Int) {
   spec front = flow.width(start, at) + flow.space_width
   spec back = flow.width(at, end) + flow.space_width
   claim flow.width(start, end) + flow.space_width == front + back and front >= 0 and back >= 0
-
-  prove flow.widths[start..end] == flow.widths[start..at] + flow.widths[at..end]
 }
 
 proof fn last_end_is_last(flow: Flow, start: Int, end: Int, limit: Int, room: Int) {
@@ -38,12 +36,6 @@ pub proof fn full_line_reaches(flow: Flow, start: Int, end: Int, room: Int) {
   }
 
   last_end_is_last(flow, start, end, flow.words.size, room)
-  if end <= full and not fits {
-    widths_add_up(flow, start, end, full)
-    prove every at in start + 1..full { not can_break(flow.words, at) } by {
-      prove not can_break(flow.words[start..], at - start)
-    }
-  }
 }
 
 // A line that could end at `end` is full there just if the next piece doesn't fit.
@@ -54,9 +46,7 @@ pub proof fn next_piece_decides(flow: Flow, start: Int, end: Int, room: Int) {
   spec full = flow.full_end(start, room)
   claim (end < full) == (flow.width(start, next) <= room)
 
-  prove can_break(flow.words, next)
   full_line_reaches(flow, start, next, room)
-  prove end >= full or can_break(flow.words[end..], full - end)
 }
 
 pub proof fn passed_lines_end_nothing(
@@ -92,7 +82,6 @@ pub proof fn distant_lines_end_nothing(
 
   full_line_reaches(flow, start, breaks[line], room)
   if line + 1 < breaks.size {
-    widths_add_up(flow, start, breaks[line], breaks[line + 1])
     distant_lines_end_nothing(flow, breaks, line + 1, start, room)
   }
 }
@@ -118,8 +107,6 @@ pub proof fn width_is_measured(
 
   claim flow.has_widths()
   claim flow.width(start, end) == unpadded_width(flow.words[start..end], char_width)
-
-  prove flow.widths[start..end] == flow.words[start..end].map(word => width_of(word, char_width))
 }
 
 pub proof fn line_reads_back(
@@ -144,16 +131,7 @@ pub proof fn line_reads_back(
 
   room = filling.margin(start).room
   padding = filling.padding(start, end)
-  text = spread(flow.words[start..end], end - start - 1 + padding)
   width_is_measured(filling, start, end, width, char_width)
   full_line_reaches(flow, start, end, room)
   fill_rules.spread_reads_back(flow.words[start..end], end - start - 1 + padding, char_width)
-  prove line == margin + text
-  prove width_of(text, char_width) == flow.width(start, end) + padding * flow.space_width
-  if flow.width(start, end) <= room {
-    prove flow.width(start, end) + padding * flow.space_width <= room
-  } else {
-    prove every at in start + 1..end { not can_break(flow.words, at) }
-    prove is_one_piece(flow.words[start..end])
-  }
 }
