@@ -238,20 +238,25 @@ pub spec fn all_fit(lines: [List<Int>], width: Int, char_width: fn(Char) -> Widt
     and (width_of(lines[last], char_width) <= width or has_one_piece(lines[last]) or is_kept)
 }
 
-// Whether a paragraph or an item is filled with no regard for the sender's lines.
-pub spec fn Part.is_filled_plainly(self, style: Style, char_width: fn(Char) -> Width) -> Bool {
+// A part's lines, if it's filled with no regard for the sender's.
+pub spec fn Part.plain_lines(self, style: Style, char_width: fn(Char) -> Width) -> List<List<Int>> {
+  if not @is_filled() { return @lines(style, char_width) }
   filling = @filling(style, char_width)
-  plain = style.filled(filling.flow.words, filling.first.text, filling.hanging.text, char_width)
-  not @is_filled() or @lines(style, char_width) == plain
+  style.filled(filling.flow.words, filling.first.text, filling.hanging.text, char_width)
 }
 
-// Whether the break after each short line is still there once the part is written. An item may lose
-// one that's next to a tied word or a lone marker.
-pub spec fn Part.keeps_short_breaks(self, style: Style, char_width: fn(Char) -> Width) -> Bool {
+// Whether the part that's read back still has the break after each short line. An item may lose one
+// that's next to a tied word or a lone marker.
+pub spec fn Part.keeps_short_breaks(
+  self,
+  read_back: Part,
+  style: Style,
+  char_width: fn(Char) -> Width,
+) -> Bool {
   flow = @filling(style, char_width).flow
   not @is_filled() or every line in 0..@breaks.size {
     if flow.was_short(@breaks, line) and (@kind is :prose or flow.stands_alone(@breaks, line)) {
-      @refilled(style, char_width).breaks.has(@breaks[line])
+      read_back.breaks.has(@breaks[line])
     }
   }
 }

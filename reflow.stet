@@ -135,17 +135,21 @@ pub fn refill_mail(
 
   // With a limit of 0, the sender's lines make no difference to how words are filled.
   claim if short_limit == 0 {
-    every each in parts { each.is_filled_plainly(style, char_width) }
+    codes_by_line(result) == parts.flat_map(each => each.plain_lines(style, char_width))
   }
 
-  // Read back, the result has the same parts, and still has the break after each short line.
-  claim parts_of(codes_by_line(result)) == parts.map(each => each.refilled(style, char_width))
-  claim every each in parts { each.keeps_short_breaks(style, char_width) }
+  // Read back, the result still has the break after each short line.
+  spec read_back = parts_of(codes_by_line(result))
+  claim read_back.size == parts.size and every at in 0..parts.size {
+    parts[at].keeps_short_breaks(read_back[at], style, char_width)
+  }
 
   // A paragraph of short lines that all fit comes out line for line.
-  claim every each in parts {
-    if each.has_only_short_lines(style, char_width) {
-      each.lines(style, char_width) == each.line_for_line()
+  claim every at in 0..parts.size {
+    if parts[at].has_only_short_lines(style, char_width) {
+      (written(parts[..at], style, char_width) + parts[at].line_for_line()).is_prefix_of(
+        codes_by_line(result)
+      )
     }
   }
 

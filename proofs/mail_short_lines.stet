@@ -30,8 +30,9 @@ proof fn paragraph_is_kept(each: Part, above: Kind, style: Style, char_width: fn
 
 proof fn part_keeps_promises(each: Part, above: Kind, style: Style, char_width: fn(Char) -> Width) {
   require each.can_follow(above)
-  claim style.short_limit != 0 or each.is_filled_plainly(style, char_width)
-  claim each.keeps_short_breaks(style, char_width)
+  claim style.short_limit != 0
+    or each.lines(style, char_width) == each.plain_lines(style, char_width)
+  claim each.keeps_short_breaks(each.refilled(style, char_width), style, char_width)
   claim if each.has_only_short_lines(style, char_width) {
     each.lines(style, char_width) == each.line_for_line()
   }
@@ -64,11 +65,17 @@ proof fn part_keeps_promises(each: Part, above: Kind, style: Style, char_width: 
 pub proof fn parts_keep_promises(parts: [Part], style: Style, char_width: fn(Char) -> Width) {
   require are_in_order(parts)
   decreases parts.size
-  claim style.short_limit != 0 or every each in parts { each.is_filled_plainly(style, char_width) }
-  claim every each in parts { each.keeps_short_breaks(style, char_width) }
+
+  spec lines = written(parts, style, char_width)
+  claim style.short_limit != 0
+    or lines == parts.flat_map(each => each.plain_lines(style, char_width))
   claim every each in parts {
-    if each.has_only_short_lines(style, char_width) {
-      each.lines(style, char_width) == each.line_for_line()
+    each.keeps_short_breaks(each.refilled(style, char_width), style, char_width)
+  }
+
+  claim every at in 0..parts.size {
+    if parts[at].has_only_short_lines(style, char_width) {
+      (written(parts[..at], style, char_width) + parts[at].line_for_line()).is_prefix_of(lines)
     }
   }
 
