@@ -1,7 +1,7 @@
 # Notes
 
 ## Open questions
-- **Should a short line join the line above, even if refilling would then lose its break?** The ticket lets it join, but rule 9 outranks that. At width 30 and limit 12, `Please send it to:\nAnn Lee\nUK` would give `Please send it to: Ann Lee` and `UK`. That first line isn't short, so refilling would join `UK` to it. So here `Ann Lee` begins a new line, which is a second exception to rule 3. The other ways out are to drop its break, which runs the address together, or to give up rule 9 when there's a limit. Rule 9 also overrules the ticket on justifying, and after a lone marker: see the last three rules below.
+- **Should a short line join the line above, even if refilling would then lose its break?** The ticket lets it join, but rule 9 outranks that. At width 30 and limit 12, `Please send it to:\nAnn Lee\nUK` would give `Please send it to: Ann Lee` and `UK`. That first line isn't short, so refilling would join `UK` to it. So here `Ann Lee` begins a new line, which is a second exception to rule 3. The other ways out are to drop its break, which runs the address together, or to give up rule 9 when there's a limit. Rule 9 also overrules the ticket on justifying, and after a lone marker: README.md has the three exceptions, under Short lines.
 - **Should the break after a short line stay if the next word is tied?** It doesn't, since tied words are one piece. In `- a\n    > b`, the `>` would hang by two spaces and become a quote, against rule 8. It could stay in an item that hangs by four spaces or more, but ties are the same in every item.
 
 ## Rules that must always hold
@@ -39,6 +39,3 @@ For `refill_mail`:
 - The space after an item's marker is never widened, even if the next word is tied to the marker.
 - A lone CR stays if it's inside a kept line, or before an item's marker.
 - The space after a marker counts toward whether its line is short. A marker that's alone on its line doesn't count toward the next line.
-- A line that comes out short is never justified, even if only wrapping made it so. One that ends with a short line's words, but is full and isn't short itself, is justified like any other.
-- A short line doesn't join the line above if together they wouldn't be short, and the next piece would still fit after them. It begins a new line, and the one above isn't justified.
-- If it can't begin a new line there, because it follows a lone marker or its first word is tied, it joins and loses its break.

@@ -146,20 +146,24 @@ These hold if you join the lines with LF or with CR LF, whether or not you end t
 - Refilling the output of `wrap` or `refill` with the same settings changes nothing.
 - Refilling the output of `wrap` with the same margins, but another width, width function or `justify`, gives the same lines as wrapping the original.
 
-These hold for `refill_mail`, with any text, width and width function:
-- The lines are just those that the rules under Mail give. Each line of a paragraph or an item takes as many pieces as will fit, and is justified as above.
+These hold for `refill_mail`, with any text, width, limit and width function:
+- The lines are just those that the rules under Mail give, with those for short lines and their three exceptions.
+- With a limit of 0, the sender's breaks within a paragraph or an item make no difference. Each line takes as many pieces as will fit, and all but the last are justified if you ask.
+- In a paragraph, the break after a short line always stays. In an item it does too, unless that line or the next begins with a tied word, or follows a lone marker.
+- A paragraph that has only short lines, each of which fits behind its marks, comes out line for line, with single spaces.
 - Nobody is given another person's words. Read back as a mail, every word of the result, markers included, is intact, there once, in order, and at the depth it had, or exactly one deeper in a reply.
 - No line is wider than the width, unless it's blank or kept, or holds at most one unbreakable piece behind its marks, indent and marker.
 - No line has an LF in it, or ends with a CR. A lone CR stays if it's inside a kept line or an item's indent.
-- Refilling the result as a mail changes nothing, if you use the same width, width function and `justify`, and don't quote it again. You may join the lines with LF or with CR LF, and needn't end the last one.
+- Refilling the result as a mail changes nothing, if you use the same width, width function, `justify` and limit, and don't quote it again. You may join the lines with LF or with CR LF, and needn't end the last one.
 
 `wrap`, `refill` and `refill_mail` are also proved to end, and not to panic, as long as your function does the same and memory lasts.
 
-The claims are in reflow.stet and proved.stet. They use the definitions in terms.stet, rules.stet, margin_rules.stet, fill_rules.stet and mail_rules.stet, so they only mean as much as those do. No proof can say whether a sender meant `>` as a prefix or as a word.
+The claims are in reflow.stet and proved.stet. They use the definitions in terms.stet, rules.stet, margin_rules.stet, fill_rules.stet, short_rules.stet and mail_rules.stet, so they only mean as much as those do. No proof can say whether a sender meant `>` as a prefix or as a word.
 
 ## What's only tested
-- That the work is linear. test/linear.sh counts the work on eleven awkward kinds of input, and fails if 32 times the input takes over 34 times the work. It does the like for every mix of some shapes of text, long margins, widths and fonts, by the bytes read and written. test/large.stet runs the eleven at 1 to 10 MB, where each takes a fraction of a second. test/large_mail.stet has twelve awkward mails, which are counted and run in the same way.
+- That the work is linear. test/linear.sh counts the work on eleven awkward kinds of input, and fails if 32 times the input takes over 34 times the work. It does the like for every mix of some shapes of text, long margins, widths and fonts, by the bytes read and written. test/large.stet runs the eleven at 1 to 10 MB, where each takes a fraction of a second. test/large_mail.stet has seventeen awkward mails, five of them with a limit for short lines, which are counted and run in the same way.
 - That a program can be released without proving anything about its width function. test/importer.sh adds the package to one, and releases it.
-- That the definitions say what this page does. The tests compare wrapping and stripping with plain versions, on generated texts and on mails with trimmed, changed or missing margins. They do the same for `refill_mail`, on generated mails with every kind of line.
+- That the definitions say what this page does. The tests compare wrapping and stripping with plain versions, on generated texts and on mails with trimmed, changed or missing margins. They do the same for `refill_mail`, on generated mails with every kind of line, with and without a limit.
+- That the three exceptions for short lines only change an answer if a second refill would have changed it without them.
 
 A `Width` and a `Margin` are checked at run time, where the compiler can't prove that yours are valid.
