@@ -6,7 +6,7 @@ import ./fill_rules { can_break, padding_for, piece_size }
 import ./reflow { Layout }
 import ./rules { Frame, body, is_evenly_spaced, padding_of, spaces, spread, unpadded_width }
 import ./short_lines { Passage }
-import ./short_rules { Filling, Margin, are_breaks }
+import ./short_rules { Filling, Margin }
 import ./terms { codes_by_line, is_gap_code, is_word, width_of, words_in }
 import ./words { TextWidth, Width, Word, are_measured, codes_of, is_tied, measure }
 
@@ -126,7 +126,6 @@ pub spec fn Filler.filling(self, passage: Passage) -> Filling {
 
 // Returns the lines of a mail's paragraph or item. No line breaks before a tied word.
 pub fn Filler.fill_passage(self, passage: Passage) -> List<Text> {
-  proved require are_breaks(passage.breaks, passage.words.size)
   spec filling = @filling(passage)
   claim codes_by_line(result) == filling.lines(passage.breaks, 0)
 

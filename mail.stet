@@ -8,10 +8,11 @@ import ./mail_rules {
 }
 import ./margins { without_trailing_gap }
 import ./rules
-import ./short_lines { Passage }
-import ./short_rules { are_breaks }
+import ./short_lines { Body, Passage }
 import ./terms { codes_by_line, width_of, words_in }
-import ./words { Width, Word, are_measured, codes_of, cut_run, first_paragraph, is_marker, measure }
+import ./words {
+  TextWidth, Width, are_measured, codes_of, cut_run, first_paragraph, is_marker, measure,
+}
 
 // A blank line doesn't end a signature, so one that's inside it has the kind `signature`.
 pub type Kind = blank | signature | code | item | prose
@@ -22,8 +23,7 @@ pub data Block {
   kind: Kind,
   kept: Str = "",  // A kept line's text, or the whitespace before an item's marker.
   marker: Str = "",
-  words: List<Word> = [],  // A paragraph's words, or those that follow an item's marker.
-  breaks: List<Int> = [],  // How many of those come before each of its lines but the first.
+  body: Body = Body.of_line([]),
 }
 
 pub spec fn Block.part(self) -> Part {
@@ -32,30 +32,27 @@ pub spec fn Block.part(self) -> Part {
     depth: @depth,
     kind: @kind,
     kept: utf8_chars(@kept),
-    words: marker + codes_of(@words),
-    breaks: @breaks,
+    words: marker + codes_of(@body.words),
+    breaks: @body.breaks,
   }
 }
 
 pub spec fn as_parts(blocks: [Block]) -> List<Part> { blocks.map(block => block.part()) }
 
 pub spec fn Block.is_measured(self, char_width: fn(Char) -> Width) -> Bool {
-  are_measured(@words, char_width) and @marker.size == utf8_chars(@marker).size
+  are_measured(@body.words, char_width) and @marker.size == utf8_chars(@marker).size
 }
-
-pub spec fn Block.has_valid_breaks(self) -> Bool { are_breaks(@breaks, @words.size) }
 
 fn Block.is_blank(self) -> Bool {
   claim result == (@part().kept.size == 0 and @part().words.size == 0)
 
-  @kind is not :item and @kept.is_empty() and @words.is_empty()
+  @kind is not :item and @kept.is_empty() and @body.words.is_empty()
 }
 
 pub fn read(text: Str, char_width: pure fn(Char) -> Width) -> List<Block> {
   from text
   claim as_parts(result) == without_blank_end(parts_of(lines_in(text)))
   claim every block in result { block.is_measured(char_width) }
-  claim every block in result { block.has_valid_breaks() }
 
   var blocks = List<Block>(), rest = text
   spec var done = List<List<Int>>()
@@ -102,10 +99,6 @@ fn add_line(edit blocks: List<Block>, line: Str, char_width: pure fn(Char) -> Wi
     every block in blocks { block.is_measured(char_width) }
   }
 
-  claim if not line.has('\n') and every block in old blocks { block.has_valid_breaks() } {
-    every block in blocks { block.has_valid_breaks() }
-  }
-
   (depth, text) = cut_marks(line)
   above: Kind = if blocks.last() is some(last) and last.depth == depth { last.kind } else { :blank }
   block = Block.of(depth, text, above, char_width)
@@ -113,10 +106,8 @@ fn add_line(edit blocks: List<Block>, line: Str, char_width: pure fn(Char) -> Wi
   if block.kind is :prose and above is :item | :prose {
     spec end = before.size - 1
     spec longer = before[end].with_words(block.part().words)
-    edit open = blocks[blocks.size - 1]
-    open.breaks.push(open.words.size)
-    open.words.append(block.words)
-    prove blocks[end].part() == longer
+    blocks[blocks.size - 1].body.add_line(block.body.words)
+    prove line.has('\n') or blocks[end].part() == longer
   } else {
     blocks.push(block)
   }
@@ -127,8 +118,8 @@ fn add_line(edit blocks: List<Block>, line: Str, char_width: pure fn(Char) -> Wi
 fn Block.of(depth: Size, text: Str, above: Kind, char_width: pure fn(Char) -> Width) -> Block {
   from text
   claim if not text.has('\n') { result.part() == part_of(depth, utf8_chars(text), above) }
-  claim result.is_measured(char_width) and result.breaks.is_empty()
-  claim if result.kind is :prose and not text.has('\n') { result.words.size > 0 }
+  claim result.is_measured(char_width) and result.body.breaks.is_empty()
+  claim if result.kind is :prose and not text.has('\n') { result.body.words.size > 0 }
 
   proof terms.ascii_is_its_bytes(text)
   prove (text == "-- ") == mail_rules.is_dashes(utf8_chars(text))
@@ -152,11 +143,11 @@ fn Block.of(depth: Size, text: Str, above: Kind, char_width: pure fn(Char) -> Wi
     proof terms.ascii_is_its_bytes(first_word)
     (words, _) = first_paragraph(rest, char_width)
     prove text.has('\n') or codes_of(words) == words_in(utf8_chars(rest))
-    Block { depth, kind: :item, kept: indent, marker: first_word, words }
+    Block { depth, kind: :item, kept: indent, marker: first_word, body: Body.of_line(words) }
   } else {
     (words, _) = first_paragraph(text, char_width)
     prove text.has('\n') or codes_of(words) == words_in(utf8_chars(text))
-    Block { depth, kind: :prose, words }
+    Block { depth, kind: :prose, body: Body.of_line(words) }
   }
 }
 
@@ -204,14 +195,14 @@ pub fn Block.lines(
   as_reply: Bool,
   short_limit: Width,
 ) -> List<Text> {
-  proved require @has_valid_breaks()
   spec style = Style { width, justify, short_limit }
   claim if @is_measured(char_width) {
     codes_by_line(result) == @part().quoted(as_reply).lines(style, char_width)
   }
 
   prove if @is_measured(char_width) {
-    @words.map(word => Int(word.width)) == codes_of(@words).map(word => width_of(word, char_width))
+    @body.words.map(word => Int(word.width))
+      == codes_of(@body.words).map(word => width_of(word, char_width))
   }
 
   marks = "> ".repeat(@depth + Int(as_reply))
@@ -221,7 +212,7 @@ pub fn Block.lines(
       if @kept.is_empty() { marks.trim_suffix(" ") } else { "{marks}{@kept}" },
     ]
     :item => {
-      if @words.is_empty() { return ["{marks}{@kept}{@marker}"] }
+      if @body.words.is_empty() { return ["{marks}{@kept}{@marker}"] }
 
       // As part of the margin, the marker can't be left alone on its line or have its gap widened.
       first = "{marks}{@kept}{@marker} "
@@ -230,7 +221,7 @@ pub fn Block.lines(
       spec start = utf8_chars(marks) + utf8_chars(@kept)
       prove utf8_chars(first) == start + utf8_chars(@marker) + [Int(' ')]
       prove utf8_chars(hanging) == start + rules.spaces(@marker.size + 1)
-      prove @part().words[1..] == codes_of(@words)
+      prove @part().words[1..] == codes_of(@body.words)
       filler = Filler.for_mail(first, hanging, width, justify, char_width)
       prove if @is_measured(char_width) {
         filler.filling(@passage(short_limit, char_width))
@@ -252,11 +243,6 @@ pub fn Block.lines(
 }
 
 fn Block.passage(self, short_limit: Width, char_width: pure fn(Char) -> Width) -> Passage {
-  Passage {
-    words: @words,
-    breaks: @breaks,
-    marker_width: if @kind is :item { measure(@marker, char_width) } else { none },
-    space_width: char_width(' '),
-    short_limit,
-  }
+  marker_width: TextWidth? = if @kind is :item { measure(@marker, char_width) } else { none }
+  Passage(@body, marker_width, char_width(' '), short_limit)
 }

@@ -8,13 +8,42 @@ import ./words { TextWidth, Width, Word, codes_of, is_tied }
 // What's left of a width, which is negative if it's been overrun.
 type Room = i128 where -(1 << 121) <= it <= 1 << 121
 
-// The words of a paragraph or an item, and the lines that they were sent on.
-pub data Passage {
-  words: [Word],  // Not an item's marker.
-  breaks: [Int],  // How many of the words come before each line but the first.
+// The words of a paragraph, or those that follow an item's marker, and the lines they were sent on.
+pub type Body {
+  pub readonly words: List<Word>,
+  pub readonly breaks: List<Int>,  // How many of the words come before each line but the first.
+}
+  // As a `proved require`, this would make each importer prove that its function never panics.
+  claim are_breaks(@breaks, @words.size)
+
+pub fn Body.of_line(take words: List<Word>) -> Body { Body { words, breaks: [] } }
+
+pub fn Body.add_line(edit self, take words: List<Word>) {
+  claim @words == old @words + old words
+  claim @breaks
+    == if (old words).is_empty() { old @breaks } else { old @breaks + [(old @words).size] }
+
+  if not words.is_empty() { @breaks.push(@words.size) }
+  @words.append(words)
+}
+
+// A body, with what it takes to tell which of its lines are short.
+pub type Passage {
+  pub readonly words: [Word],
+  pub readonly breaks: [Int],
+  pub readonly space_width: Width,
+  marker_width: TextWidth?,
+  short_limit: Width,
+}
+  claim are_breaks(@breaks, @words.size)
+
+pub fn Passage.new(
+  body: Body,
   marker_width: TextWidth?,
   space_width: Width,
   short_limit: Width,
+) -> Passage {
+  Passage { words: body.words, breaks: body.breaks, space_width, marker_width, short_limit }
 }
 
 pub spec fn Passage.flow(self) -> Flow {
@@ -31,8 +60,7 @@ pub spec fn Passage.flow(self) -> Flow {
 
 // Whether `passed` counts the breaks that are no later than the word `start`.
 pub spec fn Passage.is_at(self, start: Int, passed: Int) -> Bool {
-  are_breaks(@breaks, @words.size)
-    and 0 <= start < @words.size
+  0 <= start < @words.size
     and 0 <= passed <= @breaks.size
     and (every i in 0..passed { @breaks[i] <= start })
     and (passed == @breaks.size or start < @breaks[passed])
@@ -93,7 +121,7 @@ pub fn Passage.is_short(self, start: Size, end: Size) -> Bool {
 
 // Whether the sender's line with this index was short.
 fn Passage.was_short(self, line: Size) -> Bool {
-  proved require are_breaks(@breaks, @words.size) and line < @breaks.size and @breaks[line] > 0
+  proved require line < @breaks.size and @breaks[line] > 0
   claim result == @flow().was_short(@breaks, line)
 
   start = if line == 0 { 0 } else { @breaks[line - 1] }
