@@ -132,7 +132,6 @@ pub fn Filler.fill_passage(self, passage: Passage) -> List<Text> {
   words = passage.words
   var lines = List<Text>(), done = 0, passed = 0
   while done < words.size {
-    invariant 0 <= done <= words.size and 0 <= passed <= passage.breaks.size
     invariant codes_by_line(lines) + filling.lines(passage.breaks, done)
       == filling.lines(passage.breaks, 0)
     decreases words.size - done

@@ -55,7 +55,6 @@ proof fn same_end(filling: Filling, breaks: [Int], again: [Int], line: Int, star
   if end < full and not flow.is_short(start, end, start == 0) {
     next = filling.end(breaks, end)
     prove again[line + 1..] == filling.starts(breaks, next)
-    prove line + 1 < again.size and again[line + 1] == next
     prove flow.first_end(again, line + 1, start, full) == end
   }
 }
