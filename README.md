@@ -44,7 +44,7 @@ A `Layout` has a `width`, and optionally a `prefix` for every line, a `first_ind
 - **Prefixes and indents** are written as they are, and measured by your function, even a tab.
 - **Justifying** shares whole spaces evenly among a line's gaps, and the leftmost get what's left over. If a space is wider than 1, a line may fall short by less than a space. A line with one word isn't padded.
 - **Refilling** takes the prefix and the indent off each line once, so the second `>` of a nested quote is a word. Use `refill_mail` for a text that has several depths. An indent that doesn't come straight after the prefix is a word too, as in `>\t- a` with the prefix `"> "`.
-- **A caller's mistakes** panic: a negative width or `short_limit`, or a line break in a prefix or an indent. To test outside input first, use `reflow.Width.of` and `reflow.Margin.of`.
+- **A caller's mistakes** panic: a negative width or `short_limit`, a negative answer from your function, or a line break in a prefix or an indent. To test outside input first, use `reflow.Width.of` and `reflow.Margin.of`.
 
 ## Mail
 This quotes a mail for a reply:
@@ -135,11 +135,11 @@ These hold for `wrap`, with any text, layout and width function:
 - No line is wider than the width, unless it's just a prefix, an indent and one word.
 - Where a paragraph goes on to another line, the next word wouldn't have fitted.
 - After its margin, a line is only words with spaces between them, and no line has a CR or an LF in it.
-- A justified line has no room for another space, and its leftmost gaps get what's left over. Other lines have single spaces.
+- With `justify`, all but a paragraph's last line are padded until no more spaces fit, and the leftmost gaps get what's left over. That takes two words on the line, and a space that has some width. Other lines have single spaces.
 - Those rules allow only one answer, so two texts with the same words in the same paragraphs get the same lines.
 
 These hold for any text, even one that `wrap` didn't write:
-- `strip_margins` takes off just what NOTES.md and this page say. It keeps every line, and all that a line can lose, apart from whitespace at its start, is one prefix and one indent.
+- `strip_margins` takes off just what NOTES.md and this page say. It keeps every line. A line loses at most one prefix, one indent and some whitespace, all from its start.
 - `refill` keeps all the rules of `wrap` for the text that's left, so it keeps every word that follows the margins.
 
 These hold if you join the lines with LF or with CR LF, whether or not you end the last one:
@@ -149,16 +149,21 @@ These hold if you join the lines with LF or with CR LF, whether or not you end t
 These hold for `refill_mail`, with any text, width, limit and width function:
 - The lines are just those that the rules under Mail give, with those for short lines and their three exceptions.
 - With a limit of 0, the sender's breaks within a paragraph or an item make no difference. Each line takes as many pieces as will fit, and all but the last are justified if you ask.
-- In a paragraph, the break after a short line always stays. In an item it does too, unless that line or the next begins with a tied word, or follows a lone marker.
-- A paragraph that has only short lines, each of which fits behind its marks, comes out line for line, with single spaces.
-- Nobody is given another person's words. Read back as a mail, every word of the result, markers included, is intact, there once, in order, and at the depth it had, or exactly one deeper in a reply.
+- In a paragraph, the break after a short line always stays. In an item it does too, but may be lost if that line or the next begins with a tied word, or comes straight after a marker that's alone on its line.
+- A paragraph that has only short lines, each of which fits behind its marks, comes out line for line, with single spaces. In a reply, the lines have to fit behind the added mark too.
+- Nobody is given another person's words, as far as the marks show whose they are. Every word, markers included, comes out intact, once and in order. It has the depth that it had, or exactly one more in a reply.
 - No line is wider than the width, unless it's blank or kept, or holds at most one unbreakable piece behind its marks, indent and marker.
 - No line has an LF in it, or ends with a CR. A lone CR stays if it's inside a kept line or an item's indent.
 - Refilling the result as a mail changes nothing, if you use the same width, width function, `justify` and limit, and don't quote it again. You may join the lines with LF or with CR LF, and needn't end the last one.
 
-`wrap`, `refill` and `refill_mail` are also proved to end, and not to panic, as long as your function does the same and memory lasts.
+`wrap`, `refill` and `refill_mail` are also proved to end, and not to panic, as long as your function does the same and never returns a negative width.
 
-The claims are in reflow.stet and proved.stet. They use the definitions in terms.stet, rules.stet, margin_rules.stet, fill_rules.stet, short_rules.stet and mail_rules.stet, so they only mean as much as those do. No proof can say whether a sender meant `>` as a prefix or as a word.
+The proofs leave out three things:
+- **What a sender meant.** Any `>` that these rules read as a mark or a prefix is taken for one, even in `>= 5`. A quote is missed if a byte order mark or a no-break space comes before its `>`, or if the line above ends in a lone CR. Only `refill_mail` keeps depths apart: `refill` joins an answer to the quote straight above it.
+- **How wide a line looks.** Widths are just the sums of what your function returns. `unicode.char_width` gives a tab no width, so a line that's indented by one can look too wide.
+- **Running out of memory.** Every line repeats its marks, so a deeply quoted mail of 60 KB can give 800 MB of lines. Limit the depth and size of a stranger's mail before you refill it.
+
+The claims are in reflow.stet and proved.stet. They use the definitions in terms.stet, rules.stet, margin_rules.stet, fill_rules.stet, short_rules.stet and mail_rules.stet, and it's only tested that those say what this page does.
 
 ## What's only tested
 - That the work is linear. test/linear.sh counts the work on eleven awkward kinds of input, and fails if 32 times the input takes over 34 times the work. It does the like for every mix of some shapes of text, long margins, widths and fonts, by the bytes read and written. test/large.stet runs the eleven at 1 to 10 MB, where each takes a fraction of a second. test/large_mail.stet has seventeen awkward mails, five of them with a limit for short lines, which are counted and run in the same way.
