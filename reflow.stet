@@ -4,12 +4,11 @@ pub module
 
 must not panic
 
+import ./clean_rules { is_line_break_code }
 import ./fill_rules { Style }
 import ./lines { Filler }
 import ./mail
-import ./mail_rules {
-  is_whole_line, lines_in, parts_of, parts_to_write, quoted_words, words_at_depth, written,
-}
+import ./mail_rules { lines_in, parts_of, parts_to_write, quoted_words, words_at_depth, written }
 import ./margin_rules { bare_text }
 import ./margins
 import ./rules
@@ -130,8 +129,8 @@ pub fn refill_mail(
   // No line is too wide, unless it's blank or kept, or has just one unbreakable piece.
   claim mail_rules.all_fit(codes_by_line(result), width, char_width)
 
-  // No line has an LF in it, or ends with a CR.
-  claim every line in codes_by_line(result) { is_whole_line(line) }
+  // No line holds a character that a viewer might end it at, and show the rest unquoted.
+  claim every line in codes_by_line(result) { not line.any(is_line_break_code) }
 
   // With a limit of 0, the sender's lines make no difference to how words are filled.
   claim if short_limit == 0 {

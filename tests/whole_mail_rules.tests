@@ -18,6 +18,11 @@ table Gap    | text: Str {
   four       | "    "
   tab        | "\t"
   carriage   | "\r"
+  vertical   | "\u{b}"
+  form_feed  | "\u{c}"
+  next_line  | "\u{85}"
+  line       | "\u{2028}"
+  paragraph  | "\u{2029}"
   wide_space | "\u{3000}"
 }
 
@@ -280,6 +285,21 @@ test "nobody is given another person's words" (
   for tried in settings.with_and_without_limit() {
     expect words_at_depth(tried.refill(mail, as_reply).join("\n"), 0)
       == words_at_depth(mail, Int(as_reply))
+  }
+}
+
+const line_breaks: List<Text> = ["\n", "\r", "\u{b}", "\u{c}", "\u{85}", "\u{2028}", "\u{2029}"]
+
+test "no viewer finds a line break inside a line" (
+  lines: List<Line>,
+  any_text: Text,
+  settings: Settings,
+  as_reply: Bool,
+) {
+  for mail in [mail_of(lines), any_text] {
+    for line in settings.refill(mail, as_reply) {
+      expect not line_breaks.any(line_break => line.contains(line_break))
+    }
   }
 }
 
