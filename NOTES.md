@@ -21,6 +21,7 @@ For `refill_mail`, rules 4 and 7 hold too. So does rule 3, with tied words as on
 10. No line is too wide unless it's blank, or holds one unbreakable piece behind its marks, indent and marker. A kept line is one piece.
 11. With a limit of 0, no line is short, so every answer is as it was before there was a limit.
 12. A paragraph that has only short lines, each of which fits the width, comes out line for line.
+13. No line holds an LF, a CR, a vertical tab, a form feed, U+0085, U+2028 or U+2029.
 
 ## Other rules
 For every call:
@@ -37,5 +38,4 @@ For `refill_mail`:
 - The CR of a CR LF isn't part of a line's text, so `-- ` begins a signature before either ending.
 - A line that holds only tied words is justified like any other, unless it's already too wide.
 - The space after an item's marker is never widened, even if the next word is tied to the marker.
-- A lone CR stays if it's inside a kept line, or before an item's marker.
 - The space after a marker counts toward whether its line is short. A marker that's alone on its line doesn't count toward the next line.

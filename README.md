@@ -84,7 +84,11 @@ fn main() {
 >     make  all   install
 ```
 
-Words, line endings, filling and justifying are as above.
+Words, line endings, filling and justifying are as above, but a mail is **cleaned** first, in this order:
+1. Its lines are found. They only end at LF or CR LF.
+2. Any other CR becomes one plain space, and so does each vertical tab, form feed, U+0085, U+2028 and U+2029.
+
+Code and signatures are cleaned too. Every other rule applies to the cleaned mail, including what its words and depths are. Two limits remain: a mail whose lines end in a lone CR is one line, and other control characters, such as an escape or a backspace, are passed on.
 
 A line's **marks** are the `>` signs that it begins with. Each may have up to three spaces before it, and takes one space after it if there is one. Their number is the line's **depth**, and the rest is its text. Every line comes out behind `> ` once for each depth, or once more in a reply. A change of depth ends any paragraph, item or signature, and adds no blank line.
 
@@ -153,7 +157,7 @@ These hold for `refill_mail`, with any text, width, limit and width function:
 - A paragraph that has only short lines, each of which fits behind its marks, comes out line for line, with single spaces. In a reply, the lines have to fit behind the added mark too.
 - Nobody is given another person's words, as far as the marks show whose they are. Every word, markers included, comes out intact, once and in order. It has the depth that it had, or exactly one more in a reply.
 - No line is wider than the width, unless it's blank or kept, or holds at most one unbreakable piece behind its marks, indent and marker.
-- No line has an LF in it, or ends with a CR. A lone CR stays if it's inside a kept line or an item's indent.
+- No line holds an LF, a CR, a vertical tab, a form feed, U+0085, U+2028 or U+2029.
 - Refilling the result as a mail changes nothing, if you use the same width, width function, `justify` and limit, and don't quote it again. You may join the lines with LF or with CR LF, and needn't end the last one.
 
 `wrap`, `refill` and `refill_mail` are also proved to end, and not to panic, as long as your function does the same and never returns a negative width.

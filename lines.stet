@@ -33,7 +33,7 @@ pub fn Filler.new(layout: Layout, char_width: pure fn(Char) -> Width) -> Filler 
   }
 }
 
-// These margins come from the mail itself, so unlike a Layout's they may have a lone CR.
+// These margins come from the mail itself, and not from a Layout.
 pub fn Filler.for_mail(
   first: Str,
   hanging: Str,

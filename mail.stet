@@ -3,8 +3,8 @@
 import ./fill_rules { Style }
 import ./lines { Filler }
 import ./mail_rules {
-  Part, after_first_mark, depth_of, has_mark, is_shallow_indent, lines_in, part_of, parts_of,
-  text_of, with_line, without_blank_end,
+  Part, after_first_mark, depth_of, has_mark, is_shallow_indent, part_of, parts_of, text_of,
+  with_line, without_blank_end,
 }
 import ./margins { without_trailing_gap }
 import ./rules
@@ -49,44 +49,33 @@ fn Block.is_blank(self) -> Bool {
   @kind is not :item and @kept.is_empty() and @body.words.is_empty()
 }
 
-pub fn read(text: Str, char_width: pure fn(Char) -> Width) -> List<Block> {
-  from text
-  claim as_parts(result) == without_blank_end(parts_of(lines_in(text)))
+pub fn read(lines: [Text], char_width: pure fn(Char) -> Width) -> List<Block> {
+  from lines
+  spec parts = parts_of(codes_by_line(lines))
+
+  // As a `proved require`, this would make each importer prove that its function never panics.
+  spec are_lines = every line in lines { not line.has('\n') }
+  claim if are_lines { as_parts(result) == without_blank_end(parts) }
   claim every block in result { block.is_measured(char_width) }
 
-  var blocks = List<Block>(), rest = text
-  spec var done = List<List<Int>>()
-  while not rest.is_empty() {
-    invariant done + lines_in(rest) == lines_in(text) and as_parts(blocks) == parts_of(done)
-    decreases rest.size
+  var blocks = List<Block>()
+  for done, line in lines {
+    invariant if are_lines { as_parts(blocks) == parts_of(codes_by_line(lines[..done])) }
 
-    (line, after) = cut_line(rest)
     add_line(edit blocks, line, char_width)
-    spec done = done + [utf8_chars(line)]
-    rest = after
   }
 
   while blocks.last() is some(last) and last.depth == 0 and last.is_blank() {
-    invariant without_blank_end(as_parts(blocks)) == without_blank_end(parts_of(lines_in(text)))
+    invariant if are_lines {
+      without_blank_end(as_parts(blocks)) == without_blank_end(parts)
+    }
+
     decreases blocks.size
 
     _ = blocks.pop()
   }
 
   blocks
-}
-
-// `Str.lines` would drop a byte order mark, which is part of a word here.
-fn cut_line(text: Str) -> (Str, Str) {
-  claim if not text.is_empty() {
-    text.bytes.line_list() == [result.0.bytes] + result.1.bytes.line_list()
-      and result.1.size < text.size
-  }
-
-  claim not result.0.has('\n')
-
-  (line, after) = text.cut('\n')
-  if after is some(rest) { (line.trim_suffix("\r"), rest) } else { (line, "") }
 }
 
 fn add_line(edit blocks: List<Block>, line: Str, char_width: pure fn(Char) -> Width) {

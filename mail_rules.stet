@@ -6,14 +6,13 @@ part proofs/mail_round_trip
 part proofs/mail_again
 part proofs/mail_short_lines
 
+import ./clean_rules { clean_lines_in }
 import ./fill_rules { Style, is_one_piece }
 import ./mail { Kind }
 import ./rules { spaces, spread, unpadded_width }
 import ./short_rules { Filling, Flow, Margin, are_breaks, sent_lines }
 import ./terms { codes_by_line, is_gap_code, is_marker_word, is_tied_word, width_of, words_in }
 import ./words { Width }
-
-pub spec fn lines_in(text: [u8]) -> List<List<Int>> { codes_by_line(text.line_list()) }
 
 // The whitespace before the first word.
 pub spec fn indent_of(text: [Int]) -> [Int] {
@@ -202,7 +201,7 @@ pub spec fn Part.refilled(self, style: Style, char_width: fn(Char) -> Width) -> 
 
 // The parts that `refill_mail` writes.
 pub spec fn parts_to_write(text: [u8], as_reply: Bool) -> List<Part> {
-  without_blank_end(parts_of(lines_in(text))).map(each => each.quoted(as_reply))
+  without_blank_end(parts_of(clean_lines_in(text))).map(each => each.quoted(as_reply))
 }
 
 pub spec fn at_depth(depth: Int, words: [List<Int>]) -> List<(Int, List<Int>)> {

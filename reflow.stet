@@ -4,11 +4,12 @@ pub module
 
 must not panic
 
-import ./clean_rules { is_line_break_code }
+import ./clean_rules { clean_lines_in, is_line_break_code }
+import ./cleaning
 import ./fill_rules { Style }
 import ./lines { Filler }
 import ./mail
-import ./mail_rules { lines_in, parts_of, parts_to_write, quoted_words, words_at_depth, written }
+import ./mail_rules { parts_of, parts_to_write, quoted_words, words_at_depth, written }
 import ./margin_rules { bare_text }
 import ./margins
 import ./rules
@@ -124,7 +125,7 @@ pub fn refill_mail(
 
   // Nobody is given another person's words.
   claim words_at_depth(codes_by_line(result))
-    == quoted_words(words_at_depth(lines_in(text)), as_reply)
+    == quoted_words(words_at_depth(clean_lines_in(text)), as_reply)
 
   // No line is too wide, unless it's blank or kept, or has just one unbreakable piece.
   claim mail_rules.all_fit(codes_by_line(result), width, char_width)
@@ -156,8 +157,9 @@ pub fn refill_mail(
 
   proof mail_rules.rules_hold(text, as_reply, style, char_width)
   proof mail_rules.parts_keep_promises(parts, style, char_width)
+  sent_lines = cleaning.clean_lines(text)
   var lines = List<Text>()
-  for done, block in mail.read(text, char_width) {
+  for done, block in mail.read(sent_lines, char_width) {
     invariant done <= parts.size
       and codes_by_line(lines) == written(parts[..done], style, char_width)
 

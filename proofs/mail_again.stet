@@ -111,11 +111,11 @@ pub proof fn mail_has_the_same_parts(
     joined_lines_are_cut_apart(lines, ending, last_ending)
   } else if last_ending != [] {
     line_is_cut_off([], ending, [])
-    prove lines_in(joined) == [[]]
+    prove clean_lines_in(joined) == [[]]
     empty_line_is_a_blank_end([[]])
     prove parts_of([[]]).size == 1
   }
 
-  prove without_blank_end(parts_of(lines_in(joined))) == again
+  prove without_blank_end(parts_of(clean_lines_in(joined))) == again
   prove again.map(each => each.quoted(false)) == again
 }

@@ -164,10 +164,10 @@ pub proof fn parts_have_the_words(text: [u8], as_reply: Bool) {
 
   spec parts = parts_to_write(text, as_reply)
   claim are_in_order(parts) and not has_blank_end(parts)
-  claim words_of_parts(parts) == quoted_words(words_at_depth(lines_in(text)), as_reply)
+  claim words_of_parts(parts) == quoted_words(words_at_depth(clean_lines_in(text)), as_reply)
 
   lines_have_no_feed(text)
-  lines_are_in_order(lines_in(text))
-  blank_end_has_no_words(parts_of(lines_in(text)))
-  quoting_keeps_order(without_blank_end(parts_of(lines_in(text))), as_reply)
+  lines_are_in_order(clean_lines_in(text))
+  blank_end_has_no_words(parts_of(clean_lines_in(text)))
+  quoting_keeps_order(without_blank_end(parts_of(clean_lines_in(text))), as_reply)
 }

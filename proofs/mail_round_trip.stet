@@ -287,7 +287,7 @@ pub proof fn rules_hold(text: [u8], as_reply: Bool, style: Style, char_width: fn
   require is_utf8(text)
 
   spec lines = written(parts_to_write(text, as_reply), style, char_width)
-  claim words_at_depth(lines) == quoted_words(words_at_depth(lines_in(text)), as_reply)
+  claim words_at_depth(lines) == quoted_words(words_at_depth(clean_lines_in(text)), as_reply)
   claim every line in lines { is_whole_line(line) }
   claim all_fit(lines, style.width, char_width)
   claim are_in_order(parts_to_write(text, as_reply))

@@ -109,7 +109,7 @@ test "an item keeps its indent, and its later lines hang" {
 }
 
 test "an item hangs by the same whitespace as its marker has" {
-  gap = each("\t", " \u{3000}", "\r")
+  gap = each("\t", " \u{3000}")
   expect refilled("- a\n{gap}1) b c", 0) == ["- a", "{gap}1) b", "{gap}   c"]
 }
 
@@ -149,7 +149,7 @@ test "code is kept, however wide it is" {
 }
 
 test "any indent but up to three spaces makes code, which only loses its trailing whitespace" {
-  indent = each("    ", "\t", " \t", "\u{3000}", "\r")
+  indent = each("    ", "\t", " \t", "\u{3000}")
   expect quoted("a\n{indent}- b  c\u{a0} \u{3000}\r\n{indent}> d\n   e", 0)
     == ["> a", "> {indent}- b  c\u{a0}", "> {indent}> d", "> e"]
 }

@@ -116,12 +116,22 @@ fn pieces_of(words: [Text]) -> List<List<Text>> {
   pieces
 }
 
+const line_breaks: List<Text> = ["\n", "\r", "\u{b}", "\u{c}", "\u{85}", "\u{2028}", "\u{2029}"]
+
+fn plain_lines(mail: Str) -> List<Text> {
+  mail.replace("\r\n", "\n").split('\n').map(sent => {
+    var line: Text = sent
+    for line_break in line_breaks { line = line.replace(line_break, " ") }
+    line
+  })
+}
+
 type Role = blank | kept | item | prose
 data Read { depth: Int, text: Text, indent: Text, words: List<Text>, role: Role }
 
 fn plain_read(mail: Str) -> List<Read> {
   var lines = List<Read>(), in_signature = false, in_item = false
-  for written in mail.replace("\r\n", "\n").split('\n') {
+  for written in plain_lines(mail) {
     var depth = 0, text: Text = written
     while [">", " >", "  >", "   >"].any(mark => text.starts_with(mark)) {
       depth += 1
@@ -287,8 +297,6 @@ test "nobody is given another person's words" (
       == words_at_depth(mail, Int(as_reply))
   }
 }
-
-const line_breaks: List<Text> = ["\n", "\r", "\u{b}", "\u{c}", "\u{85}", "\u{2028}", "\u{2029}"]
 
 test "no viewer finds a line break inside a line" (
   lines: List<Line>,
