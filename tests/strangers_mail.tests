@@ -33,3 +33,30 @@ test "other control characters are passed on" {
   control = each("\u{0}", "\u{8}", "\u{1b}", "\u{1c}", "\u{202e}")
   expect quoted("a\n{control}b") == ["> a {control}b"]
 }
+
+test "a deep quote doesn't swell" {
+  lines = refilled(">".repeat(20_000) + " a".repeat(20_000), 72)
+  expect lines.size == 1
+  expect lines[0].char_count() == 79_999
+}
+
+test "a deeply indented item doesn't swell" {
+  item = " ".repeat(4000) + "-" + " a".repeat(4000)
+  lines = refilled("- a\n{item}", 72)
+  expect lines.size == 2
+  expect lines == ["- a", item]
+}
+
+test "a line is filled behind at most 30 marks, counting a reply's" {
+  sent = ">".repeat(30)
+  marks = "> ".repeat(30)
+  mail = "{sent} aa  bb\n{sent} cc"
+  expect refilled(mail, 64) == ["{marks}aa", "{marks}bb", "{marks}cc"]
+  expect quoted(mail, 64) == ["{marks}> aa  bb", "{marks}> cc"]
+}
+
+test "an item's indent has at most 30 characters" {
+  indent = each(" ", "\t", "\u{3000}").repeat(30)
+  expect refilled("- a\n{indent}- bb cc\n{indent} - dd  ee\nff", 35)
+    == ["- a", "{indent}- bb", "{indent}  cc", "{indent} - dd  ee", "ff"]
+}
