@@ -13,7 +13,7 @@ import ./mail_rules { parts_of, parts_to_write, quoted_words, words_at_depth, wr
 import ./margin_rules { bare_text }
 import ./margins
 import ./rules
-import ./terms { codes_by_line, paragraphs_in, width_of, words_in }
+import ./terms { codes_by_line, paragraphs_in, size_of, width_of, words_in }
 import ./words { first_paragraph, measure }
 
 // A width in any unit that you like, such as columns or printer dots.
@@ -132,6 +132,9 @@ pub fn refill_mail(
 
   // No line holds a character that a viewer might end it at, and show the rest unquoted.
   claim every line in codes_by_line(result) { not line.any(is_line_break_code) }
+
+  // A small mail can't give a huge result. Only justifying, to the caller's width, adds more.
+  claim if not justify { size_of(codes_by_line(result)) <= 50 * utf8_chars(text).size }
 
   // With a limit of 0, the sender's lines make no difference to how words are filled.
   claim if short_limit == 0 {

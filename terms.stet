@@ -39,6 +39,9 @@ pub spec fn codes_by_line(lines: [List<u8>]) -> List<List<Int>> {
   lines.map(line => utf8_chars(line))
 }
 
+// How many characters these lines have together.
+pub spec fn size_of(lines: [List<Int>]) -> Int { lines.sum(line => line.size) }
+
 pub spec fn words_in(codes: [Int]) -> List<List<Int>> {
   codes.split_where(is_gap_code).filter(part => part.size > 0)
 }

@@ -343,7 +343,34 @@ test "refilling the result as a mail changes nothing" (
   }
 }
 
-// Those mails seldom have a long paragraph or item. These are just one, and are tried at every
+// Those mails have short margins. These repeat a long one as often as a mail of their size can.
+type Count = Int where 0 <= it <= 200
+
+data DeepMail { depth: Count, indent: Count, gap: Gap, opening: Piece, word_count: Count }
+
+// Each is also tried on both sides of the limits, which generated numbers seldom meet together.
+fn DeepMail.texts(self) -> List<Text> {
+  margins: List<(Count, Count)> = [(@depth, @indent), (29, 30), (30, 30), (30, 31), (31, 30)]
+  margins.map(((depth, indent)) => {
+    marks = ">".repeat(depth)
+    line = "{@gap.text.repeat(indent)}{@opening.text}{" a".repeat(@word_count)}"
+    "{marks} -\n{marks} {line}\n{marks} a"
+  })
+}
+
+test "an unjustified result is at most 50 times the size of the mail" (
+  lines: List<Line>,
+  deep: DeepMail,
+  settings: Settings,
+  as_reply: Bool,
+) {
+  unjustified = Settings { ..settings, justify: false }
+  for mail in deep.texts() + [mail_of(lines)] {
+    expect unjustified.refill(mail, as_reply).join("").char_count() <= 50 * mail.char_count()
+  }
+}
+
+// Generated lines seldom make a long paragraph or item. These are just one, and are tried at every
 // limit, since a short line only matters at some.
 table Opening | text: Str {
   paragraph   | ""
