@@ -22,6 +22,7 @@ For `refill_mail`, rules 4 and 7 hold too. So does rule 3, with tied words as on
 11. With a limit of 0, no line is short, so every answer is as it was before there was a limit.
 12. A paragraph that has only short lines, each of which fits the width, comes out line for line.
 13. No line holds an LF, a CR, a vertical tab, a form feed, U+0085, U+2028 or U+2029.
+14. Unless they're justified, the lines together have at most 50 times as many characters as the mail, whatever the width, width function and limit.
 
 ## Other rules
 For every call:

@@ -95,7 +95,7 @@ A line's **marks** are the `>` signs that it begins with. Each may have up to th
 The first of these that fits a line's text decides what it is:
 1. **Blank:** it has no words. It comes out as its marks without the last space, whatever the width, but unquoted ones at the mail's end are dropped. It ends a paragraph or an item, but not a signature.
 2. **Signature:** it's exactly `-- `, or follows such a line with no change of depth. It's kept.
-3. **Code:** it's indented by anything other than zero to three spaces, and the line above isn't part of an item at this depth. It's kept.
+3. **Code:** it's indented by anything other than zero to three spaces, and the line above isn't part of an item at this depth. Even below an item, a line is also code if it would come out behind more than 30 marks, counting the one that a reply adds, or if its first word is a marker and its indent has more than 30 characters. It's kept.
 4. **Item:** its first word is a marker, which is `-`, `*`, `+`, or one to three digits 0-9 and then `.` or `)`. It keeps its indent. The next word shares the marker's line, after one space that's never widened. Later lines hang by the indent, a space for each character of the marker, and one more.
 5. **Prose:** anything else. It continues the item or paragraph on the line above, or else begins a paragraph, which has no indent.
 

@@ -3,7 +3,7 @@
 import ./fill_rules { Style }
 import ./lines { Filler }
 import ./mail_rules {
-  Part, after_first_mark, depth_of, has_mark, is_shallow_indent, part_of, parts_of, text_of,
+  Part, after_first_mark, depth_of, has_mark, is_shallow_indent, part_of, quoted_parts, text_of,
   with_line, without_blank_end,
 }
 import ./margins { without_trailing_gap }
@@ -14,12 +14,17 @@ import ./words {
   TextWidth, Width, are_measured, codes_of, cut_run, first_paragraph, is_marker, measure,
 }
 
+// Each filled line repeats its marks and its item's indent, so a line with more is kept as code.
+// Otherwise a small mail could use up memory.
+const max_filled_depth = 30
+const max_item_indent = 30
+
 // A blank line doesn't end a signature, so one that's inside it has the kind `signature`.
 pub type Kind = blank | signature | code | item | prose
 
 // A blank or kept line, or all the lines of an item or a paragraph.
 pub data Block {
-  depth: Size,
+  depth: Size,  // It counts the mark that a reply adds.
   kind: Kind,
   kept: Str = "",  // A kept line's text, or the whitespace before an item's marker.
   marker: Str = "",
@@ -49,25 +54,27 @@ fn Block.is_blank(self) -> Bool {
   @kind is not :item and @kept.is_empty() and @body.words.is_empty()
 }
 
-pub fn read(lines: [Text], char_width: pure fn(Char) -> Width) -> List<Block> {
+pub fn read(lines: [Text], as_reply: Bool, char_width: pure fn(Char) -> Width) -> List<Block> {
   from lines
-  spec parts = parts_of(codes_by_line(lines))
+  spec parts = quoted_parts(codes_by_line(lines), as_reply)
 
   // As a `proved require`, this would make each importer prove that its function never panics.
   spec are_lines = every line in lines { not line.has('\n') }
-  claim if are_lines { as_parts(result) == without_blank_end(parts) }
+  claim if are_lines { as_parts(result) == without_blank_end(parts, as_reply) }
   claim every block in result { block.is_measured(char_width) }
 
   var blocks = List<Block>()
   for done, line in lines {
-    invariant if are_lines { as_parts(blocks) == parts_of(codes_by_line(lines[..done])) }
+    invariant if are_lines {
+      as_parts(blocks) == quoted_parts(codes_by_line(lines[..done]), as_reply)
+    }
 
-    add_line(edit blocks, line, char_width)
+    add_line(edit blocks, line, as_reply, char_width)
   }
 
-  while blocks.last() is some(last) and last.depth == 0 and last.is_blank() {
+  while blocks.last() is some(last) and last.depth == Int(as_reply) and last.is_blank() {
     invariant if are_lines {
-      without_blank_end(as_parts(blocks)) == without_blank_end(parts)
+      without_blank_end(as_parts(blocks), as_reply) == without_blank_end(parts, as_reply)
     }
 
     decreases blocks.size
@@ -78,17 +85,23 @@ pub fn read(lines: [Text], char_width: pure fn(Char) -> Width) -> List<Block> {
   blocks
 }
 
-fn add_line(edit blocks: List<Block>, line: Str, char_width: pure fn(Char) -> Width) {
+fn add_line(
+  edit blocks: List<Block>,
+  line: Str,
+  as_reply: Bool,
+  char_width: pure fn(Char) -> Width,
+) {
   from line
   claim if not line.has('\n') {
-    as_parts(blocks) == with_line(as_parts(old blocks), utf8_chars(line))
+    as_parts(blocks) == with_line(as_parts(old blocks), utf8_chars(line), as_reply)
   }
 
   claim if every block in old blocks { block.is_measured(char_width) } {
     every block in blocks { block.is_measured(char_width) }
   }
 
-  (depth, text) = cut_marks(line)
+  (sent_depth, text) = cut_marks(line)
+  depth = sent_depth + Int(as_reply)
   above: Kind = if blocks.last() is some(last) and last.depth == depth { last.kind } else { :blank }
   block = Block.of(depth, text, above, char_width)
   spec before = as_parts(blocks)
@@ -118,6 +131,7 @@ fn Block.of(depth: Size, text: Str, above: Kind, char_width: pure fn(Char) -> Wi
   proof mail_rules.blank_is_trimmed_away(utf8_chars(text))
   if above is :signature { return Block { depth, kind: :signature, kept } }
   if kept.is_empty() { return Block { depth, kind: :blank } }
+  if depth > max_filled_depth { return Block { depth, kind: :code, kept } }
 
   (indent, unindented) = cut_run(text, of_gaps: true)
   proof mail_rules.indent_is(utf8_chars(indent), utf8_chars(unindented))
@@ -129,6 +143,8 @@ fn Block.of(depth: Size, text: Str, above: Kind, char_width: pure fn(Char) -> Wi
   prove words_in(utf8_chars(text)) == [utf8_chars(first_word)] + words_in(utf8_chars(rest))
   prove text.has('\n') or not rest.has('\n')
   if is_marker(first_word) {
+    if indent.char_count() > max_item_indent { return Block { depth, kind: :code, kept } }
+
     proof terms.ascii_is_its_bytes(first_word)
     (words, _) = first_paragraph(rest, char_width)
     prove text.has('\n') or codes_of(words) == words_in(utf8_chars(rest))
@@ -181,21 +197,18 @@ pub fn Block.lines(
   width: Width,
   char_width: pure fn(Char) -> Width,
   justify: Bool,
-  as_reply: Bool,
   short_limit: Width,
 ) -> List<Text> {
   spec style = Style { width, justify, short_limit }
-  claim if @is_measured(char_width) {
-    codes_by_line(result) == @part().quoted(as_reply).lines(style, char_width)
-  }
+  claim if @is_measured(char_width) { codes_by_line(result) == @part().lines(style, char_width) }
 
   prove if @is_measured(char_width) {
     @body.words.map(word => Int(word.width))
       == codes_of(@body.words).map(word => width_of(word, char_width))
   }
 
-  marks = "> ".repeat(@depth + Int(as_reply))
-  proof mail_rules.marks_are_repeated(@depth + Int(as_reply))
+  marks = "> ".repeat(@depth)
+  proof mail_rules.marks_are_repeated(@depth)
   match @kind {
     :blank | :signature | :code => [
       if @kept.is_empty() { marks.trim_suffix(" ") } else { "{marks}{@kept}" },
@@ -213,8 +226,7 @@ pub fn Block.lines(
       prove @part().words[1..] == codes_of(@body.words)
       filler = Filler.for_mail(first, hanging, width, justify, char_width)
       prove if @is_measured(char_width) {
-        filler.filling(@passage(short_limit, char_width))
-          == @part().quoted(as_reply).filling(style, char_width)
+        filler.filling(@passage(short_limit, char_width)) == @part().filling(style, char_width)
       }
 
       filler.fill_passage(@passage(short_limit, char_width))
@@ -222,8 +234,7 @@ pub fn Block.lines(
     :prose => {
       filler = Filler.for_mail(marks, marks, width, justify, char_width)
       prove if @is_measured(char_width) {
-        filler.filling(@passage(short_limit, char_width))
-          == @part().quoted(as_reply).filling(style, char_width)
+        filler.filling(@passage(short_limit, char_width)) == @part().filling(style, char_width)
       }
 
       filler.fill_passage(@passage(short_limit, char_width))

@@ -100,6 +100,8 @@ pub spec fn part_of(depth: Int, text: [Int], above: Kind) -> Part {
     Part { depth, kind: :blank, kept: [], words: [] }
   } else if not is_shallow_indent(indent_of(text)) and above is not :item {
     Part { depth, kind: :code, kept: trimmed(text), words: [] }
+  } else if depth > 30 or (is_marker_word(words[0]) and indent_of(text).size > 30) {
+    Part { depth, kind: :code, kept: trimmed(text), words: [] }
   } else if is_marker_word(words[0]) {
     Part { depth, kind: :item, kept: indent_of(text), words }
   } else {
@@ -116,11 +118,12 @@ pub spec fn kind_above(parts: [Part], depth: Int) -> Kind {
   }
 }
 
-pub spec fn with_line(parts: [Part], line: [Int]) -> List<Part> {
+pub spec fn with_line(parts: [Part], line: [Int], as_reply: Bool) -> List<Part> {
   opaque
 
-  above = kind_above(parts, depth_of(line))
-  next = part_of(depth_of(line), text_of(line), above)
+  depth = depth_of(line) + Int(as_reply)
+  above = kind_above(parts, depth)
+  next = part_of(depth, text_of(line), above)
   if next.kind is :prose and above is :item | :prose {
     last = parts[parts.size - 1]
     parts[..parts.size - 1] + [last.with_words(next.words)]
@@ -129,23 +132,30 @@ pub spec fn with_line(parts: [Part], line: [Int]) -> List<Part> {
   }
 }
 
-pub spec fn parts_of(lines: [List<Int>]) -> List<Part> {
+// The parts of these lines, each at the depth that it will be written at.
+pub spec fn quoted_parts(lines: [List<Int>], as_reply: Bool) -> List<Part> {
   if lines.size == 0 { return [] }
-  with_line(parts_of(lines[..lines.size - 1]), lines[lines.size - 1])
+  with_line(quoted_parts(lines[..lines.size - 1], as_reply), lines[lines.size - 1], as_reply)
 }
 
-pub spec fn has_blank_end(parts: [Part]) -> Bool {
-  parts.last() is some(last) and last.depth == 0 and last.kept.size == 0 and last.words.size == 0
+pub spec fn parts_of(lines: [List<Int>]) -> List<Part> { quoted_parts(lines, as_reply: false) }
+
+// Whether the last part is a blank line that the sender didn't quote.
+pub spec fn has_blank_end(parts: [Part], as_reply: Bool) -> Bool {
+  parts.last() is some(last)
+    and last.depth == Int(as_reply)
+    and last.kept.size == 0
+    and last.words.size == 0
 }
 
-pub spec fn without_blank_end(parts: [Part]) -> [Part] {
-  claim not has_blank_end(result)
+pub spec fn without_blank_end(parts: [Part], as_reply: Bool) -> [Part] {
+  claim not has_blank_end(result, as_reply)
 
-  if has_blank_end(parts) { without_blank_end(parts[..parts.size - 1]) } else { parts }
-}
-
-pub spec fn Part.quoted(self, as_reply: Bool) -> Part {
-  Part { ..self, depth: @depth + Int(as_reply) }
+  if has_blank_end(parts, as_reply) {
+    without_blank_end(parts[..parts.size - 1], as_reply)
+  } else {
+    parts
+  }
 }
 
 pub spec fn marks_for(depth: Int) -> List<Int> {
@@ -201,7 +211,7 @@ pub spec fn Part.refilled(self, style: Style, char_width: fn(Char) -> Width) -> 
 
 // The parts that `refill_mail` writes.
 pub spec fn parts_to_write(text: [u8], as_reply: Bool) -> List<Part> {
-  without_blank_end(parts_of(clean_lines_in(text))).map(each => each.quoted(as_reply))
+  without_blank_end(quoted_parts(clean_lines_in(text), as_reply), as_reply)
 }
 
 pub spec fn at_depth(depth: Int, words: [List<Int>]) -> List<(Int, List<Int>)> {

@@ -162,12 +162,12 @@ pub fn refill_mail(
   proof mail_rules.parts_keep_promises(parts, style, char_width)
   sent_lines = cleaning.clean_lines(text)
   var lines = List<Text>()
-  for done, block in mail.read(sent_lines, char_width) {
+  for done, block in mail.read(sent_lines, as_reply, char_width) {
     invariant done <= parts.size
       and codes_by_line(lines) == written(parts[..done], style, char_width)
 
-    prove parts[done] == block.part().quoted(as_reply)
-    lines.append(block.lines(width, char_width, justify, as_reply, short_limit))
+    prove parts[done] == block.part()
+    lines.append(block.lines(width, char_width, justify, short_limit))
   }
 
   lines

@@ -38,7 +38,7 @@ proof fn joined_lines_are_cut_apart(lines: [List<u8>], ending: [u8], last_ending
 
 proof fn empty_line_is_a_blank_end(lines: [List<Int>]) {
   require lines.size > 0, lines[lines.size - 1] == []
-  claim has_blank_end(parts_of(lines))
+  claim has_blank_end(parts_of(lines), as_reply: false)
 }
 
 proof fn part_is_written_again(
@@ -100,7 +100,7 @@ pub proof fn mail_has_the_same_parts(
   parts_have_the_words(text, as_reply)
   parts_read_back(parts, style, char_width)
   parts_are_written_again(parts, style, char_width)
-  prove not has_blank_end(again)
+  prove not has_blank_end(again, as_reply: false)
   if lines.size > 0 {
     prove every at in 0..lines.size { are_whole([lines[at]]) } by {
       prove is_whole_line(codes[at])
@@ -116,6 +116,5 @@ pub proof fn mail_has_the_same_parts(
     prove parts_of([[]]).size == 1
   }
 
-  prove without_blank_end(parts_of(clean_lines_in(joined))) == again
-  prove again.map(each => each.quoted(false)) == again
+  prove without_blank_end(parts_of(clean_lines_in(joined)), as_reply: false) == again
 }

@@ -33,6 +33,10 @@ pub spec fn are_in_order(parts: [Part]) -> Bool {
     and parts[last].can_follow(kind_above(parts[..last], parts[last].depth))
 }
 
+spec fn are_quoted(parts: [Part], as_reply: Bool) -> Bool {
+  every each in parts { each.depth >= Int(as_reply) }
+}
+
 // The words of these parts, each with its depth.
 spec fn words_of_parts(parts: [Part]) -> List<(Int, List<Int>)> {
   parts.flat_map(each => at_depth(each.depth, each.words + words_in(each.kept)))
@@ -84,15 +88,18 @@ proof fn part_can_follow(depth: Int, text: [Int], above: Kind) {
   if words_in(text).size > 0 { first_word_follows_indent(text) }
 }
 
-proof fn line_keeps_order(parts: [Part], line: [Int]) {
+proof fn line_keeps_order(parts: [Part], line: [Int], as_reply: Bool) {
   require are_in_order(parts), not line.has('\n')
-  claim are_in_order(with_line(parts, line))
-  claim words_of_parts(with_line(parts, line))
-    == words_of_parts(parts) + at_depth(depth_of(line), words_in(text_of(line)))
 
-  above = kind_above(parts, depth_of(line))
-  next = part_of(depth_of(line), text_of(line), above)
-  part_can_follow(depth_of(line), text_of(line), above)
+  spec depth = depth_of(line) + Int(as_reply)
+  spec more = with_line(parts, line, as_reply)
+  claim are_in_order(more)
+  claim if are_quoted(parts, as_reply) { are_quoted(more, as_reply) }
+  claim words_of_parts(more) == words_of_parts(parts) + at_depth(depth, words_in(text_of(line)))
+
+  above = kind_above(parts, depth)
+  next = part_of(depth, text_of(line), above)
+  part_can_follow(depth, text_of(line), above)
   if next.kind is :prose and above is :item | :prose {
     front = parts[..parts.size - 1]
     last = parts[parts.size - 1]
@@ -104,46 +111,30 @@ proof fn line_keeps_order(parts: [Part], line: [Int]) {
   }
 }
 
-proof fn lines_are_in_order(lines: [List<Int>]) {
+proof fn lines_are_in_order(lines: [List<Int>], as_reply: Bool) {
   require every line in lines { not line.has('\n') }
   decreases lines.size
-  claim are_in_order(parts_of(lines)) and words_of_parts(parts_of(lines)) == words_at_depth(lines)
+
+  spec parts = quoted_parts(lines, as_reply)
+  claim are_in_order(parts) and are_quoted(parts, as_reply)
+  claim words_of_parts(parts) == quoted_words(words_at_depth(lines), as_reply)
 
   if lines.size > 0 {
     last = lines.size - 1
-    lines_are_in_order(lines[..last])
-    line_keeps_order(parts_of(lines[..last]), lines[last])
+    lines_are_in_order(lines[..last], as_reply)
+    line_keeps_order(quoted_parts(lines[..last], as_reply), lines[last], as_reply)
   }
 }
 
-proof fn blank_end_has_no_words(parts: [Part]) {
-  require are_in_order(parts)
-  decreases parts.size
-  claim are_in_order(without_blank_end(parts))
-  claim words_of_parts(without_blank_end(parts)) == words_of_parts(parts)
-
-  if has_blank_end(parts) { blank_end_has_no_words(parts[..parts.size - 1]) }
-}
-
-proof fn quoted_part_can_follow(each: Part, above: Kind, as_reply: Bool) {
-  require each.can_follow(above)
-  claim each.depth >= 0 and each.quoted(as_reply).can_follow(above)
-}
-
-proof fn quoting_keeps_order(parts: [Part], as_reply: Bool) {
-  require are_in_order(parts)
+proof fn blank_end_has_no_words(parts: [Part], as_reply: Bool) {
+  require are_in_order(parts), are_quoted(parts, as_reply)
   decreases parts.size
 
-  spec quoted = parts.map(each => each.quoted(as_reply))
-  claim are_in_order(quoted) and (has_blank_end(parts) or not has_blank_end(quoted))
-  claim words_of_parts(quoted) == quoted_words(words_of_parts(parts), as_reply)
+  spec rest = without_blank_end(parts, as_reply)
+  claim are_in_order(rest) and not has_blank_end(rest, as_reply: false)
+  claim words_of_parts(rest) == words_of_parts(parts)
 
-  if parts.size > 0 {
-    last = parts.size - 1
-    above = kind_above(parts[..last], parts[last].depth)
-    quoting_keeps_order(parts[..last], as_reply)
-    quoted_part_can_follow(parts[last], above, as_reply)
-  }
+  if has_blank_end(parts, as_reply) { blank_end_has_no_words(parts[..parts.size - 1], as_reply) }
 }
 
 proof fn lines_have_no_feed(text: [u8]) {
@@ -163,11 +154,10 @@ pub proof fn parts_have_the_words(text: [u8], as_reply: Bool) {
   require is_utf8(text)
 
   spec parts = parts_to_write(text, as_reply)
-  claim are_in_order(parts) and not has_blank_end(parts)
+  claim are_in_order(parts) and not has_blank_end(parts, as_reply: false)
   claim words_of_parts(parts) == quoted_words(words_at_depth(clean_lines_in(text)), as_reply)
 
   lines_have_no_feed(text)
-  lines_are_in_order(clean_lines_in(text))
-  blank_end_has_no_words(parts_of(clean_lines_in(text)))
-  quoting_keeps_order(without_blank_end(parts_of(clean_lines_in(text))), as_reply)
+  lines_are_in_order(clean_lines_in(text), as_reply)
+  blank_end_has_no_words(quoted_parts(clean_lines_in(text), as_reply), as_reply)
 }

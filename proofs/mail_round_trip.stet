@@ -40,7 +40,7 @@ proof fn words_read_back(depth: Int, indent: [Int], text: [Int], words: [List<In
 }
 
 proof fn one_more_line(lines: [List<Int>], line: [Int]) {
-  claim parts_of(lines + [line]) == with_line(parts_of(lines), line)
+  claim parts_of(lines + [line]) == with_line(parts_of(lines), line, as_reply: false)
 }
 
 proof fn one_more_fits(lines: [List<Int>], line: [Int], width: Int, char_width: fn(Char) -> Width) {
@@ -93,7 +93,7 @@ proof fn later_lines_read_back(
     words_read_back(open.depth, indent, text, words[start..end])
     prove part_of(open.depth, indent + text, open.kind)
       == Part { depth: open.depth, kind: :prose, kept: [], words: words[start..end] }
-    prove with_line(front + [open], line) == front + [longer]
+    prove with_line(front + [open], line, as_reply: false) == front + [longer]
     one_more_line(lines, line)
     one_more_fits(lines, line, width, char_width)
     later_lines_read_back(
@@ -145,7 +145,7 @@ proof fn paragraph_reads_back(
   short_rules.line_reads_back(filling, next.breaks, 0, style.width, char_width)
   words_read_back(next.depth, [], text, open.words)
   prove part_of(next.depth, text, above) == open
-  prove with_line(parts_of(lines), line) == parts_of(lines) + [open]
+  prove with_line(parts_of(lines), line, as_reply: false) == parts_of(lines) + [open]
   one_more_line(lines, line)
   one_more_fits(lines, line, style.width, char_width)
   later_lines_read_back(
@@ -179,7 +179,7 @@ proof fn marker_reads_back(lines: [List<Int>], next: Part, text: [Int], count: I
   claim has_one_piece(line) == is_one_piece(open.words[1..])
 
   words_read_back(next.depth, next.kept, text, open.words)
-  prove with_line(parts_of(lines), line) == parts_of(lines) + [open]
+  prove with_line(parts_of(lines), line, as_reply: false) == parts_of(lines) + [open]
 }
 
 proof fn marker_comes_first(marker: [Int], text: [Int], words: [List<Int>]) {
@@ -297,5 +297,5 @@ pub proof fn rules_hold(text: [u8], as_reply: Bool, style: Style, char_width: fn
   parts_have_the_words(text, as_reply)
   parts_read_back(parts_to_write(text, as_reply), style, char_width)
   same_words(parts_to_write(text, as_reply), style, char_width)
-  lines_are_in_order(lines)
+  lines_are_in_order(lines, as_reply: false)
 }

@@ -17,8 +17,9 @@ type Case =
   | one_deep_quote
   | one_long_tied_piece
   | long_pieces_that_just_dont_fit
-  | long_indent_and_one_line
-  | long_indent_and_a_few_lines
+  | long_indent_and_a_paragraph
+  | long_indent_and_many_words
+  | longest_margin_on_every_line
   | many_kept_breaks
   | many_short_lines_that_cant_join
   | many_short_lines_that_must_join
@@ -31,6 +32,7 @@ data Sample { text: Text, width: Int, line_count: Int }
 fn Case.sample(self, count: Int) -> Sample {
   words = "wörd ".repeat(count)
   gap = " \u{3000}".repeat(count / 2)
+  marks = ">".repeat(29)
   tied = " - 1.".repeat(count / 10)
   (text, width, line_count) = match self {
     :one_long_paragraph => (words, 52, count / 10)
@@ -40,11 +42,13 @@ fn Case.sample(self, count: Int) -> Sample {
     :many_blank_lines_at_the_end => ("a{"\n".repeat(count)}", 72, 1)
     :one_long_signature => ("-- \n{"a\n\n".repeat(count / 2)}b", 72, count + 2)
     :one_long_line_of_code => ("{gap}{words}{gap}", 72, 1)
-    :one_deep_quote => ("{"   >".repeat(count)} {words}", 7 * count + 2, 1)
+    :one_deep_quote => ("{"   >".repeat(count)} {words}", 72, 1)
     :one_long_tied_piece => ("a b{tied.repeat(10)} c", 72, 3)
     :long_pieces_that_just_dont_fit => ("a{tied} ".repeat(10), 2 * tied.size + 4, 10)
-    :long_indent_and_one_line => ("- a\n{gap}- {"b\n".repeat(count)}", Int.max_value(), 2)
-    :long_indent_and_a_few_lines => ("- a\n{gap}- {words}", 2 * count + 4, 6)
+    :long_indent_and_a_paragraph => ("- a\n{gap}- {"b\n".repeat(count)}", Int.max_value(), 3)
+    :long_indent_and_many_words => ("- a\n{gap}- {words}", 72, 2)
+    :longest_margin_on_every_line =>
+      ("{marks}-\n{marks}{"\t".repeat(30)}999. {words}", 145, count / 10 + 1)
     :many_kept_breaks => ("a\n".repeat(count), Int.max_value(), count)
     :many_short_lines_that_cant_join => ("a\nwörd\n".repeat(count / 2), Int.max_value(), count)
     :many_short_lines_that_must_join =>

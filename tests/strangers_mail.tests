@@ -60,3 +60,19 @@ test "an item's indent has at most 30 characters" {
   expect refilled("- a\n{indent}- bb cc\n{indent} - dd  ee\nff", 35)
     == ["- a", "{indent}- bb", "{indent}  cc", "{indent} - dd  ee", "ff"]
 }
+
+test "blank lines and signatures are the same at any depth" {
+  marks = "> ".repeat(31)
+  expect refilled("{marks} \t\n{marks}-- \n{marks}a  b ")
+    == [marks.trim_end(), "{marks}-- ", "{marks}a  b"]
+}
+
+test "a line without a marker continues an item, however it's indented" {
+  expect refilled("- a\n{" ".repeat(40)}b") == ["- a b"]
+}
+
+test "the longest margin on every word makes a mail 48 times as large" {
+  marks = ">".repeat(30)
+  mail = "{marks}-\n{marks} {" ".repeat(30)}999.{" a".repeat(10_000)}"
+  expect refilled(mail, 0).join("").size.ceil_div(mail.size) == 48
+}

@@ -129,7 +129,7 @@ fn plain_lines(mail: Str) -> List<Text> {
 type Role = blank | kept | item | prose
 data Read { depth: Int, text: Text, indent: Text, words: List<Text>, role: Role }
 
-fn plain_read(mail: Str) -> List<Read> {
+fn plain_read(mail: Str, as_reply: Bool = false) -> List<Read> {
   var lines = List<Read>(), in_signature = false, in_item = false
   for written in plain_lines(mail) {
     var depth = 0, text: Text = written
@@ -149,6 +149,8 @@ fn plain_read(mail: Str) -> List<Read> {
     role: Role = if words.is_empty() {
       :blank
     } else if in_signature or (indent != " ".repeat(min(indent.size, 3)) and not in_item) {
+      :kept
+    } else if depth + Int(as_reply) > 30 or (is_marker(words[0]) and indent.char_count() > 30) {
       :kept
     } else if is_marker(words[0]) {
       :item
@@ -233,7 +235,7 @@ fn Settings.plain_fill(
 }
 
 fn Settings.plain_refill(self, mail: Str, as_reply: Bool, rules: Rules = :all) -> List<Text> {
-  var read = plain_read(mail), lines = List<Text>(), at = 0
+  var read = plain_read(mail, as_reply), lines = List<Text>(), at = 0
   while read.last() is some(last) and last.role is :blank and last.depth == 0 { _ = read.pop() }
 
   while at < read.size {
@@ -367,6 +369,20 @@ test "an unjustified result is at most 50 times the size of the mail" (
   unjustified = Settings { ..settings, justify: false }
   for mail in deep.texts() + [mail_of(lines)] {
     expect unjustified.refill(mail, as_reply).join("").char_count() <= 50 * mail.char_count()
+  }
+}
+
+test "deep mails agree with the plain version, keep their words and refill unchanged" (
+  deep: DeepMail,
+  settings: Settings,
+  as_reply: Bool,
+) {
+  brief = DeepMail { ..deep, word_count: deep.word_count % 8 }  // The plain version is slow.
+  for mail in brief.texts() {
+    refilled = settings.refill(mail, as_reply)
+    expect refilled == settings.plain_refill(mail, as_reply)
+    expect words_at_depth(refilled.join("\n"), 0) == words_at_depth(mail, Int(as_reply))
+    expect settings.refill(refilled.join("\n"), as_reply: false) == refilled
   }
 }
 
