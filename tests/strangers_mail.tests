@@ -76,3 +76,27 @@ test "the longest margin on every word makes a mail 48 times as large" {
   mail = "{marks}-\n{marks} {" ".repeat(30)}999.{" a".repeat(10_000)}"
   expect refilled(mail, 0).join("").size.ceil_div(mail.size) == 48
 }
+
+test "a no-break space doesn't hide a blank line or a signature" {
+  space = each("\u{a0}", "\u{2007}", "\u{202f}")
+  expect refilled("One.\n{space}\nTwo.\n--{space}\nAnn\nLee")
+    == ["One.", "", "Two.", "-- ", "Ann", "Lee"]
+}
+
+test "a no-break space doesn't hide a quote" {
+  expect refilled(">\u{a0}> I resign.\n> Noted.") == ["> > I resign.", "> Noted."]
+  expect quoted(">\u{a0}>\u{a0}I resign.\n> Noted.") == ["> > > I resign.", "> > Noted."]
+}
+
+test "a run of no-break spaces only stays inside a word" {
+  expect refilled("1.\u{a0}\u{a0} Send us 10\u{a0}kg\u{a0} now", 14)
+    == ["1. Send us", "   10\u{a0}kg now"]
+  expect refilled("a\u{a0}\u{202f}b >\u{2007}c", 0) == ["a\u{a0}\u{202f}b >\u{2007}c"]
+  expect refilled("a\r\u{a0}b\u{a0}\u{2028}c\u{a0}\r\n\u{a0}d") == ["a b c d"]
+}
+
+test "each other no-break space is one space, in code and signatures too" {
+  run = "\u{a0}\u{2007}"
+  expect refilled("{run}{run}a{run}b {run}c{run}\n-- \n{run}d{run} e")
+    == ["    a{run}b   c", "-- ", "  d   e"]
+}
