@@ -9,6 +9,7 @@ table Marks | text: Str {
   tight     | ">"
   two       | ">> "
   inset     | "   > "
+  from_html | ">\u{a0}>\u{202f}"
 }
 
 table Gap    | text: Str {
@@ -24,6 +25,9 @@ table Gap    | text: Str {
   line       | "\u{2028}"
   paragraph  | "\u{2029}"
   wide_space | "\u{3000}"
+  no_break   | "\u{a0}"
+  figure     | "\u{2007}"
+  narrow     | "\u{202f}"
 }
 
 table Piece  | text: Str {
@@ -117,6 +121,7 @@ fn pieces_of(words: [Text]) -> List<List<Text>> {
 }
 
 const line_breaks: List<Text> = ["\n", "\r", "\u{b}", "\u{c}", "\u{85}", "\u{2028}", "\u{2029}"]
+const no_break_spaces: List<Text> = ["\u{a0}", "\u{2007}", "\u{202f}"]
 
 fn plain_lines(mail: Str) -> List<Text> {
   mail.replace("\r\n", "\n").split('\n').map(sent => {
@@ -298,6 +303,36 @@ test "nobody is given another person's words" (
     expect words_at_depth(tried.refill(mail, as_reply).join("\n"), 0)
       == words_at_depth(mail, Int(as_reply))
   }
+}
+
+// What a reader sees of a mail, who can't tell one kind of space from another.
+fn as_seen(mail: Str) -> Text {
+  var seen: Text = mail
+  for space in no_break_spaces { seen = seen.replace(space, " ") }
+  seen
+}
+
+// How many words come before each blank line that has words after it.
+fn paragraph_ends(mail: Str) -> List<Int> {
+  var ends = List<Int>(), count = 0
+  for line in plain_read(mail) {
+    if line.role is :blank { ends.push(count) }
+    count += line.words.size
+  }
+
+  ends.filter(end => end < count)
+}
+
+test "a reader sees the same words at the same depths, and the same blank lines" (
+  lines: List<Line>,
+  settings: Settings,
+  as_reply: Bool,
+) {
+  mail = mail_of(lines)
+  sent = as_seen(mail)
+  refilled = as_seen(settings.refill(mail, as_reply).join("\n"))
+  expect words_at_depth(refilled, 0) == words_at_depth(sent, Int(as_reply))
+  expect paragraph_ends(refilled) == paragraph_ends(sent)
 }
 
 test "no viewer finds a line break inside a line" (
