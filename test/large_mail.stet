@@ -20,6 +20,8 @@ type Case =
   | long_indent_and_a_paragraph
   | long_indent_and_many_words
   | longest_margin_on_every_line
+  | many_stray_line_breaks
+  | long_runs_of_no_break_spaces
   | many_kept_breaks
   | many_short_lines_that_cant_join
   | many_short_lines_that_must_join
@@ -32,6 +34,7 @@ data Sample { text: Text, width: Int, line_count: Int }
 fn Case.sample(self, count: Int) -> Sample {
   words = "wörd ".repeat(count)
   gap = " \u{3000}".repeat(count / 2)
+  glue = "\u{a0}".repeat(count)
   marks = ">".repeat(29)
   tied = " - 1.".repeat(count / 10)
   (text, width, line_count) = match self {
@@ -49,6 +52,8 @@ fn Case.sample(self, count: Int) -> Sample {
     :long_indent_and_many_words => ("- a\n{gap}- {words}", 72, 2)
     :longest_margin_on_every_line =>
       ("{marks}-\n{marks}{"\t".repeat(30)}999. {words}", 145, count / 10 + 1)
+    :many_stray_line_breaks => ("wörd\r\u{2028}".repeat(count), 52, count / 10)
+    :long_runs_of_no_break_spaces => ("{">\u{a0}".repeat(count)}a{glue}b{glue}\n{glue}\nc", 72, 3)
     :many_kept_breaks => ("a\n".repeat(count), Int.max_value(), count)
     :many_short_lines_that_cant_join => ("a\nwörd\n".repeat(count / 2), Int.max_value(), count)
     :many_short_lines_that_must_join =>

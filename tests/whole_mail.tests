@@ -151,7 +151,7 @@ test "code is kept, however wide it is" {
 test "any indent but up to three spaces makes code, which only loses its trailing whitespace" {
   indent = each("    ", "\t", " \t", "\u{3000}")
   expect quoted("a\n{indent}- b  c\u{a0} \u{3000}\r\n{indent}> d\n   e", 0)
-    == ["> a", "> {indent}- b  c\u{a0}", "> {indent}> d", "> e"]
+    == ["> a", "> {indent}- b  c", "> {indent}> d", "> e"]
 }
 
 test "an indented line is only code if the line above isn't part of an item at its depth" {

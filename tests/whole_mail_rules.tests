@@ -123,11 +123,31 @@ fn pieces_of(words: [Text]) -> List<List<Text>> {
 const line_breaks: List<Text> = ["\n", "\r", "\u{b}", "\u{c}", "\u{85}", "\u{2028}", "\u{2029}"]
 const no_break_spaces: List<Text> = ["\u{a0}", "\u{2007}", "\u{202f}"]
 
+// Looks both ways from each no-break space.
+fn plain_spaces(line: Str) -> Text {
+  chars = line.char_list().map(c => "{c}")
+  var read = ""
+  for at, c in chars {
+    if not no_break_spaces.has(c) {
+      read.add(c)
+      continue
+    }
+
+    before = chars[..at].filter(other => not no_break_spaces.has(other))
+    after = chars[at..].filter(other => not no_break_spaces.has(other))
+    stays = words_of("{before.last() else ""} {after.first() else ""}").size == 2
+      and words_of(before.join("").replace(">", "")).size > 0
+    read.add(if stays { c[..] } else { " " })
+  }
+
+  read
+}
+
 fn plain_lines(mail: Str) -> List<Text> {
   mail.replace("\r\n", "\n").split('\n').map(sent => {
     var line: Text = sent
     for line_break in line_breaks { line = line.replace(line_break, " ") }
-    line
+    plain_spaces(line)
   })
 }
 
