@@ -100,3 +100,19 @@ test "each other no-break space is one space, in code and signatures too" {
   expect refilled("{run}{run}a{run}b {run}c{run}\n-- \n{run}d{run} e")
     == ["    a{run}b   c", "-- ", "  d   e"]
 }
+
+test "a byte order mark doesn't hide a quote" {
+  expect quoted("\u{feff}> I resign.\nNo\u{feff}ted.") == ["> > I resign.", "> Noted."]
+}
+
+test "byte order marks go before the lines are found, and before no-break spaces are judged" {
+  expect refilled("-- \r\u{feff}\na\nb") == ["-- ", "a", "b"]
+  expect refilled("a \u{feff}\u{a0}b\u{a0}\u{feff}\u{a0}c") == ["a b\u{a0}\u{a0}c"]
+}
+
+test "only a mail is cleaned" {
+  text = "\u{feff}One.\n\u{a0}\nTwo."
+  layout = reflow.Layout { width: 30 }
+  expect reflow.wrap(text, layout, _ => 1) == ["\u{feff}One. \u{a0} Two."]
+  expect reflow.refill(text, layout, _ => 1) == ["\u{feff}One. \u{a0} Two."]
+}
