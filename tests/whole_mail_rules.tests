@@ -325,9 +325,9 @@ test "nobody is given another person's words" (
   }
 }
 
-// What a reader sees of a mail, who can't tell one kind of space from another.
+// What a reader sees of a mail, who can't see a byte order mark or tell two spaces apart.
 fn as_seen(mail: Str) -> Text {
-  var seen: Text = mail
+  var seen = mail.replace("\u{feff}", "")
   for space in no_break_spaces { seen = seen.replace(space, " ") }
   seen
 }
@@ -353,6 +353,18 @@ test "a reader sees the same words at the same depths, and the same blank lines"
   refilled = as_seen(settings.refill(mail, as_reply).join("\n"))
   expect words_at_depth(refilled, 0) == words_at_depth(sent, Int(as_reply))
   expect paragraph_ends(refilled) == paragraph_ends(sent)
+}
+
+test "a byte order mark makes no difference, wherever it is" (
+  lines: List<Line>,
+  places: List<Size>,
+  settings: Settings,
+  as_reply: Bool,
+) {
+  mail = mail_of(lines)
+  var marked = mail.char_list().map(c => "{c}")
+  for place in places { marked.insert(place % (marked.size + 1), "\u{feff}") }
+  expect settings.refill(marked.join(""), as_reply) == settings.refill(mail, as_reply)
 }
 
 test "no viewer finds a line break inside a line" (
