@@ -26,10 +26,10 @@ For `refill_mail`, rules 4 and 7 hold too. So does rule 3, with tied words as on
 
 ## Other rules
 For every call:
-- A lone CR, a form feed and Unicode's line and paragraph separators are whitespace like any other, and don't end a line or a paragraph. A byte order mark is an ordinary character.
 - If a space has no width, justifying adds none.
 
 For `wrap` and `refill`:
+- A lone CR, a form feed and Unicode's line and paragraph separators are whitespace like any other, and don't end a line or a paragraph. A byte order mark is an ordinary character.
 - A run of blank lines becomes one, and those before the first paragraph and after the last are dropped.
 - In refilling, a line that lacks the prefix keeps all of its words, even one that looks like an indent. They come out behind the prefix like the rest, so an answer that's typed straight below a quote becomes part of it.
 - Refilling accepts a prefix or an indent that has lost its trailing whitespace, of any kind that separates words, but not as the start of a longer word. With the prefix `"> "`, the lines `>` and `>\tyes` lose their `>`, and `>yes` keeps it.

@@ -85,9 +85,10 @@ fn main() {
 ```
 
 Words, line endings, filling and justifying are as above, but a mail is **cleaned** first, in this order:
-1. Its lines are found. They only end at LF or CR LF.
-2. Any other CR becomes one plain space, and so does each vertical tab, form feed, U+0085, U+2028 and U+2029.
-3. Each no-break space becomes one plain space, unless its run stays. A run of them only stays if, on its line, it has a character that isn't whitespace straight before it and straight after it, and something other than `>` signs, whitespace and no-break spaces comes earlier.
+1. Every byte order mark, U+FEFF, is dropped, wherever it is.
+2. The lines are found. They only end at LF or CR LF.
+3. Any other CR becomes one plain space, and so does each vertical tab, form feed, U+0085, U+2028 and U+2029.
+4. Each no-break space becomes one plain space, unless its run stays. A run of them only stays if, on its line, it has a character that isn't whitespace straight before it and straight after it, and something other than `>` signs, whitespace and no-break spaces comes earlier.
 
 Code and signatures are cleaned too. Every other rule applies to the cleaned mail, including what its words and depths are. Two limits remain: a mail whose lines end in a lone CR is one line, and other control characters, such as an escape or a backspace, are passed on.
 

@@ -61,5 +61,5 @@ pub spec fn without_loose_spaces(line: [Int]) -> List<Int> {
 pub spec fn cleaned(line: [Int]) -> List<Int> { without_loose_spaces(without_line_breaks(line)) }
 
 pub spec fn clean_lines_in(mail: [u8]) -> List<List<Int>> {
-  codes_by_line(mail.line_list()).map(line => cleaned(line))
+  codes_by_line(mail.replace("\u{feff}", "").line_list()).map(line => cleaned(line))
 }

@@ -8,29 +8,7 @@ import ./words { is_gap }
 pub fn clean_lines(mail: Str) -> List<Text> {
   claim codes_by_line(result) == clean_lines_in(mail)
 
-  var lines = List<Text>(), rest = mail
-  while not rest.is_empty() {
-    decreases rest.size
-
-    (line, after) = cut_line(rest)
-    lines.push(clean(line))
-    rest = after
-  }
-
-  lines
-}
-
-// `Str.lines` would drop a byte order mark, which is part of a word here.
-fn cut_line(text: Str) -> (Str, Str) {
-  claim if not text.is_empty() {
-    text.bytes.line_list() == [result.0.bytes] + result.1.bytes.line_list()
-      and result.1.size < text.size
-  }
-
-  claim not result.0.has('\n')
-
-  (line, after) = text.cut('\n')
-  if after is some(rest) { (line.trim_suffix("\r"), rest) } else { (line, "") }
+  mail.replace("\u{feff}", "").lines().map(line => clean(line))
 }
 
 fn clean(line: Str) -> Text {

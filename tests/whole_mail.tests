@@ -50,8 +50,8 @@ test "only a line feed ends a mail's line" {
   expect refilled("> a{gap}{gap}> b\r\n>\r\nc") == ["> a > b", ">", "c"]
 }
 
-test "a byte order mark at the start of a mail is part of a word" {
-  expect refilled("\u{feff}> a") == ["\u{feff}> a"]
+test "a byte order mark at the start of a mail is dropped" {
+  expect refilled("\u{feff}> a") == ["> a"]
 }
 
 test "a change of depth makes a last line, which isn't justified" {

@@ -144,7 +144,7 @@ fn plain_spaces(line: Str) -> Text {
 }
 
 fn plain_lines(mail: Str) -> List<Text> {
-  mail.replace("\r\n", "\n").split('\n').map(sent => {
+  mail.replace("\u{feff}", "").replace("\r\n", "\n").split('\n').map(sent => {
     var line: Text = sent
     for line_break in line_breaks { line = line.replace(line_break, " ") }
     plain_spaces(line)
