@@ -14,7 +14,8 @@ pub fn clean_lines(mail: Str) -> List<Text> {
 fn clean(line: Str) -> Text {
   claim utf8_chars(result) == cleaned(utf8_chars(line))
 
-  // Most lines need nothing done, and copying one whole is much quicker.
+  // Most lines need nothing done, and most of those needn't even be decoded to tell.
+  if line.bytes.all(byte => ' ' <= byte <= '~') { return line }
   if not line.chars.any(c => is_line_break(c) or is_no_break(c)) { return line }
 
   with_plain_spaces(line.chars.map(c => if is_line_break(c) { ' ' } else { c }))

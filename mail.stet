@@ -126,24 +126,22 @@ fn Block.of(depth: Size, text: Str, above: Kind, char_width: pure fn(Char) -> Wi
   proof terms.ascii_is_its_bytes(text)
   prove (text == "-- ") == mail_rules.is_dashes(utf8_chars(text))
   if text == "-- " { return Block { depth, kind: :signature, kept: text } }
-
-  kept = without_trailing_gap(text)
-  proof mail_rules.blank_is_trimmed_away(utf8_chars(text))
-  if above is :signature { return Block { depth, kind: :signature, kept } }
-  if kept.is_empty() { return Block { depth, kind: :blank } }
-  if depth > max_filled_depth { return Block { depth, kind: :code, kept } }
+  if above is :signature { return Block.kept_line(depth, :signature, text) }
 
   (indent, unindented) = cut_run(text, of_gaps: true)
   proof mail_rules.indent_is(utf8_chars(indent), utf8_chars(unindented))
-  if not is_shallow(indent) and above is not :item { return Block { depth, kind: :code, kept } }
+  proof mail_rules.blank_is_trimmed_away(utf8_chars(text))
+  if unindented.is_empty() { return Block { depth, kind: :blank } }
+  if depth > max_filled_depth or (not is_shallow(indent) and above is not :item) {
+    return Block.kept_line(depth, :code, text)
+  }
 
   (first_word, rest) = cut_run(unindented, of_gaps: false)
-  prove not unindented.is_empty()
   proof mail_rules.first_word_is(utf8_chars(indent), utf8_chars(first_word), utf8_chars(rest))
   prove words_in(utf8_chars(text)) == [utf8_chars(first_word)] + words_in(utf8_chars(rest))
   prove text.has('\n') or not rest.has('\n')
   if is_marker(first_word) {
-    if indent.char_count() > max_item_indent { return Block { depth, kind: :code, kept } }
+    if indent.char_count() > max_item_indent { return Block.kept_line(depth, :code, text) }
 
     proof terms.ascii_is_its_bytes(first_word)
     (words, _) = first_paragraph(rest, char_width)
@@ -154,6 +152,10 @@ fn Block.of(depth: Size, text: Str, above: Kind, char_width: pure fn(Char) -> Wi
     prove text.has('\n') or codes_of(words) == words_in(utf8_chars(text))
     Block { depth, kind: :prose, body: Body.of_line(words) }
   }
+}
+
+fn Block.kept_line(depth: Size, kind: Kind, text: Str) -> Block {
+  Block { depth, kind, kept: without_trailing_gap(text) }
 }
 
 // Returns a line's depth and its text.
