@@ -1,6 +1,8 @@
 // Says how a mail is cleaned before it's read. It's only for the claims. A line is its code points
 // here.
 
+part proofs/clean_rules
+
 import ./terms { codes_by_line, is_gap_code }
 
 // LF, vertical tab, form feed, CR, and Unicode's next line, line separator and paragraph separator.
@@ -14,10 +16,10 @@ pub spec fn without_line_breaks(line: [Int]) -> List<Int> {
   line.map(code => if is_line_break_code(code) { Int(' ') } else { code })
 }
 
-// Whether there's something other than `>` signs, whitespace and no-break spaces.
-pub spec fn has_content(codes: [Int]) -> Bool {
-  any code in codes {
-    code != '>' and not is_gap_code(code) and not is_no_break_code(code)
+// Whether something other than `>` signs, whitespace and no-break spaces comes before `end`.
+pub spec fn has_content(line: [Int], end: Int) -> Bool {
+  any at in 0..min(end, line.size) {
+    line[at] != '>' and not is_gap_code(line[at]) and not is_no_break_code(line[at])
   }
 }
 
@@ -45,7 +47,7 @@ pub spec fn run_stays(line: [Int], at: Int) -> Bool {
   0 <= at < line.size
     and is_joined_before(line, at)
     and is_joined_after(line, at)
-    and has_content(line[..at])
+    and has_content(line, at)
 }
 
 // What the character at `at` reads as.
@@ -58,7 +60,13 @@ pub spec fn without_loose_spaces(line: [Int]) -> List<Int> {
   range_list(0, line.size).map(at => read_at(line, at))
 }
 
-pub spec fn cleaned(line: [Int]) -> List<Int> { without_loose_spaces(without_line_breaks(line)) }
+pub spec fn cleaned(line: [Int]) -> List<Int> {
+  opaque
+
+  claim result.size == line.size
+
+  without_loose_spaces(without_line_breaks(line))
+}
 
 pub spec fn clean_lines_in(mail: [u8]) -> List<List<Int>> {
   codes_by_line(mail.replace("\u{feff}", "").line_list()).map(line => cleaned(line))

@@ -8,11 +8,16 @@ import ./words { is_gap }
 pub fn clean_lines(mail: Str) -> List<Text> {
   claim codes_by_line(result) == clean_lines_in(mail)
 
+  proof clean_rules.marks_are_dropped(mail)
   mail.replace("\u{feff}", "").lines().map(line => clean(line))
 }
 
 fn clean(line: Str) -> Text {
   claim utf8_chars(result) == cleaned(utf8_chars(line))
+
+  proof terms.ascii_is_its_bytes(line)
+  proof clean_rules.ordinary_line_stays(utf8_chars(line))
+  prove line.char_list().map(c => Int(c)) == utf8_chars(line)
 
   // Most lines need nothing done, and most of those needn't even be decoded to tell.
   if line.bytes.all(byte => ' ' <= byte <= '~') { return line }
@@ -28,6 +33,10 @@ fn with_plain_spaces(line: [Char]) -> Text {
 
   var text = "", is_past_marks = false, keeps_run = false
   for at, c in line {
+    invariant utf8_chars(text) == clean_rules.without_loose_spaces(codes)[..at]
+    invariant is_past_marks == clean_rules.has_content(codes, at)
+    invariant keeps_run == clean_rules.run_stays(codes, at)
+
     text.push_char(if is_no_break(c) and not keeps_run { ' ' } else { c })
 
     // A run is judged once, at the character before it, which keeps the work linear.

@@ -141,6 +141,7 @@ fn Block.of(depth: Size, text: Str, above: Kind, char_width: pure fn(Char) -> Wi
   prove words_in(utf8_chars(text)) == [utf8_chars(first_word)] + words_in(utf8_chars(rest))
   prove text.has('\n') or not rest.has('\n')
   if is_marker(first_word) {
+    proof utf8_chars_size(indent)
     if indent.char_count() > max_item_indent { return Block.kept_line(depth, :code, text) }
 
     proof terms.ascii_is_its_bytes(first_word)

@@ -3,10 +3,13 @@
 part proofs/mail_text
 part proofs/mail_parts
 part proofs/mail_round_trip
+part proofs/mail_clean
 part proofs/mail_again
 part proofs/mail_short_lines
 
-import ./clean_rules { clean_lines_in }
+import ./clean_rules {
+  clean_lines_in, has_content, is_begun, is_clean, is_line_break_code, is_tidy,
+}
 import ./fill_rules { Style, is_one_piece }
 import ./mail { Kind }
 import ./rules { spaces, spread, unpadded_width }
@@ -150,6 +153,7 @@ pub spec fn has_blank_end(parts: [Part], as_reply: Bool) -> Bool {
 
 pub spec fn without_blank_end(parts: [Part], as_reply: Bool) -> [Part] {
   claim not has_blank_end(result, as_reply)
+  claim result.size <= parts.size and result == parts[..result.size]
 
   if has_blank_end(parts, as_reply) {
     without_blank_end(parts[..parts.size - 1], as_reply)

@@ -159,6 +159,7 @@ pub fn refill_mail(
   claim terminates
 
   proof mail_rules.rules_hold(text, as_reply, style, char_width)
+  proof mail_rules.mail_is_written_clean(text, as_reply, style, char_width)
   proof mail_rules.parts_keep_promises(parts, style, char_width)
   sent_lines = cleaning.clean_lines(text)
   var lines = List<Text>()

@@ -88,6 +88,7 @@ pub proof fn mail_has_the_same_parts(
   spec parts = parts_to_write(text, as_reply)
 
   require is_utf8(text), every line in lines { is_utf8(line) }
+  require is_utf8(lines.join(ending) + last_ending)
   require codes_by_line(lines) == written(parts, style, char_width)
   require ending == ['\n'] or ending == ['\r', '\n'], last_ending == ending or last_ending == []
 
@@ -109,8 +110,11 @@ pub proof fn mail_has_the_same_parts(
 
     if lines[lines.size - 1].size == 0 { empty_line_is_a_blank_end(codes) }
     joined_lines_are_cut_apart(lines, ending, last_ending)
+    mail_is_written_clean(text, as_reply, style, char_width)
+    clean_rules.clean_mail_stays(joined)
   } else if last_ending != [] {
     line_is_cut_off([], ending, [])
+    clean_rules.clean_mail_stays(joined)
     prove clean_lines_in(joined) == [[]]
     empty_line_is_a_blank_end([[]])
     prove parts_of([[]]).size == 1

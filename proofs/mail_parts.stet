@@ -14,11 +14,14 @@ spec fn Part.can_follow(self, above: Kind) -> Bool {
       and (is_dashes(@kept) or trimmed(@kept) == @kept)
       and part_of(@depth, @kept, above) == self
     :item => has_words
+      and @depth <= 30
+      and @kept.size <= 30
       and is_marker_word(@words[0])
       and @kept.all(is_gap_code)
       and above is not :signature
       and (is_shallow_indent(@kept) or above is :item)
     :prose => has_words
+      and @depth <= 30
       and @kept.size == 0
       and not is_tied_word(@words[0])
       and above is :blank | :code
@@ -137,19 +140,6 @@ proof fn blank_end_has_no_words(parts: [Part], as_reply: Bool) {
   if has_blank_end(parts, as_reply) { blank_end_has_no_words(parts[..parts.size - 1], as_reply) }
 }
 
-proof fn lines_have_no_feed(text: [u8]) {
-  require is_utf8(text)
-  decreases text.size
-  claim every line in text.line_list() { is_utf8(line) and not utf8_chars(line).has('\n') }
-
-  if text.size > 0 {
-    end = text.find_or_end('\n')
-    first = text.line_list()[0]
-    terms.ascii_is_a_character(first, '\n')
-    if end < text.size { lines_have_no_feed(text[end + 1..]) }
-  }
-}
-
 pub proof fn parts_have_the_words(text: [u8], as_reply: Bool) {
   require is_utf8(text)
 
@@ -157,7 +147,7 @@ pub proof fn parts_have_the_words(text: [u8], as_reply: Bool) {
   claim are_in_order(parts) and not has_blank_end(parts, as_reply: false)
   claim words_of_parts(parts) == quoted_words(words_at_depth(clean_lines_in(text)), as_reply)
 
-  lines_have_no_feed(text)
+  clean_rules.lines_are_clean(text)
   lines_are_in_order(clean_lines_in(text), as_reply)
   blank_end_has_no_words(quoted_parts(clean_lines_in(text), as_reply), as_reply)
 }

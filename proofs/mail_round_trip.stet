@@ -64,7 +64,7 @@ proof fn later_lines_read_back(
 ) {
   spec words = filling.flow.words
 
-  require parts_of(lines) == front + [open], open.depth >= 0
+  require parts_of(lines) == front + [open], 0 <= open.depth <= 30
   require open.kind is :item or (open.kind is :prose and indent.size == 0)
   require indent.all(is_gap_code), not indent.has('\n')
   require filling.is_measured(width, char_width),
