@@ -7,9 +7,18 @@ import ./words { is_gap }
 // Returns the lines that every other rule for a mail applies to.
 pub fn clean_lines(mail: Str) -> List<Text> {
   claim codes_by_line(result) == clean_lines_in(mail)
+  claim every line in result { not line.has('\n') }
 
   proof clean_rules.marks_are_dropped(mail)
-  mail.replace("\u{feff}", "").lines().map(line => clean(line))
+  proof clean_rules.lines_are_clean(mail)
+  lines = mail.replace("\u{feff}", "").lines().map(line => clean(line))
+  prove codes_by_line(lines) == clean_lines_in(mail)
+  prove every at in 0..lines.size { not lines[at].has('\n') } by {
+    prove clean_rules.is_clean(codes_by_line(lines)[at])
+    terms.ascii_is_a_character(lines[at], '\n')
+  }
+
+  lines
 }
 
 fn clean(line: Str) -> Text {

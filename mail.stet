@@ -163,6 +163,7 @@ fn Block.kept_line(depth: Size, kind: Kind, text: Str) -> Block {
 fn cut_marks(line: Str) -> (Size, Str) {
   claim result.0 == depth_of(utf8_chars(line)) and utf8_chars(result.1) == text_of(utf8_chars(line))
   claim line.has('\n') or not result.1.has('\n')
+  claim result.0 <= line.size
 
   var depth = 0, text = line
   while after_mark(text) is some(rest) {

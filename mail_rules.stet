@@ -6,6 +6,7 @@ part proofs/mail_round_trip
 part proofs/mail_clean
 part proofs/mail_again
 part proofs/mail_short_lines
+part proofs/mail_size
 
 import ./clean_rules {
   clean_lines_in, has_content, is_begun, is_clean, is_line_break_code, is_tidy,
@@ -14,7 +15,9 @@ import ./fill_rules { Style, is_one_piece }
 import ./mail { Kind }
 import ./rules { spaces, spread, unpadded_width }
 import ./short_rules { Filling, Flow, Margin, are_breaks, sent_lines }
-import ./terms { codes_by_line, is_gap_code, is_marker_word, is_tied_word, width_of, words_in }
+import ./terms {
+  codes_by_line, is_gap_code, is_marker_word, is_tied_word, size_of, width_of, words_in,
+}
 import ./words { Width }
 
 // The whitespace before the first word.

@@ -160,6 +160,7 @@ pub fn refill_mail(
 
   proof mail_rules.rules_hold(text, as_reply, style, char_width)
   proof mail_rules.mail_is_written_clean(text, as_reply, style, char_width)
+  proof if not justify { mail_rules.mail_is_small(text, as_reply, style, char_width) }
   proof mail_rules.parts_keep_promises(parts, style, char_width)
   sent_lines = cleaning.clean_lines(text)
   var lines = List<Text>()
