@@ -152,29 +152,31 @@ These hold if you join the lines with LF or with CR LF, whether or not you end t
 - Refilling the output of `wrap` or `refill` with the same settings changes nothing.
 - Refilling the output of `wrap` with the same margins, but another width, width function or `justify`, gives the same lines as wrapping the original.
 
-These hold for `refill_mail`, with any text, width, limit and width function:
-- The lines are just those that the rules under Mail give, with those for short lines and their three exceptions.
+These hold for `refill_mail`, with any text, width, limit and width function. A mail's words, depths and lines are those that it has once it's cleaned.
+- The lines are just those that the rules under Mail give, with those for cleaning, for short lines and their three exceptions.
 - With a limit of 0, the sender's breaks within a paragraph or an item make no difference. Each line takes as many pieces as will fit, and all but the last are justified if you ask.
 - In a paragraph, the break after a short line always stays. In an item it does too, but may be lost if that line or the next begins with a tied word, or comes straight after a marker that's alone on its line.
 - A paragraph that has only short lines, each of which fits behind its marks, comes out line for line, with single spaces. In a reply, the lines have to fit behind the added mark too.
 - Nobody is given another person's words, as far as the marks show whose they are. Every word, markers included, comes out intact, once and in order. It has the depth that it had, or exactly one more in a reply.
 - No line is wider than the width, unless it's blank or kept, or holds at most one unbreakable piece behind its marks, indent and marker.
 - No line holds an LF, a CR, a vertical tab, a form feed, U+0085, U+2028 or U+2029.
+- No line holds a byte order mark. A no-break space is only left inside a word, and never with just `>` signs and whitespace before it.
+- Unless they're justified, the lines together have at most 50 times as many characters as the mail that you passed.
 - Refilling the result as a mail changes nothing, if you use the same width, width function, `justify` and limit, and don't quote it again. You may join the lines with LF or with CR LF, and needn't end the last one.
 
 `wrap`, `refill` and `refill_mail` are also proved to end, and not to panic, as long as your function does the same and never returns a negative width.
 
 The proofs leave out three things:
-- **What a sender meant.** Any `>` that these rules read as a mark or a prefix is taken for one, even in `>= 5`. A quote is missed if a byte order mark or a no-break space comes before its `>`, or if the line above ends in a lone CR. Only `refill_mail` keeps depths apart: `refill` joins an answer to the quote straight above it.
+- **What a sender meant.** Any `>` that these rules read as a mark or a prefix is taken for one, even in `>= 5`. A quote is missed if the line above ends in a lone CR, or if an invisible character that isn't cleaned, such as a zero-width space, comes before its `>`. The control characters that are passed on can also change what a viewer shows. Only `refill_mail` keeps depths apart: `refill` joins an answer to the quote straight above it.
 - **How wide a line looks.** Widths are just the sums of what your function returns. `unicode.char_width` gives a tab no width, so a line that's indented by one can look too wide.
-- **Running out of memory.** Every line repeats its marks, so a deeply quoted mail of 60 KB can give 800 MB of lines. Limit the depth and size of a stranger's mail before you refill it.
+- **Running out of memory.** The bound of 50 times counts characters, and each word and line takes some memory besides. Justifying can pad every line to your width. So still limit the size of a stranger's mail.
 
-The claims are in reflow.stet and proved.stet. They use the definitions in terms.stet, rules.stet, margin_rules.stet, fill_rules.stet, short_rules.stet and mail_rules.stet, and it's only tested that those say what this page does.
+The claims are in reflow.stet and proved.stet. They use the definitions in terms.stet, rules.stet, margin_rules.stet, clean_rules.stet, fill_rules.stet, short_rules.stet and mail_rules.stet, and it's only tested that those say what this page does.
 
 ## What's only tested
-- That the work is linear. test/linear.sh counts the work on eleven awkward kinds of input, and fails if 32 times the input takes over 34 times the work. It does the like for every mix of some shapes of text, long margins, widths and fonts, by the bytes read and written. test/large.stet runs the eleven at 1 to 10 MB, where each takes a fraction of a second. test/large_mail.stet has seventeen awkward mails, five of them with a limit for short lines, which are counted and run in the same way.
+- That the work is linear. test/linear.sh counts the work on eleven awkward kinds of input, and fails if 32 times the input takes over 34 times the work. It does the like for every mix of some shapes of text, long margins, widths and fonts, by the bytes read and written. test/large.stet runs the eleven at 1 to 10 MB, where each takes a fraction of a second. test/large_mail.stet has twenty awkward mails, five of them with a limit for short lines, which are counted and run in the same way.
 - That a program can be released without proving anything about its width function. test/importer.sh adds the package to one, and releases it.
-- That the definitions say what this page does. The tests compare wrapping and stripping with plain versions, on generated texts and on mails with trimmed, changed or missing margins. They do the same for `refill_mail`, on generated mails with every kind of line, with and without a limit.
+- That the definitions say what this page does. The tests compare wrapping and stripping with plain versions, on generated texts and on mails with trimmed, changed or missing margins. They do the same for `refill_mail`, on generated mails with every kind of line, with and without a limit, and on both sides of 30 marks and an indent of 30.
 - That the three exceptions for short lines only change an answer if a second refill would have changed it without them.
 
 A `Width` and a `Margin` are checked at run time, where the compiler can't prove that yours are valid.

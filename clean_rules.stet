@@ -71,3 +71,24 @@ pub spec fn cleaned(line: [Int]) -> List<Int> {
 pub spec fn clean_lines_in(mail: [u8]) -> List<List<Int>> {
   codes_by_line(mail.replace("\u{feff}", "").line_list()).map(line => cleaned(line))
 }
+
+// Whether there's no byte order mark or line break, and no no-break space at an end or by a gap.
+pub spec fn is_tidy(codes: [Int]) -> Bool {
+  every at in 0..codes.size {
+    codes[at] != 0xfeff
+      and not is_line_break_code(codes[at])
+      and if is_no_break_code(codes[at]) {
+        0 < at < codes.size - 1
+          and not is_gap_code(codes[at - 1])
+          and not is_gap_code(codes[at + 1])
+      } else {
+        true
+      }
+  }
+}
+
+// Whether a line is tidy, and has no no-break space among the `>` signs that it begins with.
+pub spec fn is_clean(line: [Int]) -> Bool {
+  is_tidy(line)
+    and every at in 0..line.size { not is_no_break_code(line[at]) or has_content(line, at) }
+}

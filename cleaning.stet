@@ -9,7 +9,7 @@ pub fn clean_lines(mail: Str) -> List<Text> {
   claim codes_by_line(result) == clean_lines_in(mail)
   claim every line in result { not line.has('\n') }
 
-  proof clean_rules.marks_are_dropped(mail)
+  proof clean_rules.byte_order_marks_go(mail)
   proof clean_rules.lines_are_clean(mail)
   lines = mail.replace("\u{feff}", "").lines().map(line => clean(line))
   prove codes_by_line(lines) == clean_lines_in(mail)

@@ -4,7 +4,7 @@ pub module
 
 must not panic
 
-import ./clean_rules { clean_lines_in, is_line_break_code }
+import ./clean_rules { clean_lines_in, is_clean, is_line_break_code }
 import ./cleaning
 import ./fill_rules { Style }
 import ./lines { Filler }
@@ -108,7 +108,8 @@ pub fn strip_margins(text: Str, layout: Layout) -> Text {
 
 // Refills a whole mail, and returns the lines without line endings. Each depth of quoting is filled
 // by itself. With `as_reply`, every line is quoted once more. The break after a line stays if its
-// words are narrower than `short_limit`. README.md has the rules.
+// words are narrower than `short_limit`. Byte order marks are dropped first, and stray line breaks
+// and loose no-break spaces are read as spaces. README.md has the rules.
 pub fn refill_mail(
   text: Str,
   width: Width,
@@ -132,6 +133,9 @@ pub fn refill_mail(
 
   // No line holds a character that a viewer might end it at, and show the rest unquoted.
   claim every line in codes_by_line(result) { not line.any(is_line_break_code) }
+
+  // No byte order mark or no-break space is left where it could hide a quote or a blank line.
+  claim every line in codes_by_line(result) { is_clean(line) }
 
   // A small mail can't give a huge result. Only justifying, to the caller's width, adds more.
   claim if not justify { size_of(codes_by_line(result)) <= 50 * utf8_chars(text).size }

@@ -2,26 +2,6 @@
 
 part of clean_rules
 
-// Whether there's no byte order mark or line break, and no no-break space at an end or by a gap.
-pub spec fn is_tidy(codes: [Int]) -> Bool {
-  every at in 0..codes.size {
-    codes[at] != 0xfeff
-      and not is_line_break_code(codes[at])
-      and if is_no_break_code(codes[at]) {
-        0 < at < codes.size - 1
-          and not is_gap_code(codes[at - 1])
-          and not is_gap_code(codes[at + 1])
-      } else {
-        true
-      }
-  }
-}
-
-pub spec fn is_clean(line: [Int]) -> Bool {
-  is_tidy(line)
-    and every at in 0..line.size { not is_no_break_code(line[at]) or has_content(line, at) }
-}
-
 proof fn tidy_run_is_joined_before(line: [Int], at: Int) {
   require is_tidy(line), 0 <= at < line.size, is_no_break_code(line[at])
   decreases at
@@ -84,7 +64,7 @@ proof fn cleaned_line_is_clean(line: [Int]) {
 }
 
 // If a text has no byte order mark among its bytes, it has none among its characters.
-proof fn mark_is_its_bytes(text: [u8]) {
+proof fn byte_order_mark_is_found(text: [u8]) {
   require is_utf8(text), every at in 0..text.size { not appears_at(text, "\u{feff}", at) }
   decreases text.size
   claim not utf8_chars(text).has(0xfeff)
@@ -98,11 +78,11 @@ proof fn mark_is_its_bytes(text: [u8]) {
       prove not appears_at(text, "\u{feff}", at + width)
     }
 
-    mark_is_its_bytes(text[width..])
+    byte_order_mark_is_found(text[width..])
   }
 }
 
-pub proof fn marks_are_dropped(mail: [u8]) {
+pub proof fn byte_order_marks_go(mail: [u8]) {
   require is_utf8(mail)
   decreases mail.size
 
@@ -121,11 +101,11 @@ pub proof fn marks_are_dropped(mail: [u8]) {
       prove not appears_at(mail, "\u{feff}", at)
     }
 
-    mark_is_its_bytes(mail[..end])
-    marks_are_dropped(mail[end + 3..])
+    byte_order_mark_is_found(mail[..end])
+    byte_order_marks_go(mail[end + 3..])
     prove rest == mail[..end] + mail[end + 3..].replace("\u{feff}", "")
   } else {
-    mark_is_its_bytes(mail)
+    byte_order_mark_is_found(mail)
   }
 }
 
@@ -168,7 +148,7 @@ pub proof fn lines_are_clean(mail: [u8]) {
 
   rest = mail.replace("\u{feff}", "")
   lines = codes_by_line(rest.line_list())
-  marks_are_dropped(mail)
+  byte_order_marks_go(mail)
   lines_have_the_rest(rest, 0xfeff)
   prove every at in 0..lines.size { is_clean(cleaned(lines[at])) } by {
     cleaned_line_is_clean(lines[at])
@@ -182,7 +162,7 @@ pub proof fn clean_mail_stays(mail: [u8]) {
 
   claim clean_lines_in(mail) == lines
 
-  marks_are_dropped(mail)
+  byte_order_marks_go(mail)
   lines_have_the_rest(mail, 0xfeff)
   prove every at in 0..lines.size {
     cleaned(lines[at]) == lines[at] and not lines[at].has(0xfeff)

@@ -164,7 +164,7 @@ pub proof fn mail_is_small(
   prove cost_of_parts(parts) <= cost_of_parts(quoted_parts(lines, as_reply))
   if lines.size > 0 {
     lines_are_paid_for(lines, as_reply)
-    clean_rules.marks_are_dropped(text)
+    clean_rules.byte_order_marks_go(text)
     lines_are_within_text(rest)
     prove size_of(lines) == size_of(codes_by_line(rest.line_list()))
     prove utf8_chars(text).size > 0
