@@ -24,8 +24,6 @@ pub fn clean_lines(mail: Str) -> List<Text> {
 fn clean(line: Str) -> Text {
   claim utf8_chars(result) == cleaned(utf8_chars(line))
 
-  proof terms.ascii_is_its_bytes(line)
-  proof clean_rules.ordinary_line_stays(utf8_chars(line))
   prove line.char_list().map(c => Int(c)) == utf8_chars(line)
 
   // Most lines need nothing done, and most of those needn't even be decoded to tell.

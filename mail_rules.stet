@@ -8,9 +8,7 @@ part proofs/mail_again
 part proofs/mail_short_lines
 part proofs/mail_size
 
-import ./clean_rules {
-  clean_lines_in, has_content, is_begun, is_clean, is_line_break_code, is_tidy,
-}
+import ./clean_rules { clean_lines_in, is_begun, is_clean, is_line_break_code, is_tidy }
 import ./fill_rules { Style, is_one_piece }
 import ./mail { Kind }
 import ./rules { spaces, spread, unpadded_width }

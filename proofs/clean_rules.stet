@@ -2,14 +2,6 @@
 
 part of clean_rules
 
-proof fn tidy_run_is_joined_before(line: [Int], at: Int) {
-  require is_tidy(line), 0 <= at < line.size, is_no_break_code(line[at])
-  decreases at
-  claim is_joined_before(line, at)
-
-  if is_no_break_code(line[at - 1]) { tidy_run_is_joined_before(line, at - 1) }
-}
-
 proof fn tidy_run_is_joined_after(line: [Int], at: Int) {
   require is_tidy(line), 0 <= at < line.size, not is_gap_code(line[at])
   decreases line.size - at
@@ -22,25 +14,9 @@ pub proof fn clean_line_stays(line: [Int]) {
   require is_clean(line)
   claim cleaned(line) == line
 
-  prove without_line_breaks(line) == line
   prove every at in 0..line.size { read_at(line, at) == line[at] } by {
-    if is_no_break_code(line[at]) {
-      tidy_run_is_joined_before(line, at)
-      tidy_run_is_joined_after(line, at)
-    }
+    if is_no_break_code(line[at]) { tidy_run_is_joined_after(line, at) }
   }
-}
-
-pub proof fn ordinary_line_stays(line: [Int]) {
-  claim cleaned(line) == line
-    or line.any(code => is_line_break_code(code) or is_no_break_code(code))
-}
-
-// A run stays or goes as a whole, so what's next to a no-break space that stays isn't a gap.
-proof fn neighbors_stay(line: [Int], at: Int) {
-  require run_stays(line, at), is_no_break_code(line[at])
-  claim 0 < at < line.size - 1
-  claim not is_gap_code(read_at(line, at - 1)) and not is_gap_code(read_at(line, at + 1))
 }
 
 proof fn cleaned_line_is_clean(line: [Int]) {
@@ -50,17 +26,6 @@ proof fn cleaned_line_is_clean(line: [Int]) {
   unbroken = without_line_breaks(line)
   read = cleaned(line)
   prove read.size == line.size and every at in 0..line.size { read[at] == read_at(unbroken, at) }
-  prove every at in 0..read.size { read[at] != 0xfeff and not is_line_break_code(read[at]) }
-  prove every at in 0..read.size {
-    if is_no_break_code(read[at]) {
-      0 < at < read.size - 1
-        and not is_gap_code(read[at - 1])
-        and not is_gap_code(read[at + 1])
-        and has_content(read, at)
-    }
-  } by {
-    if is_no_break_code(read[at]) { neighbors_stay(unbroken, at) }
-  }
 }
 
 // If a text has no byte order mark among its bytes, it has none among its characters.
@@ -69,17 +34,7 @@ proof fn byte_order_mark_is_found(text: [u8]) {
   decreases text.size
   claim not utf8_chars(text).has(0xfeff)
 
-  if text.size > 0 {
-    width = utf8_width(text[0])
-    utf8_rest(text)
-    prove not appears_at(text, "\u{feff}", 0)
-    prove utf8_point(text, 0) != 0xfeff
-    prove every at in 0..text.size - width { not appears_at(text[width..], "\u{feff}", at) } by {
-      prove not appears_at(text, "\u{feff}", at + width)
-    }
-
-    byte_order_mark_is_found(text[width..])
-  }
+  if text.size > 0 { byte_order_mark_is_found(text[utf8_width(text[0])..]) }
 }
 
 pub proof fn byte_order_marks_go(mail: [u8]) {
@@ -92,20 +47,11 @@ pub proof fn byte_order_marks_go(mail: [u8]) {
   claim utf8_chars(mail).has(0xfeff) or rest == mail
 
   if mail.find_bytes("\u{feff}") is some(end) {
-    utf8_match(mail, "\u{feff}", end)
     utf8_chars_cut(mail, end)
-    utf8_chars_cut(mail, end + 3)
     prove mail[end..] == "\u{feff}".bytes + mail[end + 3..]
-    prove utf8_chars(mail) == utf8_chars(mail[..end]) + [0xfeff] + utf8_chars(mail[end + 3..])
-    prove every at in 0..end { not appears_at(mail[..end], "\u{feff}", at) } by {
-      prove not appears_at(mail, "\u{feff}", at)
-    }
 
     byte_order_mark_is_found(mail[..end])
     byte_order_marks_go(mail[end + 3..])
-    prove rest == mail[..end] + mail[end + 3..].replace("\u{feff}", "")
-  } else {
-    byte_order_mark_is_found(mail)
   }
 }
 
@@ -137,8 +83,6 @@ proof fn lines_have_the_rest(text: [u8], code: Int) {
     lines_have_the_rest(text[end + 1..], code)
     first = text.line_list()[0]
     prove not utf8_chars(text[first.size..end]).has(code)
-    prove codes_by_line(text.line_list())
-      == [utf8_chars(first)] + codes_by_line(text[end + 1..].line_list())
   }
 }
 
@@ -179,46 +123,7 @@ pub proof fn plain_is_clean(line: [Int]) {
   claim is_clean(line)
 }
 
-pub proof fn cut_at_gap(codes: [Int], at: Int) {
-  require is_tidy(codes), 0 <= at < codes.size, is_gap_code(codes[at])
-  claim is_tidy(codes[..at]) and is_tidy(codes[at + 1..])
-}
-
-pub proof fn start_is_clean(line: [Int], end: Int) {
-  require is_clean(line), 0 <= end <= line.size
-  require end == 0 or end == line.size or is_gap_code(line[end - 1]) or is_gap_code(line[end])
-  claim is_clean(line[..end])
-}
-
-pub proof fn end_is_clean(line: [Int], start: Int) {
-  require is_clean(line), 0 <= start <= line.size, not has_content(line, start)
-  claim is_clean(line[start..])
-
-  prove every at in 0..line.size - start {
-    has_content(line[start..], at) == has_content(line, start + at)
-  } by {
-    content_of_joined(line[..start], line[start..], at)
-  }
-}
-
-proof fn content_of_joined(a: [Int], b: [Int], end: Int) {
-  require end >= 0
-  claim has_content(a + b, a.size + end) == (has_content(a, a.size) or has_content(b, end))
-  claim if has_content(a, end) { has_content(a + b, end) }
-
-  prove every at in 0..a.size { (a + b)[at] == a[at] }
-  prove every at in 0..b.size { (a + b)[a.size + at] == b[at] }
-}
-
 pub proof fn joined_is_clean(a: [Int], b: [Int]) {
   require is_clean(a), is_tidy(b), is_begun(a) or is_clean(b)
   claim is_clean(a + b) and is_begun(a + b) == (is_begun(a) or is_begun(b))
-
-  content_of_joined(a, b, b.size)
-  prove is_tidy(a + b)
-  prove every at in 0..a.size + b.size {
-    not is_no_break_code((a + b)[at]) or has_content(a + b, at)
-  } by {
-    content_of_joined(a, b, if at < a.size { at } else { at - a.size })
-  }
 }

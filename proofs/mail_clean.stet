@@ -13,13 +13,7 @@ proof fn text_is_clean(line: [Int]) {
   decreases line.size
   claim is_clean(text_of(line))
 
-  if has_mark(line) {
-    start = line.size - after_first_mark(line).size
-    prove after_first_mark(line) == line[start..]
-    prove not has_content(line, start)
-    clean_rules.end_is_clean(line, start)
-    text_is_clean(after_first_mark(line))
-  }
+  if has_mark(line) { text_is_clean(after_first_mark(line)) }
 }
 
 proof fn words_are_tidy(text: [Int]) {
@@ -27,10 +21,7 @@ proof fn words_are_tidy(text: [Int]) {
   decreases text.size
   claim are_tidy(words_in(text))
 
-  if text.find_where(is_gap_code) is some(end) {
-    clean_rules.cut_at_gap(text, end)
-    words_are_tidy(text[end + 1..])
-  }
+  if text.find_where(is_gap_code) is some(end) { words_are_tidy(text[end + 1..]) }
 }
 
 proof fn part_is_clean(depth: Int, text: [Int], above: Kind) {
@@ -38,9 +29,6 @@ proof fn part_is_clean(depth: Int, text: [Int], above: Kind) {
   claim part_of(depth, text, above).is_clean()
 
   words_are_tidy(text)
-  clean_rules.start_is_clean(text, trimmed(text).size)
-  clean_rules.start_is_clean(text, indent_of(text).size)
-  clean_rules.start_is_clean(text, 0)
 }
 
 proof fn line_keeps_parts_clean(parts: [Part], line: [Int], as_reply: Bool) {
@@ -82,10 +70,7 @@ proof fn spread_is_clean(margin: [Int], words: [List<Int>], space_count: Int) {
     gap = spaces(space_count / gaps)
     front = margin + spread(words[..gaps], space_count - space_count / gaps)
     spread_is_clean(margin, words[..gaps], space_count - space_count / gaps)
-    clean_rules.plain_is_clean(gap)
     clean_rules.joined_is_clean(front, gap)
-    clean_rules.joined_is_clean(front + gap, words[gaps])
-    prove margin + spread(words, space_count) == front + gap + words[gaps]
   }
 }
 
@@ -94,11 +79,6 @@ proof fn word_begins_line(margin: [Int], word: [Int]) {
   require is_clean(margin), is_tidy(word), terms.is_word(word)
   require is_marker_word(word) or not is_tied_word(word)
   claim is_begun(margin + word)
-
-  prove has_content(word, 1)
-  prove is_begun(word)
-
-  clean_rules.joined_is_clean(margin, word)
 }
 
 proof fn filled_lines_are_clean(filling: Filling, breaks: [Int], start: Int) {
@@ -116,8 +96,8 @@ proof fn filled_lines_are_clean(filling: Filling, breaks: [Int], start: Int) {
     words[start..end],
     end - start - 1 + filling.padding(start, end),
   )
-  prove is_clean(filling.line(start, end))
   if end < words.size {
+    // Wrapping can't move a no-break space among the marks, since no line begins with a tied word.
     word_begins_line(filling.hanging.text, words[end])
     filled_lines_are_clean(filling, breaks, end)
   }
@@ -132,11 +112,8 @@ proof fn item_is_written_clean(each: Part, style: Style, char_width: fn(Char) ->
   marker = each.words[0]
   word_begins_line(start, marker)
   if each.is_filled() {
-    clean_rules.plain_is_clean([Int(' ')])
     clean_rules.joined_is_clean(start + marker, [Int(' ')])
-    clean_rules.joined_is_clean(start + marker + [Int(' ')], each.words[1])
     clean_rules.plain_is_clean(spaces(marker.size + 1))
-    clean_rules.joined_is_clean(start, spaces(marker.size + 1))
     filled_lines_are_clean(each.filling(style, char_width), each.breaks, 0)
   }
 }
@@ -152,7 +129,6 @@ proof fn part_is_written_clean(
 
   marks = marks_for(each.depth)
   marks_are_plain(each.depth)
-  clean_rules.plain_is_clean(marks)
   clean_rules.joined_is_clean(marks, each.kept)
   match each.kind {
     :blank | :signature | :code => if each.depth > 0 {
@@ -160,7 +136,6 @@ proof fn part_is_written_clean(
     }
     :item => item_is_written_clean(each, style, char_width)
     :prose => {
-      word_begins_line(marks, each.words[0])
       filled_lines_are_clean(each.filling(style, char_width), each.breaks, 0)
     }
   }

@@ -147,7 +147,6 @@ pub proof fn parts_have_the_words(text: [u8], as_reply: Bool) {
   claim are_in_order(parts) and not has_blank_end(parts, as_reply: false)
   claim words_of_parts(parts) == quoted_words(words_at_depth(clean_lines_in(text)), as_reply)
 
-  clean_rules.lines_are_clean(text)
   lines_are_in_order(clean_lines_in(text), as_reply)
   blank_end_has_no_words(quoted_parts(clean_lines_in(text), as_reply), as_reply)
 }

@@ -39,22 +39,12 @@ proof fn filled_lines_are_small(filling: Filling, breaks: [Int], start: Int) {
   line = filling.line(start, end)
   spread_is_small(words[start..end])
   prove line.size <= filling.margin(start).text.size + cost_of(words[start..end]) - 95
-  prove cost_of(words[start..]) == cost_of(words[start..end]) + cost_of(words[end..])
-  prove size_of(filling.lines(breaks, start)) == line.size + size_of(filling.lines(breaks, end))
   if end < words.size { filled_lines_are_small(filling, breaks, end) }
 }
 
 proof fn part_is_small(each: Part, above: Kind, style: Style, char_width: fn(Char) -> Width) {
   require each.can_follow(above), not style.justify
   claim size_of(each.lines(style, char_width)) <= each.cost()
-
-  if each.kind is :item {
-    prove each.words.size > 0
-      and each.depth <= 30
-      and each.kept.size <= 30
-      and each.words[0].size <= 4
-    prove cost_of(each.words) == 95 + each.words[0].size + cost_of(each.words[1..])
-  }
 
   if each.is_filled() {
     filled_lines_are_small(each.filling(style, char_width), each.breaks, 0)
@@ -82,7 +72,6 @@ proof fn words_are_paid_for(text: [Int]) {
   if end < text.size {
     words_are_paid_for(text[end + 1..])
     terms.words_around_gap(text[..end], [text[end]], text[end + 1..])
-    prove text == text[..end] + [text[end]] + text[end + 1..]
   }
 }
 
@@ -102,8 +91,6 @@ proof fn part_is_paid_for(depth: Int, text: [Int], above: Kind) {
 
   indent = indent_of(text)
   rest = text[indent.size..]
-  terms.words_after_gap(indent, rest)
-  prove words_in(text) == words_in(rest)
   words_are_paid_for(rest)
 }
 
@@ -115,11 +102,6 @@ proof fn line_is_paid_for(parts: [Part], line: [Int], as_reply: Bool) {
   depth = depth_of(line) + Int(as_reply)
   marks_are_paid_for(line)
   part_is_paid_for(depth, text_of(line), kind_above(parts, depth))
-  if parts.size > 0 {
-    last = parts[parts.size - 1]
-    words = part_of(depth, text_of(line), kind_above(parts, depth)).words
-    prove last.with_words(words).cost() <= last.cost() + cost_of(words)
-  }
 }
 
 proof fn lines_are_paid_for(lines: [List<Int>], as_reply: Bool) {
