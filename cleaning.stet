@@ -1,6 +1,8 @@
 // Finds a mail's lines, and takes out the characters that would hide whose words are whose.
 
-import ./clean_rules { clean_lines_in, cleaned, is_line_break_code, is_no_break_code }
+import ./clean_rules {
+  clean_lines_in, cleaned, is_joined_after, is_line_break_code, is_no_break_code,
+}
 import ./terms { codes_by_line }
 import ./words { is_gap }
 
@@ -24,13 +26,25 @@ pub fn clean_lines(mail: Str) -> List<Text> {
 fn clean(line: Str) -> Text {
   claim utf8_chars(result) == cleaned(utf8_chars(line))
 
-  prove line.char_list().map(c => Int(c)) == utf8_chars(line)
+  if is_ordinary(line) { return line }
 
-  // Most lines need nothing done, and most of those needn't even be decoded to tell.
-  if line.bytes.all(byte => ' ' <= byte <= '~') { return line }
-  if not line.chars.any(c => is_line_break(c) or is_no_break(c)) { return line }
+  unbroken = line.char_list().map(c => if is_line_break(c) { ' ' } else { c })
 
-  with_plain_spaces(line.chars.map(c => if is_line_break(c) { ' ' } else { c }))
+  // Without this step, each importer's release would have a long search for the proof.
+  prove unbroken.map(c => Int(c)) == clean_rules.without_line_breaks(utf8_chars(line))
+  with_plain_spaces(unbroken)
+}
+
+// Most lines need nothing done, and most of those needn't even be decoded to tell.
+fn is_ordinary(line: Str) -> Bool {
+  claim if result {
+    every code in utf8_chars(line) { not is_line_break_code(code) and not is_no_break_code(code) }
+  }
+
+  proof terms.ascii_is_its_bytes(line)
+  prove every at in 0..utf8_chars(line).size { utf8_chars(line)[at] == Int(line.char_list()[at]) }
+  line.bytes.all(byte => ' ' <= byte <= '~')
+    or not line.chars.any(c => is_line_break(c) or is_no_break(c))
 }
 
 // Makes each no-break space a plain one, unless it's inside a word and can't be among the marks.
@@ -44,17 +58,34 @@ fn with_plain_spaces(line: [Char]) -> Text {
     invariant is_past_marks == clean_rules.has_content(codes, at)
     invariant keeps_run == clean_rules.run_stays(codes, at)
 
-    text.push_char(if is_no_break(c) and not keeps_run { ' ' } else { c })
+    read = if is_no_break(c) and not keeps_run { ' ' } else { c }
+
+    // This step also spares each importer a long search.
+    prove Int(read) == clean_rules.without_loose_spaces(codes)[at]
+    text.push_char(read)
 
     // A run is judged once, at the character before it, which keeps the work linear.
     if not is_no_break(c) {
-      after_run = line[at + 1..].first_where(later => not is_no_break(later)) else ' '
       is_past_marks = is_past_marks or (c != '>' and not is_gap(c))
-      keeps_run = is_past_marks and not is_gap(c) and not is_gap(after_run)
+      keeps_run = is_past_marks and not is_gap(c) and word_goes_on(line, at + 1)
     }
   }
 
   text
+}
+
+// Whether any no-break spaces at `start` are followed by a character that isn't whitespace.
+fn word_goes_on(line: [Char], start: Size) -> Bool {
+  spec codes = line.map(c => Int(c))
+  claim result == is_joined_after(codes, start)
+
+  for at in start..line.size {
+    invariant is_joined_after(codes, at) == is_joined_after(codes, start)
+
+    if not is_no_break(line[at]) { return not is_gap(line[at]) }
+  }
+
+  false
 }
 
 fn is_line_break(c: Char) -> Bool {
