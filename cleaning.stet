@@ -41,7 +41,6 @@ fn is_ordinary(line: Str) -> Bool {
     every code in utf8_chars(line) { not is_line_break_code(code) and not is_no_break_code(code) }
   }
 
-  proof terms.ascii_is_its_bytes(line)
   prove every at in 0..utf8_chars(line).size { utf8_chars(line)[at] == Int(line.char_list()[at]) }
   line.bytes.all(byte => ' ' <= byte <= '~')
     or not line.chars.any(c => is_line_break(c) or is_no_break(c))
@@ -80,8 +79,6 @@ fn word_goes_on(line: [Char], start: Size) -> Bool {
   claim result == is_joined_after(codes, start)
 
   for at in start..line.size {
-    invariant is_joined_after(codes, at) == is_joined_after(codes, start)
-
     if not is_no_break(line[at]) { return not is_gap(line[at]) }
   }
 

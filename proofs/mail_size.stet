@@ -148,7 +148,6 @@ pub proof fn mail_is_small(
     lines_are_paid_for(lines, as_reply)
     clean_rules.byte_order_marks_go(text)
     lines_are_within_text(rest)
-    prove size_of(lines) == size_of(codes_by_line(rest.line_list()))
     prove utf8_chars(text).size > 0
   }
 }
