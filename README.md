@@ -175,7 +175,7 @@ The claims are in reflow.stet and proved.stet. They use the definitions in terms
 
 ## What's only tested
 - That the work is linear. test/linear.sh counts the work on eleven awkward kinds of input, and fails if 32 times the input takes over 34 times the work. It does the like for every mix of some shapes of text, long margins, widths and fonts, by the bytes read and written. test/large.stet runs the eleven at 1 to 10 MB, where each takes a fraction of a second. test/large_mail.stet has twenty awkward mails, five of them with a limit for short lines, which are counted and run in the same way.
-- That a program can be released without proving anything about its width function. test/importer.sh adds the package to one, and releases it.
+- That a program can be released without proving anything about its width function. slow/importer.sh adds the package to one, and releases it. That takes over a minute, so run it by hand from this folder.
 - That the definitions say what this page does. The tests compare wrapping and stripping with plain versions, on generated texts and on mails with trimmed, changed or missing margins. They do the same for `refill_mail`, on generated mails with every kind of line, with and without a limit, and on both sides of 30 marks and an indent of 30.
 - That the three exceptions for short lines only change an answer if a second refill would have changed it without them.
 
