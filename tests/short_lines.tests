@@ -3,25 +3,14 @@
 import reflow
 import sim
 import tasks
-
-fn refilled(text: Str, width: Int, short_limit: Int) -> List<Text> {
-  reflow.refill_mail(text, width, _ => 1, short_limit: short_limit)
-}
-
-fn justified(text: Str, width: Int, short_limit: Int) -> List<Text> {
-  reflow.refill_mail(text, width, _ => 1, justify: true, short_limit: short_limit)
-}
+import ./helpers/fonts { dots }
+import ./helpers/mail_calls { justified, quoted, refilled }
 
 const address = "> Acme Ltd\n> 12 High Street\n> Leeds"
 
 test "an address and a sign-off keep their lines" {
-  expect reflow.refill_mail(
-    "{address}\n\nBest,\nPriya",
-    30,
-    _ => 1,
-    as_reply: true,
-    short_limit: 15,
-  ) == ["> > Acme Ltd", "> > 12 High Street", "> > Leeds", ">", "> Best,", "> Priya"]
+  expect quoted("{address}\n\nBest,\nPriya", 30, 15)
+    == ["> > Acme Ltd", "> > 12 High Street", "> > Leeds", ">", "> Best,", "> Priya"]
 }
 
 test "no line is short unless there's a limit" {
@@ -53,13 +42,6 @@ test "an item's marker counts, and its later lines hang" {
 test "the line before a kept break isn't justified" {
   expect justified("Hi to all\naa b cc dd ee ff gg", 14, 10)
     == ["Hi to all", "aa  b cc dd ee", "ff gg"]
-}
-
-table dots(c: Char) -> Int {
-  ' '        => 4
-  'i' or 'l' => 3
-  'm' or 'w' => 10
-  else       => 7
 }
 
 test "the caller's function decides which lines are short" {

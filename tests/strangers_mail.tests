@@ -1,12 +1,7 @@
 // Examples of what `refill_mail` does with a hostile or mangled mail.
 
 import reflow
-
-fn refilled(text: Str, width: Int = 30) -> List<Text> { reflow.refill_mail(text, width, _ => 1) }
-
-fn quoted(text: Str, width: Int = 30) -> List<Text> {
-  reflow.refill_mail(text, width, _ => 1, as_reply: true)
-}
+import ./helpers/mail_calls { quoted, refilled }
 
 test "a stray line break can't put words in the replier's mouth" {
   stray = each("\r", "\u{b}", "\u{c}", "\u{85}", "\u{2028}", "\u{2029}")

@@ -1,16 +1,8 @@
 // Examples of each rule of `refill_mail`.
 
 import reflow
-
-fn refilled(text: Str, width: Int = 72) -> List<Text> { reflow.refill_mail(text, width, _ => 1) }
-
-fn quoted(text: Str, width: Int = 72) -> List<Text> {
-  reflow.refill_mail(text, width, _ => 1, as_reply: true)
-}
-
-fn justified(text: Str, width: Int) -> List<Text> {
-  reflow.refill_mail(text, width, _ => 1, justify: true)
-}
+import ./helpers/fonts { dots }
+import ./helpers/mail_calls { justified, quoted, refilled }
 
 test "each depth is filled by itself" {
   mail = ">> Shall we meet on Thursday\n> > at three?\n>>\n>> Bob\n>Yes, if the room\n> is free.\n"
@@ -32,7 +24,7 @@ test "a reply is one deeper, and keeps every blank line but those at the end" {
 }
 
 test "a mark may have three spaces before it, and takes one after it" {
-  expect refilled(each(">>a", "> > a", "   >    > a", ">>    a")) == ["> > a"]
+  expect refilled(each(">>a", "> > a", "   >    > a", ">>    a"), 72) == ["> > a"]
 }
 
 test "a blank line keeps its marks, whatever the width" {
@@ -40,18 +32,18 @@ test "a blank line keeps its marks, whatever the width" {
 }
 
 test "only unquoted blank lines are dropped from the end" {
-  expect refilled("a\n\n>\n \n\t") == ["a", "", ">"]
-  expect quoted("a\n\n>\n \n\t") == ["> a", ">", "> >"]
-  expect quoted(each("", "\n", " \r\n\n")).is_empty()
+  expect refilled("a\n\n>\n \n\t", 72) == ["a", "", ">"]
+  expect quoted("a\n\n>\n \n\t", 72) == ["> a", ">", "> >"]
+  expect quoted(each("", "\n", " \r\n\n"), 72).is_empty()
 }
 
 test "only a line feed ends a mail's line" {
   gap = each("\r", "\u{c}", "\u{2028}", "\u{2029}")
-  expect refilled("> a{gap}{gap}> b\r\n>\r\nc") == ["> a > b", ">", "c"]
+  expect refilled("> a{gap}{gap}> b\r\n>\r\nc", 72) == ["> a > b", ">", "c"]
 }
 
 test "a byte order mark at the start of a mail is dropped" {
-  expect refilled("\u{feff}> a") == ["> a"]
+  expect refilled("\u{feff}> a", 72) == ["> a"]
 }
 
 test "a change of depth makes a last line, which isn't justified" {
@@ -124,18 +116,11 @@ test "a marker shares its line with the next word, if there is one" {
 }
 
 test "a blank line or a change of depth ends an item" {
-  expect refilled("- a\n\n b\n- c\n> d") == ["- a", "", "b", "- c", "> d"]
+  expect refilled("- a\n\n b\n- c\n> d", 72) == ["- a", "", "b", "- c", "> d"]
 }
 
 test "a mark that's indented too far is one of an item's words" {
   expect refilled("- a\n    > b", 0) == ["- a >", "  b"]
-}
-
-table dots(c: Char) -> Int {
-  ' '        => 4
-  'i' or 'l' => 3
-  'm' or 'w' => 10
-  else       => 7
 }
 
 test "the caller's function measures marks, markers and indents" {
@@ -155,9 +140,9 @@ test "any indent but up to three spaces makes code, which only loses its trailin
 }
 
 test "an indented line is only code if the line above isn't part of an item at its depth" {
-  expect refilled("- a\nb\n    c") == ["- a b c"]
-  expect refilled("- a\n\n    c") == ["- a", "", "    c"]
-  expect refilled("- a\n>     c") == ["- a", ">     c"]
+  expect refilled("- a\nb\n    c", 72) == ["- a b c"]
+  expect refilled("- a\n\n    c", 72) == ["- a", "", "    c"]
+  expect refilled("- a\n>     c", 72) == ["- a", ">     c"]
 }
 
 test "a signature is kept until the depth changes" {
@@ -167,20 +152,20 @@ test "a signature is kept until the depth changes" {
 }
 
 test "only a blank line at another depth ends a signature" {
-  expect refilled("-- \n \na  b\n>\nc  d") == ["-- ", "", "a  b", ">", "c d"]
-  expect quoted("-- \na\n\n\n") == ["> -- ", "> a"]
+  expect refilled("-- \n \na  b\n>\nc  d", 72) == ["-- ", "", "a  b", ">", "c d"]
+  expect quoted("-- \na\n\n\n", 72) == ["> -- ", "> a"]
 }
 
 test "a signature ends an item, and only `-- ` keeps its trailing whitespace" {
   end = each("\n", "\r\n")
-  expect refilled("- a{end}-- {end} b \t{end}--  {end}-- {end}")
+  expect refilled("- a{end}-- {end} b \t{end}--  {end}-- {end}", 72)
     == ["- a", "-- ", " b", "--", "-- "]
 }
 
 test "only exactly `-- ` begins a signature" {
   dashes = each("--", "--  ", " -- ", "--\t", "-- \r\r")
-  expect refilled("a\n{dashes}\nb") == ["a -- b"]
-  expect refilled("a\n-- \r") == ["a --"]
+  expect refilled("a\n{dashes}\nb", 72) == ["a -- b"]
+  expect refilled("a\n-- \r", 72) == ["a --"]
 }
 
 test "a kept line isn't justified" {
