@@ -135,6 +135,16 @@ test "a line without the prefix keeps what only looks like an indent" {
   expect strip_margins("> a\n-\n> - b", layout) == "a\n-\nb"
 }
 
+test "a prefix has to begin its line" {
+  layout = Layout { width: 30, prefix: "// " }
+  expect refill("  // one two\n  // three", layout, _ => 1) == ["// // one two // three"]
+}
+
+test "only a blank line keeps items apart in refilling" {
+  layout = Layout { width: 30, first_indent: "- ", hanging_indent: "  " }
+  expect refill("- tea\n- milk\n\n- eggs", layout, _ => 1) == ["- tea - milk", "", "- eggs"]
+}
+
 test "a margin may have lost trailing whitespace of any kind" {
   gap = each("  ", "\t", "\u{b}", "\u{3000}", "\u{2003} ")
   layout = Layout { width: 9, prefix: "＞{gap}", hanging_indent: "|{gap}" }

@@ -33,6 +33,11 @@ test "a short line joins the one above it" {
     == ["Please send the parcel", "on to me:", "Ann Lee", "Leeds"]
 }
 
+test "a short line may be split to fill the one above" {
+  expect refilled("Please send the parcel to:\nAnn Lee\nLeeds", 30, 12)
+    == ["Please send the parcel to: Ann", "Lee", "Leeds"]
+}
+
 test "an item's marker counts, and its later lines hang" {
   expect refilled("- Ann Lee\nroom 4\n10. Bob Day\nroom 5\n-\ntea", 30, 10)
     == ["- Ann Lee", "  room 4", "10. Bob Day room 5", "- tea"]
@@ -42,6 +47,13 @@ test "an item's marker counts, and its later lines hang" {
 test "the line before a kept break isn't justified" {
   expect justified("Hi to all\naa b cc dd ee ff gg", 14, 10)
     == ["Hi to all", "aa  b cc dd ee", "ff gg"]
+}
+
+test "a reply can be justified and keep short lines apart" {
+  (short_limit, second) = each((7, "> >    aa  b  cc"), (8, "> >    aa b cc"))
+  mail = "> 1. Ann\n> aa b cc dd ee ff"
+  expect reflow.refill_mail(mail, 16, _ => 1, justify: true, as_reply: true, short_limit)
+    == ["> > 1. Ann", second, "> >    dd ee ff"]
 }
 
 test "the caller's function decides which lines are short" {

@@ -1,7 +1,7 @@
 // Examples of what `refill_mail` does with a hostile or mangled mail.
 
 import reflow
-import ./helpers/mail_calls { quoted, refilled }
+import ./helpers/mail_calls { justified, quoted, refilled }
 
 test "a stray line break can't put words in the replier's mouth" {
   stray = each("\r", "\u{b}", "\u{c}", "\u{85}", "\u{2028}", "\u{2029}")
@@ -96,6 +96,14 @@ test "each other no-break space is one space, in code and signatures too" {
     == ["    a{run}b   c", "-- ", "  d   e"]
 }
 
+test "justifying doesn't widen a no-break space" {
+  expect justified("a 10\u{a0}kg b cccccc", 12) == ["a   10\u{a0}kg  b", "cccccc"]
+}
+
+test "a marker that's joined to its word isn't one" {
+  expect refilled("Buy:\n-\u{a0}tea\n- milk") == ["Buy: -\u{a0}tea", "- milk"]
+}
+
 test "a byte order mark doesn't hide a quote" {
   expect quoted("\u{feff}> I resign.\nNo\u{feff}ted.") == ["> > I resign.", "> Noted."]
 }
@@ -103,6 +111,10 @@ test "a byte order mark doesn't hide a quote" {
 test "byte order marks go before the lines are found, and before no-break spaces are judged" {
   expect refilled("-- \r\u{feff}\na\nb") == ["-- ", "a", "b"]
   expect refilled("a \u{feff}\u{a0}b\u{a0}\u{feff}\u{a0}c") == ["a b\u{a0}\u{a0}c"]
+}
+
+test "a zero-width space isn't cleaned" {
+  expect refilled("\u{200b}> I resign.\nNoted.") == ["\u{200b}> I resign. Noted."]
 }
 
 test "only a mail is cleaned" {

@@ -27,6 +27,10 @@ test "a mark may have three spaces before it, and takes one after it" {
   expect refilled(each(">>a", "> > a", "   >    > a", ">>    a"), 72) == ["> > a"]
 }
 
+test "any `>` that begins a line is a quote's mark" {
+  expect quoted(">= 5 is fine\nThanks") == ["> > = 5 is fine", "> Thanks"]
+}
+
 test "a blank line keeps its marks, whatever the width" {
   expect refilled("a\n \t\n>>> \u{3000}\nb", 0) == ["a", "", "> > >", "b"]
 }
