@@ -2,6 +2,8 @@
 // helpers here are slow and plain, and share no code with the package.
 
 import reflow { Layout }
+import ./helpers/fonts { Font }
+import ./helpers/plain_text { plain_justified, words_of }
 
 // There are few characters, so that words often look like margins.
 table Piece  | text: Str {
@@ -20,11 +22,8 @@ table Piece  | text: Str {
   blank_line | "\n\n"
 }
 
-type Small = Int where 0 <= it <= 3
 type LineWidth = Int where 0 <= it <= 24
 type MarginPieces = List<Piece> where it.size <= 2
-
-data Font { letter: Small, space: Small, other: Small }
 
 data Settings {
   width: LineWidth,
@@ -34,12 +33,6 @@ data Settings {
   justify: Bool,
   font: Font,
 }
-
-fn Font.char_width(self, c: Char) -> Int {
-  if c == 'a' { @letter } else if c == ' ' { @space } else { @other }
-}
-
-fn Font.width(self, text: Str) -> Int { text.char_list().sum(c => @char_width(c)) }
 
 fn text_of(pieces: [Piece]) -> Text { pieces.map(piece => piece.text).join("") }
 
@@ -63,25 +56,12 @@ fn Settings.refill(self, text: Str) -> List<Text> {
   reflow.refill(text, @layout(), c => @font.char_width(c))
 }
 
-fn words_of(text: Str) -> List<Text> { text.replace("\u{3000}", " ").words().map(word => "{word}") }
-
 fn paragraphs_of(text: Str) -> List<List<Text>> {
   lines = text.split('\n').map(line => words_of(line))
   lines
     .split_where(line => line.is_empty())
     .map(paragraph => paragraph.flat_map(line => line))
     .filter(words => not words.is_empty())
-}
-
-// Adds one space at a time, going round the gaps from the left, until no more will fit.
-fn plain_justified(margin: Str, words: [Text], width: Int, font: Font) -> Text {
-  var padded = copy words, gap = 0
-  while words.size > 1 and font.space > 0 and font.width("{margin}{padded.join(" ")} ") <= width {
-    padded[gap].add(" ")
-    gap = (gap + 1) % (words.size - 1)
-  }
-
-  "{margin}{padded.join(" ")}"
 }
 
 // Tries each word on the end of the line, and measures the whole line again.

@@ -2,6 +2,8 @@
 // and shares no code with the package.
 
 import reflow
+import ./helpers/fonts { Font }
+import ./helpers/plain_text { plain_justified, words_of }
 
 table Marks | text: Str {
   nothing   | ""
@@ -72,36 +74,20 @@ fn mail_of(lines: [Line]) -> Text {
   mail
 }
 
-type Small = Int where 0 <= it <= 3
 type LineWidth = Int where 0 <= it <= 30
 
-data Settings {
-  width: LineWidth,
-  letter: Small,
-  space: Small,
-  other: Small,
-  justify: Bool,
-  short_limit: LineWidth,
-}
+data Settings { width: LineWidth, font: Font, justify: Bool, short_limit: LineWidth }
 
 // Most callers give no limit, so every mail is tried without one too.
 fn Settings.with_and_without_limit(self) -> List<Settings> {
   [self, Settings { ..self, short_limit: 0 }]
 }
 
-fn Settings.char_width(self, c: Char) -> Int {
-  if c == 'a' { @letter } else if c == ' ' { @space } else { @other }
-}
-
-fn Settings.measure(self, text: Str) -> Int { text.char_list().sum(c => @char_width(c)) }
-
-fn Settings.fits(self, text: Str) -> Bool { @measure(text) <= @width }
+fn Settings.fits(self, text: Str) -> Bool { @font.width(text) <= @width }
 
 fn Settings.refill(self, text: Str, as_reply: Bool) -> List<Text> {
-  reflow.refill_mail(text, @width, c => @char_width(c), @justify, as_reply, @short_limit)
+  reflow.refill_mail(text, @width, c => @font.char_width(c), @justify, as_reply, @short_limit)
 }
-
-fn words_of(text: Str) -> List<Text> { text.replace("\u{3000}", " ").words().map(word => "{word}") }
 
 fn is_marker(word: Str) -> Bool {
   if word is "-" | "*" | "+" { return true }
@@ -190,18 +176,7 @@ fn plain_read(mail: Str, as_reply: Bool = false) -> List<Read> {
   lines
 }
 
-// Adds one space at a time, going round the gaps from the left, until no more will fit.
-fn Settings.plain_justified(self, margin: Str, words: [Text]) -> Text {
-  var padded = copy words, gap = 0
-  while @justify and words.size > 1 and @space > 0 and @fits("{margin}{padded.join(" ")} ") {
-    padded[gap].add(" ")
-    gap = (gap + 1) % (words.size - 1)
-  }
-
-  "{margin}{padded.join(" ")}"
-}
-
-fn Settings.is_short(self, words: [Text]) -> Bool { @measure(words.join(" ")) < @short_limit }
+fn Settings.is_short(self, words: [Text]) -> Bool { @font.width(words.join(" ")) < @short_limit }
 
 // `ticket_only` leaves out the exceptions that stop a second refill from changing a mail.
 type Rules = ticket_only | all
@@ -237,10 +212,10 @@ fn Settings.plain_fill(
     short_start = short_starts_by_end.get(end)
     if short_start is not none and (is_short or rules is :ticket_only) {
       lines.push("{margin}{line.join(" ")}")
-    } else if is_full and is_short and rules is :all {
+    } else if is_full and (not @justify or (is_short and rules is :all)) {
       lines.push("{margin}{line.join(" ")}")
     } else if is_full {
-      lines.push(@plain_justified(margin, line))
+      lines.push(plain_justified(margin, line, @width, @font))
     } else if short_start is some(joint)
         and joint > start
         and piece_ends.find(joint) is some(back) {
@@ -516,11 +491,11 @@ test "a paragraph of short lines that fit comes out line for line" (
   lines = sent
     .map(line => words_of(line.map(token => token.text).join(" ")))
     .map(words => (["b"] + words).join(" "))
-  widest = lines.map(line => settings.measure(line)).max() else 0
+  widest = lines.map(line => settings.font.width(line)).max() else 0
   reply = reflow.refill_mail(
     lines.join("\n"),
-    settings.measure("> ") + widest + settings.width,
-    c => settings.char_width(c),
+    settings.font.width("> ") + widest + settings.width,
+    c => settings.font.char_width(c),
     settings.justify,
     as_reply: true,
     short_limit: widest + 1 + settings.short_limit,
