@@ -2,6 +2,7 @@
 // test/linear.sh counts the work on smaller ones.
 
 import reflow { Layout }
+import ./work/checks { check_lines, check_time }
 
 // The slowest case takes about a quarter of a second.
 const time_limit = 10s
@@ -45,28 +46,16 @@ fn Case.sample(self, count: Int) -> Sample {
   Sample { text, layout, line_count }
 }
 
-data WrongResult { case: Text, problem: Text }
-
 // Refills the text, and then refills the result.
 fn Case.check(self, count: Int) {
   sample = @sample(count)
   lines = reflow.refill(sample.text, sample.layout, _ => 1)
   again = reflow.refill(lines.join("\n"), sample.layout, _ => 1)
-  if lines.size != sample.line_count {
-    fail WrongResult { case: @name, problem: "{lines.size} lines" }
-  }
-
-  if again != lines {
-    fail WrongResult { case: @name, problem: "refilling changed it" }
-  }
+  check_lines(@name, lines, again, sample.line_count)
 }
 
 fn main() {
   for case in Case.all {
-    start = Clock.monotonic()
-    case.check(1_000_000)
-    time = Clock.monotonic() - start
-    Console.print("{case.name}: {time}")
-    if time > time_limit { fail WrongResult { case: case.name, problem: "too slow" } }
+    check_time(case.name, time_limit, count => case.check(count))
   }
 }

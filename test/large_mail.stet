@@ -2,6 +2,7 @@
 // test/linear.sh counts the work on smaller ones.
 
 import reflow
+import ./work/checks { check_lines, check_time }
 
 // The slowest case takes about half a second.
 const time_limit = 20s
@@ -74,8 +75,6 @@ table short_limit_for(case: Case) -> Int {
   else                             => 0
 }
 
-data WrongResult { case: Text, problem: Text }
-
 // Quotes the mail for a reply, and then refills the result.
 fn Case.check(self, count: Int) {
   sample = @sample(count)
@@ -84,21 +83,11 @@ fn Case.check(self, count: Int) {
     reflow.refill_mail(sample.text, sample.width, _ => 1, justify: true, as_reply: true, limit)
   again =
     reflow.refill_mail(lines.join("\n"), sample.width, _ => 1, justify: true, short_limit: limit)
-  if lines.size != sample.line_count {
-    fail WrongResult { case: @name, problem: "{lines.size} lines" }
-  }
-
-  if again != lines {
-    fail WrongResult { case: @name, problem: "refilling changed it" }
-  }
+  check_lines(@name, lines, again, sample.line_count)
 }
 
 fn main() {
   for case in Case.all {
-    start = Clock.monotonic()
-    case.check(1_000_000)
-    time = Clock.monotonic() - start
-    Console.print("{case.name}: {time}")
-    if time > time_limit { fail WrongResult { case: case.name, problem: "too slow" } }
+    check_time(case.name, time_limit, count => case.check(count))
   }
 }
