@@ -22,19 +22,8 @@ fn LineStart.of(text: Str, char_width: pure fn(Char) -> Width) -> LineStart {
 
 pub type Filler { first: LineStart, hanging: LineStart, width: Width, justify: Bool }
 
-pub fn Filler.new(layout: Layout, char_width: pure fn(Char) -> Width) -> Filler {
-  claim result.frame() == rules.frame_of(layout) and result.is_measured(char_width)
-
-  Filler {
-    first: LineStart.of("{layout.prefix}{layout.first_indent}", char_width),
-    hanging: LineStart.of("{layout.prefix}{layout.hanging_indent}", char_width),
-    width: layout.width,
-    justify: layout.justify,
-  }
-}
-
-// These margins come from the mail itself, and not from a Layout.
-pub fn Filler.for_mail(
+// `first` goes before the words of the first line, and `hanging` before those of the others.
+pub fn Filler.new(
   first: Str,
   hanging: Str,
   width: Width,

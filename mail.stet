@@ -228,7 +228,7 @@ pub fn Block.lines(
       prove utf8_chars(first) == start + utf8_chars(@marker) + [Int(' ')]
       prove utf8_chars(hanging) == start + rules.spaces(@marker.size + 1)
       prove @part().words[1..] == codes_of(@body.words)
-      filler = Filler.for_mail(first, hanging, width, justify, char_width)
+      filler = Filler(first, hanging, width, justify, char_width)
       prove if @is_measured(char_width) {
         filler.filling(@passage(short_limit, char_width)) == @part().filling(style, char_width)
       }
@@ -236,7 +236,7 @@ pub fn Block.lines(
       filler.fill_passage(@passage(short_limit, char_width))
     }
     :prose => {
-      filler = Filler.for_mail(marks, marks, width, justify, char_width)
+      filler = Filler(marks, marks, width, justify, char_width)
       prove if @is_measured(char_width) {
         filler.filling(@passage(short_limit, char_width)) == @part().filling(style, char_width)
       }

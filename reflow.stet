@@ -56,7 +56,10 @@ pub fn wrap(text: Str, layout: Layout, char_width: pure fn(Char) -> Width) -> Li
 
   claim terminates
 
-  filler = Filler(layout, char_width)
+  first = "{layout.prefix}{layout.first_indent}"
+  hanging = "{layout.prefix}{layout.hanging_indent}"
+  filler = Filler(first, hanging, layout.width, layout.justify, char_width)
+  prove filler.frame() == rules.frame_of(layout)
   separator = blank_line(layout, char_width)
 
   var lines = List<Text>(), rest = text
