@@ -1,14 +1,14 @@
 // Reads a mail as quoted blocks, and writes each one afresh.
 
 import ./fill_rules { Style }
-import ./lines { Filler }
+import ./lines { Format }
+import ./mail_lines { Body, Passage }
 import ./mail_rules {
   Part, after_first_mark, depth_of, has_mark, is_shallow_indent, part_of, quoted_parts, text_of,
   with_line, without_blank_end,
 }
 import ./margins { without_trailing_gap }
 import ./rules
-import ./short_lines { Body, Passage }
 import ./terms { codes_by_line, width_of, words_in }
 import ./words {
   TextWidth, Width, are_measured, codes_of, cut_run, first_paragraph, is_marker, measure,
@@ -228,20 +228,20 @@ pub fn Block.lines(
       prove utf8_chars(first) == start + utf8_chars(@marker) + [Int(' ')]
       prove utf8_chars(hanging) == start + rules.spaces(@marker.size + 1)
       prove @part().words[1..] == codes_of(@body.words)
-      filler = Filler(first, hanging, width, justify, char_width)
+      format = Format(first, hanging, width, justify, char_width)
       prove if @is_measured(char_width) {
-        filler.filling(@passage(short_limit, char_width)) == @part().filling(style, char_width)
+        @passage(short_limit, char_width).filling(format) == @part().filling(style, char_width)
       }
 
-      filler.fill_passage(@passage(short_limit, char_width))
+      @passage(short_limit, char_width).fill(format)
     }
     :prose => {
-      filler = Filler(marks, marks, width, justify, char_width)
+      format = Format(marks, marks, width, justify, char_width)
       prove if @is_measured(char_width) {
-        filler.filling(@passage(short_limit, char_width)) == @part().filling(style, char_width)
+        @passage(short_limit, char_width).filling(format) == @part().filling(style, char_width)
       }
 
-      filler.fill_passage(@passage(short_limit, char_width))
+      @passage(short_limit, char_width).fill(format)
     }
   }
 }

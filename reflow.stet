@@ -7,7 +7,7 @@ must not panic
 import ./clean_rules { clean_lines_in, is_clean, is_line_break_code }
 import ./cleaning
 import ./fill_rules { Style }
-import ./lines { Filler }
+import ./lines { Format }
 import ./mail
 import ./mail_rules { parts_of, parts_to_write, quoted_words, words_at_depth, written }
 import ./margin_rules { bare_text }
@@ -15,6 +15,7 @@ import ./margins
 import ./rules
 import ./terms { codes_by_line, paragraphs_in, size_of, width_of, words_in }
 import ./words { first_paragraph, measure }
+import ./wrap_lines
 
 // A width in any unit that you like, such as columns or printer dots.
 pub type Width = words.Width
@@ -58,8 +59,8 @@ pub fn wrap(text: Str, layout: Layout, char_width: pure fn(Char) -> Width) -> Li
 
   first = "{layout.prefix}{layout.first_indent}"
   hanging = "{layout.prefix}{layout.hanging_indent}"
-  filler = Filler(first, hanging, layout.width, layout.justify, char_width)
-  prove filler.frame() == rules.frame_of(layout)
+  format = Format(first, hanging, layout.width, layout.justify, char_width)
+  prove format.frame() == rules.frame_of(layout)
   separator = blank_line(layout, char_width)
 
   var lines = List<Text>(), rest = text
@@ -77,7 +78,7 @@ pub fn wrap(text: Str, layout: Layout, char_width: pure fn(Char) -> Width) -> Li
     (words, after) = first_paragraph(rest, char_width)
     if words.is_empty() { return lines }
 
-    paragraph = filler.fill(words, char_width)
+    paragraph = wrap_lines.fill(words, format, char_width)
     proof rules.one_paragraph(paragraph, layout, char_width)
     proof rules.around_blank_line(lines, separator, paragraph, layout, char_width)
     if not lines.is_empty() { lines.push(separator) }
