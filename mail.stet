@@ -7,11 +7,11 @@ import ./mail_rules {
   Part, after_first_mark, depth_of, has_mark, is_shallow_indent, part_of, quoted_parts, text_of,
   with_line, without_blank_end,
 }
-import ./margins { without_trailing_gap }
 import ./rules
 import ./terms { codes_by_line, width_of, words_in }
 import ./words {
   TextWidth, Width, are_measured, codes_of, cut_run, first_paragraph, is_marker, measure,
+  without_trailing_gap,
 }
 
 // Each filled line repeats its marks and its item's indent, so a line with more is kept as code.

@@ -14,7 +14,7 @@ import ./mail { Kind }
 import ./rules { spaces, spread, unpadded_width }
 import ./short_rules { Filling, Flow, Margin, are_breaks, sent_lines }
 import ./terms {
-  codes_by_line, is_gap_code, is_marker_word, is_tied_word, size_of, width_of, words_in,
+  codes_by_line, is_gap_code, is_marker_word, is_tied_word, size_of, trimmed, width_of, words_in,
 }
 import ./words { Width }
 
@@ -54,19 +54,6 @@ pub spec fn text_of(line: [Int]) -> [Int] {
   claim line.has('\n') or not result.has('\n')
 
   if has_mark(line) { text_of(after_first_mark(line)) } else { line }
-}
-
-// A text without its trailing whitespace.
-pub spec fn trimmed(text: [Int]) -> [Int] {
-  claim result.size <= text.size and result == text[..result.size]
-  claim result.size == 0 or not is_gap_code(text[result.size - 1])
-  claim every at in result.size..text.size { is_gap_code(text[at]) }
-
-  if text.size > 0 and is_gap_code(text[text.size - 1]) {
-    trimmed(text[..text.size - 1])
-  } else {
-    text
-  }
 }
 
 // `kept` is a kept line's text, or an item's indent. An item's first word is its marker. `breaks`

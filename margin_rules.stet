@@ -4,27 +4,22 @@ part proofs/margin_rules, proofs/round_trip
 
 import ./reflow { Layout }
 import ./rules { body, frame_of }
-import ./terms { is_blank_text, is_gap_code, paragraphs_from, paragraphs_in, words_in }
-import ./words { Width }
-
-// A margin without its trailing whitespace.
-pub spec fn mark_of(margin: [u8]) -> List<u8> {
-  claim result.is_prefix_of(margin) and is_blank_text(margin[result.size..])
-
-  if margin.size == 0 or is_blank_text(margin) { [] } else { [margin[0]] + mark_of(margin[1..]) }
+import ./terms {
+  is_blank_text, is_gap_code, paragraphs_from, paragraphs_in, trimmed_bytes, words_in,
 }
+import ./words { Width }
 
 pub spec fn starts_with_word(text: [u8]) -> Bool {
   utf8_chars(text).first() is some(code) and not is_gap_code(code)
 }
 
-// What follows the margin, or else its mark if that isn't the start of a longer word.
+// What follows the margin, or else the trimmed margin if that isn't the start of a longer word.
 pub spec fn after_margin(line: [u8], margin: [u8]) -> List<u8>? {
-  mark = mark_of(margin)
+  trimmed = trimmed_bytes(margin)
   if margin.is_prefix_of(line) {
     line[margin.size..]
-  } else if mark.is_prefix_of(line) and not starts_with_word(line[mark.size..]) {
-    line[mark.size..]
+  } else if trimmed.is_prefix_of(line) and not starts_with_word(line[trimmed.size..]) {
+    line[trimmed.size..]
   } else {
     none
   }

@@ -190,6 +190,6 @@ fn blank_line(layout: Layout, char_width: pure fn(Char) -> Width) -> Str {
   claim result.size <= layout.prefix.size and rules.is_one_line(result)
   claim width_of(utf8_chars(result), char_width) <= layout.width
 
-  mark = layout.prefix.trim_end()
-  if measure(mark, char_width) <= layout.width { mark } else { "" }
+  trimmed = layout.prefix.trim_end()
+  if measure(trimmed, char_width) <= layout.width { trimmed } else { "" }
 }

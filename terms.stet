@@ -1,7 +1,7 @@
 // Defines widths, words and paragraphs for the claims. None of this is compiled, and it calls none
 // of the code that it judges. A text is its bytes here, and its characters are code points.
 
-part proofs/terms, proofs/paragraphs
+part proofs/terms, proofs/paragraphs, proofs/trimming
 
 import ./words { Width }
 
@@ -79,4 +79,24 @@ pub spec fn width_of(codes: [Int], char_width: fn(Char) -> Width) -> Int {
   claim result >= 0
 
   codes.sum(code => code_width(code, char_width))
+}
+
+// A text without its trailing whitespace.
+pub spec fn trimmed(text: [Int]) -> [Int] {
+  claim result.size <= text.size and result == text[..result.size]
+  claim result.size == 0 or not is_gap_code(text[result.size - 1])
+  claim every at in result.size..text.size { is_gap_code(text[at]) }
+
+  if text.size > 0 and is_gap_code(text[text.size - 1]) {
+    trimmed(text[..text.size - 1])
+  } else {
+    text
+  }
+}
+
+// The same in bytes, as the rules for margins need it.
+pub spec fn trimmed_bytes(text: [u8]) -> List<u8> {
+  claim result.is_prefix_of(text) and is_blank_text(text[result.size..])
+
+  if text.size == 0 or is_blank_text(text) { [] } else { [text[0]] + trimmed_bytes(text[1..]) }
 }

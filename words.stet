@@ -1,8 +1,8 @@
 // Finds the words and paragraphs of a text, and measures them.
 
 import ./terms {
-  is_gap_code, is_marker_word, is_tied_word, is_word, paragraphs_after, paragraphs_in, width_of,
-  words_in,
+  is_gap_code, is_marker_word, is_tied_word, is_word, paragraphs_after, paragraphs_in, trimmed,
+  trimmed_bytes, width_of, words_in,
 }
 
 // A width in the caller's unit, such as columns or printer dots.
@@ -126,4 +126,29 @@ pub fn cut_run(text: Str, of_gaps: Bool) -> (Str, Str) {
 
 pub spec fn starts_run(text: [u8], of_gaps: Bool) -> Bool {
   utf8_chars(text).size > 0 and is_gap_code(utf8_chars(text)[0]) == of_gaps
+}
+
+// `trim_end` only knows ASCII's whitespace, and `unicode.trim` would take a no-break space.
+pub fn without_trailing_gap(text: Str) -> Str {
+  claim result == trimmed_bytes(text)
+  claim utf8_chars(result) == trimmed(utf8_chars(text))
+
+  var size = 0, kept = 0
+  for c in text.chars {
+    invariant 0 <= kept <= size <= text.size and text.is_boundary(kept)
+    invariant text.is_boundary(size) and _rest == text.bytes[size..]
+    invariant kept == trimmed_bytes(text.bytes[..size]).size
+    invariant utf8_chars(text.bytes[..kept]) == trimmed(utf8_chars(text.bytes[..size]))
+
+    spec character = text.bytes[size..size + c.utf8_size()]
+    proof utf8_chars_cut(text, size)
+    prove text.bytes[..size + c.utf8_size()] == text.bytes[..size] + character
+    proof terms.trimmed_after_character(text.bytes[..size], character, Int(c))
+    prove utf8_chars(text.bytes[..size + c.utf8_size()])
+      == utf8_chars(text.bytes[..size]) + [Int(c)]
+    size += c.utf8_size()
+    if not is_gap(c) { kept = size }
+  }
+
+  text[..kept]
 }

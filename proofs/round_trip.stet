@@ -43,15 +43,15 @@ proof fn blank_line_stays_blank(line: [u8], layout: Layout, starts_paragraph: Bo
   prefix = layout.prefix.bytes
   if not is_copy(line, []) {
     end = prefix.trim_end().size
-    size = mark_of(prefix).size
+    size = trimmed_bytes(prefix).size
     ascii_gap_is_blank(prefix[end..])
-    mark_is_shortest(prefix, end)
+    terms.trimmed_is_shortest(prefix, end)
     terms.blank_cut(prefix[size..], end - size)
     ascii_gap_is_blank(line[end..])
     utf8_join(prefix[size..end], line[end..])
 
-    // The line is the prefix's mark, and then only whitespace.
-    prove line == mark_of(prefix) + (prefix[size..end] + line[end..])
+    // The line is the trimmed prefix, and then only whitespace.
+    prove line == trimmed_bytes(prefix) + (prefix[size..end] + line[end..])
   }
 
   if after_margin(line, prefix) is some(rest) {

@@ -68,9 +68,9 @@ fn paragraphs_of(text: Str) -> List<List<Text>> {
 fn plain_wrap(text: Str, layout: Layout, font: Font) -> List<Text> {
   var lines = List<Text>()
   for index, paragraph in paragraphs_of(text) {
-    mark = layout.prefix.trim_end()
+    trimmed = layout.prefix.trim_end()
     if index > 0 {
-      lines.push(if font.width(mark) <= layout.width { mark } else { "" })
+      lines.push(if font.width(trimmed) <= layout.width { trimmed } else { "" })
     }
 
     var margin = "{layout.prefix}{layout.first_indent}", line = List<Text>()
