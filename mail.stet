@@ -8,9 +8,9 @@ import ./mail_rules {
   with_line, without_blank_end,
 }
 import ./rules
-import ./terms { codes_by_line, width_of, words_in }
+import ./terms { codes_by_line, is_marker_word, width_of, words_in }
 import ./words {
-  TextWidth, Width, are_measured, codes_of, cut_run, first_paragraph, is_marker, measure,
+  Width, are_measured, codes_of, cut_run, first_paragraph, is_marker, measure, starts_run,
   without_trailing_gap,
 }
 
@@ -22,36 +22,72 @@ const max_item_indent = 30
 // A blank line doesn't end a signature, so one that's inside it has the kind `signature`.
 pub type Kind = blank | signature | code | item | prose
 
+// What an item begins with. The indent is the whitespace before its marker.
+data Bullet { indent: Str, marker: Str }
+
+// `filled` is an item if it has a bullet, and otherwise a paragraph.
+type Content = blank | signature(Str) | code(Str) | filled(Bullet?, Body)
+
 // A blank or kept line, or all the lines of an item or a paragraph.
-pub data Block {
+pub type Block {
   depth: Size,  // It counts the mark that a reply adds.
-  kind: Kind,
-  kept: Str = "",  // A kept line's text, or the whitespace before an item's marker.
-  marker: Str = "",
-  body: Body = Body.of_line([]),
+  content: Content,
 }
 
-pub spec fn Block.part(self) -> Part {
-  marker = if @kind is :item { [utf8_chars(@marker)] } else { List<List<Int>>() }
-  Part {
-    depth: @depth,
-    kind: @kind,
-    kept: utf8_chars(@kept),
-    words: marker + codes_of(@body.words),
-    breaks: @body.breaks,
+fn Content.kind(self) -> Kind {
+  match self {
+    :blank => :blank
+    :signature(_) => :signature
+    :code(_) => :code
+    :filled(some(_), _) => :item
+    :filled(none, _) => :prose
   }
 }
 
+spec fn Content.part(self, depth: Int) -> Part {
+  kind = @kind()
+  match self {
+    :blank => Part { depth, kind, kept: [], words: [] }
+    :signature(text) | :code(text) => Part { depth, kind, kept: utf8_chars(text), words: [] }
+    :filled(none, body) => Part {
+      depth,
+      kind,
+      kept: [],
+      words: codes_of(body.words),
+      breaks: body.breaks,
+    }
+    :filled(some(bullet), body) => Part {
+      depth,
+      kind,
+      kept: utf8_chars(bullet.indent),
+      words: [utf8_chars(bullet.marker)] + codes_of(body.words),
+      breaks: body.breaks,
+    }
+  }
+}
+
+pub spec fn Block.part(self) -> Part { @content.part(@depth) }
+
 pub spec fn as_parts(blocks: [Block]) -> List<Part> { blocks.map(block => block.part()) }
 
+spec fn Content.is_measured(self, char_width: fn(Char) -> Width) -> Bool {
+  :filled(bullet, body) = self else return true
+  are_measured(body.words, char_width)
+    and if bullet is some(item) { item.marker.size == utf8_chars(item.marker).size } else { true }
+}
+
 pub spec fn Block.is_measured(self, char_width: fn(Char) -> Width) -> Bool {
-  are_measured(@body.words, char_width) and @marker.size == utf8_chars(@marker).size
+  @content.is_measured(char_width)
 }
 
 fn Block.is_blank(self) -> Bool {
   claim result == (@part().kept.size == 0 and @part().words.size == 0)
 
-  @kind is not :item and @kept.is_empty() and @body.words.is_empty()
+  match @content {
+    :blank => true
+    :signature(text) | :code(text) => text.is_empty()
+    :filled(bullet, body) => bullet is none and body.words.is_empty()
+  }
 }
 
 pub fn read(lines: [Text], as_reply: Bool, char_width: pure fn(Char) -> Width) -> List<Block> {
@@ -102,61 +138,86 @@ fn add_line(
 
   (sent_depth, text) = cut_marks(line)
   depth = sent_depth + Int(as_reply)
-  above: Kind = if blocks.last() is some(last) and last.depth == depth { last.kind } else { :blank }
-  block = Block.of(depth, text, above, char_width)
+  above = kind_above(blocks, depth)
+  content = Content.of(depth, text, above, char_width)
   spec before = as_parts(blocks)
-  if block.kind is :prose and above is :item | :prose {
+  if content is :filled(none, more)
+      and above is :item | :prose
+      and edit blocks[blocks.size - 1].content is :filled(_, body) {
     spec end = before.size - 1
-    spec longer = before[end].with_words(block.part().words)
-    blocks[blocks.size - 1].body.add_line(block.body.words)
+    spec longer = before[end].with_words(content.part(depth).words)
+    body.add_line(more.words)
     prove line.has('\n') or blocks[end].part() == longer
   } else {
-    blocks.push(block)
+    blocks.push(Block { depth, content })
   }
 }
 
-// Reads one line's text. `above` is the kind of the block before it, or `blank` after a change of
-// depth.
-fn Block.of(depth: Size, text: Str, above: Kind, char_width: pure fn(Char) -> Width) -> Block {
+// The kind of the block before a line. A change of depth counts as a blank line.
+fn kind_above(blocks: [Block], depth: Size) -> Kind {
+  claim result == mail_rules.kind_above(as_parts(blocks), depth)
+
+  if blocks.last() is some(last) and last.depth == depth { last.content.kind() } else { :blank }
+}
+
+// Reads one line's text.
+fn Content.of(depth: Size, text: Str, above: Kind, char_width: pure fn(Char) -> Width) -> Content {
   from text
-  claim if not text.has('\n') { result.part() == part_of(depth, utf8_chars(text), above) }
-  claim result.is_measured(char_width) and result.body.breaks.is_empty()
-  claim if result.kind is :prose and not text.has('\n') { result.body.words.size > 0 }
+  claim if not text.has('\n') {
+    result.part(depth) == part_of(depth, utf8_chars(text), above)
+  }
+
+  claim result.is_measured(char_width) and result.part(depth).breaks.is_empty()
+  claim if result is :filled(none, body) and not text.has('\n') { body.words.size > 0 }
 
   proof terms.ascii_is_its_bytes(text)
   prove (text == "-- ") == mail_rules.is_dashes(utf8_chars(text))
-  if text == "-- " { return Block { depth, kind: :signature, kept: text } }
-  if above is :signature { return Block.kept_line(depth, :signature, text) }
+  if text == "-- " { return :signature(text) }
+  if above is :signature { return :signature(without_trailing_gap(text)) }
 
   (indent, unindented) = cut_run(text, of_gaps: true)
   proof mail_rules.indent_is(utf8_chars(indent), utf8_chars(unindented))
   proof mail_rules.blank_is_trimmed_away(utf8_chars(text))
-  if unindented.is_empty() { return Block { depth, kind: :blank } }
-  if depth > max_filled_depth or (not is_shallow(indent) and above is not :item) {
-    return Block.kept_line(depth, :code, text)
-  }
+  if unindented.is_empty() { return :blank }
+
+  proof terms.words_after_gap(utf8_chars(indent), utf8_chars(unindented))
+  proof utf8_chars_size(indent)
+  if is_code(depth, indent, unindented, above) { return :code(without_trailing_gap(text)) }
 
   (first_word, rest) = cut_run(unindented, of_gaps: false)
   proof mail_rules.first_word_is(utf8_chars(indent), utf8_chars(first_word), utf8_chars(rest))
   prove words_in(utf8_chars(text)) == [utf8_chars(first_word)] + words_in(utf8_chars(rest))
   prove text.has('\n') or not rest.has('\n')
   if is_marker(first_word) {
-    proof utf8_chars_size(indent)
-    if indent.char_count() > max_item_indent { return Block.kept_line(depth, :code, text) }
-
     proof terms.ascii_is_its_bytes(first_word)
     (words, _) = first_paragraph(rest, char_width)
     prove text.has('\n') or codes_of(words) == words_in(utf8_chars(rest))
-    Block { depth, kind: :item, kept: indent, marker: first_word, body: Body.of_line(words) }
+    :filled(Bullet { indent, marker: first_word }, Body.of_line(words))
   } else {
     (words, _) = first_paragraph(text, char_width)
     prove text.has('\n') or codes_of(words) == words_in(utf8_chars(text))
-    Block { depth, kind: :prose, body: Body.of_line(words) }
+    :filled(none, Body.of_line(words))
   }
 }
 
-fn Block.kept_line(depth: Size, kind: Kind, text: Str) -> Block {
-  Block { depth, kind, kept: without_trailing_gap(text) }
+// Whether a line that has words, and isn't in a signature, is kept as code.
+fn is_code(depth: Size, indent: Str, unindented: Str, above: Kind) -> Bool {
+  (not is_shallow(indent) and above is not :item)
+    or depth > max_filled_depth
+    or (indent.char_count() > max_item_indent and starts_with_marker(unindented))
+}
+
+fn starts_with_marker(text: Str) -> Bool {
+  claim if starts_run(text, of_gaps: false) {
+    words_in(utf8_chars(text)).first() is some(word) and result == is_marker_word(word)
+  }
+
+  (first_word, rest) = cut_run(text, of_gaps: false)
+  proof if starts_run(text, of_gaps: false) {
+    mail_rules.first_word_is([], utf8_chars(first_word), utf8_chars(rest))
+  }
+
+  is_marker(first_word)
 }
 
 // Returns a line's depth and its text.
@@ -206,47 +267,55 @@ pub fn Block.lines(
   spec style = Style { width, justify, short_limit }
   claim if @is_measured(char_width) { codes_by_line(result) == @part().lines(style, char_width) }
 
-  prove if @is_measured(char_width) {
-    @body.words.map(word => Int(word.width))
-      == codes_of(@body.words).map(word => width_of(word, char_width))
-  }
-
   marks = "> ".repeat(@depth)
   proof mail_rules.marks_are_repeated(@depth)
-  match @kind {
-    :blank | :signature | :code => [
-      if @kept.is_empty() { marks.trim_suffix(" ") } else { "{marks}{@kept}" },
+  match @content {
+    :blank | :signature("") | :code("") => [marks.trim_suffix(" ")]
+    :signature(text) | :code(text) => [marks + text]
+    :filled(some(bullet), body) if body.words.is_empty() => [
+      "{marks}{bullet.indent}{bullet.marker}",
     ]
-    :item => {
-      if @body.words.is_empty() { return ["{marks}{@kept}{@marker}"] }
-
-      // As part of the margin, the marker can't be left alone on its line or have its gap widened.
-      first = "{marks}{@kept}{@marker} "
-      hanging = "{marks}{@kept}{" ".repeat(@marker.size + 1)}"
-      proof mail_rules.spaces_are_repeated(@marker.size + 1)
-      spec start = utf8_chars(marks) + utf8_chars(@kept)
-      prove utf8_chars(first) == start + utf8_chars(@marker) + [Int(' ')]
-      prove utf8_chars(hanging) == start + rules.spaces(@marker.size + 1)
-      prove @part().words[1..] == codes_of(@body.words)
-      format = Format(first, hanging, width, justify, char_width)
+    :filled(bullet, body) => {
+      format = format_for(marks, bullet, width, justify, char_width)
+      marker_width = bullet.map(item => measure(item.marker, char_width))
+      passage = Passage(body, marker_width, char_width(' '), short_limit)
       prove if @is_measured(char_width) {
-        @passage(short_limit, char_width).filling(format) == @part().filling(style, char_width)
+        body.words.map(word => Int(word.width))
+          == codes_of(body.words).map(word => width_of(word, char_width))
       }
 
-      @passage(short_limit, char_width).fill(format)
-    }
-    :prose => {
-      format = Format(marks, marks, width, justify, char_width)
+      prove @part().words[Int(bullet is not none)..] == codes_of(body.words)
       prove if @is_measured(char_width) {
-        @passage(short_limit, char_width).filling(format) == @part().filling(style, char_width)
+        passage.filling(format) == @part().filling(style, char_width)
       }
 
-      @passage(short_limit, char_width).fill(format)
+      passage.fill(format)
     }
   }
 }
 
-fn Block.passage(self, short_limit: Width, char_width: pure fn(Char) -> Width) -> Passage {
-  marker_width: TextWidth? = if @kind is :item { measure(@marker, char_width) } else { none }
-  Passage(@body, marker_width, char_width(' '), short_limit)
+// A paragraph's lines only have the marks before their words. An item's hang below its first word.
+fn format_for(
+  marks: Str,
+  bullet: Bullet?,
+  width: Width,
+  justify: Bool,
+  char_width: pure fn(Char) -> Width,
+) -> Format {
+  claim result.is_measured(char_width) and result.width == width and result.justify == justify
+  claim if bullet is some(item) {
+    start = utf8_chars(marks) + utf8_chars(item.indent)
+    utf8_chars(result.first.text) == start + utf8_chars(item.marker) + [Int(' ')]
+      and utf8_chars(result.hanging.text) == start + rules.spaces(item.marker.size + 1)
+  } else {
+    result.first.text == marks and result.hanging.text == marks
+  }
+
+  Bullet { indent, marker } = bullet else return Format(marks, marks, width, justify, char_width)
+
+  // As part of the margin, the marker can't be left alone on its line or have its gap widened.
+  first = "{marks}{indent}{marker} "
+  hanging = "{marks}{indent}{" ".repeat(marker.size + 1)}"
+  proof mail_rules.spaces_are_repeated(marker.size + 1)
+  Format(first, hanging, width, justify, char_width)
 }
