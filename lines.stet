@@ -6,7 +6,7 @@ part proofs/lines
 import ./fill_rules { padding_for }
 import ./rules { Frame, body, is_evenly_spaced, padding_of, spaces, spread, unpadded_width }
 import ./terms { is_gap_code, is_word, width_of, words_in }
-import ./words { TextWidth, Width, Word, are_measured, codes_of, measure }
+import ./words { Width, Word, are_measured, codes_of, measure }
 
 // A number of spaces that justifying adds to a line.
 pub type Padding = Int where 0 <= it
@@ -15,10 +15,11 @@ pub type Padding = Int where 0 <= it
 pub type Room = i128 where -(1 << 120) <= it < 1 << 63
 
 // All that goes before a line's words. It's measured once, however many lines have it.
-pub data LineStart { text: Text, width: TextWidth }
+pub data LineStart { text: Text, room: Room }
 
-fn LineStart.of(text: Str, char_width: pure fn(Char) -> Width) -> LineStart {
-  LineStart { text, width: measure(text, char_width) }
+fn LineStart.of(take text: Text, width: Width, char_width: pure fn(Char) -> Width) -> LineStart {
+  room = width - measure(text, char_width)
+  LineStart { text, room }
 }
 
 // How the lines of a paragraph are laid out.
@@ -26,18 +27,19 @@ pub data Format { first: LineStart, hanging: LineStart, width: Width, justify: B
 
 // `first` goes before the words of the first line, and `hanging` before those of the others.
 pub fn Format.new(
-  first: Str,
-  hanging: Str,
+  take first: Text,
+  take hanging: Text,
   width: Width,
   justify: Bool,
   char_width: pure fn(Char) -> Width,
 ) -> Format {
-  claim result.frame() == Frame { first: first.bytes, hanging: hanging.bytes, width, justify }
+  claim result.frame()
+    == Frame { first: (old first).bytes, hanging: (old hanging).bytes, width, justify }
   claim result.is_measured(char_width)
 
   Format {
-    first: LineStart.of(first, char_width),
-    hanging: LineStart.of(hanging, char_width),
+    first: LineStart.of(first, width, char_width),
+    hanging: LineStart.of(hanging, width, char_width),
     width,
     justify,
   }
@@ -48,16 +50,12 @@ pub spec fn Format.frame(self) -> Frame {
 }
 
 pub spec fn Format.is_measured(self, char_width: fn(Char) -> Width) -> Bool {
-  @first.width == width_of(utf8_chars(@first.text), char_width)
-    and @hanging.width == width_of(utf8_chars(@hanging.text), char_width)
+  @first.room == @width - width_of(utf8_chars(@first.text), char_width)
+    and @hanging.room == @width - width_of(utf8_chars(@hanging.text), char_width)
 }
 
-pub fn Format.margin(self, is_first: Bool) -> Str {
-  if is_first { @first.text } else { @hanging.text }
-}
-
-pub fn Format.room(self, is_first: Bool) -> Room {
-  @width - if is_first { @first.width } else { @hanging.width }
+pub fn Format.margin(self, is_first: Bool) -> read LineStart {
+  if is_first { @first } else { @hanging }
 }
 
 // Returns how many of the words fit in the room, and how much of it they leave. The first word is

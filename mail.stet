@@ -201,7 +201,7 @@ fn Content.of(depth: Size, text: Str, above: Kind, char_width: pure fn(Char) -> 
 }
 
 // Whether a line that has words, and isn't in a signature, is kept as code.
-fn is_code(depth: Size, indent: Str, unindented: Str, above: Kind) -> Bool {
+inline fn is_code(depth: Size, indent: Str, unindented: Str, above: Kind) -> Bool {
   (not is_shallow(indent) and above is not :item)
     or depth > max_filled_depth
     or (indent.char_count() > max_item_indent and starts_with_marker(unindented))
@@ -271,7 +271,7 @@ pub fn Block.lines(
   proof mail_rules.marks_are_repeated(@depth)
   match @content {
     :blank | :signature("") | :code("") => [marks.trim_suffix(" ")]
-    :signature(text) | :code(text) => [marks + text]
+    :signature(text) | :code(text) => ["{marks}{text}"]
     :filled(some(bullet), body) if body.words.is_empty() => [
       "{marks}{bullet.indent}{bullet.marker}",
     ]
@@ -296,7 +296,7 @@ pub fn Block.lines(
 
 // A paragraph's lines only have the marks before their words. An item's hang below its first word.
 fn format_for(
-  marks: Str,
+  take marks: Text,
   bullet: Bullet?,
   width: Width,
   justify: Bool,
@@ -304,11 +304,11 @@ fn format_for(
 ) -> Format {
   claim result.is_measured(char_width) and result.width == width and result.justify == justify
   claim if bullet is some(item) {
-    start = utf8_chars(marks) + utf8_chars(item.indent)
+    start = utf8_chars(old marks) + utf8_chars(item.indent)
     utf8_chars(result.first.text) == start + utf8_chars(item.marker) + [Int(' ')]
       and utf8_chars(result.hanging.text) == start + rules.spaces(item.marker.size + 1)
   } else {
-    result.first.text == marks and result.hanging.text == marks
+    result.first.text == old marks and result.hanging.text == old marks
   }
 
   Bullet { indent, marker } = bullet else return Format(marks, marks, width, justify, char_width)

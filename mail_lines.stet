@@ -63,11 +63,8 @@ pub spec fn Passage.flow(self) -> Flow {
 pub spec fn Passage.filling(self, format: Format) -> Filling {
   Filling {
     flow: @flow(),
-    first: Margin { text: utf8_chars(format.first.text), room: format.width - format.first.width },
-    hanging: Margin {
-      text: utf8_chars(format.hanging.text),
-      room: format.width - format.hanging.width,
-    },
+    first: Margin { text: utf8_chars(format.first.text), room: format.first.room },
+    hanging: Margin { text: utf8_chars(format.hanging.text), room: format.hanging.room },
     justify: format.justify,
   }
 }
@@ -105,7 +102,7 @@ pub fn Passage.fill(self, format: Format) -> List<Text> {
       == filling.lines(@breaks, 0)
     decreases @words.size - start.word
 
-    margin = format.margin(is_first: start.word == 0)
+    margin = format.margin(is_first: start.word == 0).text
     (end, padding) = @plan_line(start, format)
     line = write_line(margin, @words[start.word..end], padding)
     proof is_filled_line(line, margin, @words, start.word, end, filling)
@@ -124,7 +121,7 @@ fn Passage.plan_line(self, at: Position, format: Format) -> (Size, Padding) {
   claim result.1 == filling.padding(at.word, result.0)
 
   start = at.word
-  room = format.room(is_first: start == 0)
+  room = format.margin(is_first: start == 0).room
   if @early_end(at, room) is some(end) { return (end, 0) }
 
   (count, spare) = fit_pieces(@words[start..], room, @space_width)

@@ -49,11 +49,12 @@ fn next_line(
       and format.frame().is_good_line(result.0, margin, codes_at(words, result.1), char_width)
   }
 
+  start = format.margin(is_first)
   space_width = char_width(' ')
-  (count, spare) = fit_words(words, format.room(is_first), space_width)
+  (count, spare) = fit_words(words, start.room, space_width)
   is_justified = format.justify and count < words.size
   padding = if is_justified { padding_to_justify(count, spare, space_width) } else { 0 }
-  line = write_line(format.margin(is_first), words[..count], padding)
+  line = write_line(start.text, words[..count], padding)
   proof if is_measured {
     line_reads_back(line, margin, words[..count], padding, char_width)
   }
