@@ -2,8 +2,9 @@
 
 part proofs/fill_rules
 
-import ./rules { spaces, spread, unpadded_width }
-import ./terms { is_gap_code, is_tied_word, is_word, width_of, words_in }
+import ./terms {
+  is_gap_code, is_tied_word, is_word, spaces, spread, unpadded_width, width_of, words_in,
+}
 import ./words { Width }
 
 pub spec data Style { width: Int, justify: Bool, short_limit: Int }
@@ -39,6 +40,7 @@ pub spec fn line_size(
 
   if not (0 < limit <= words.size) { return piece_size(words) }
   if can_break(words, limit) and unpadded_width(words[..limit], char_width) <= room { return limit }
+
   line_size(words, limit - 1, room, char_width)
 }
 

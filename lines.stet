@@ -4,9 +4,9 @@
 part proofs/lines
 
 import ./fill_rules { padding_for }
-import ./rules { Frame, body, is_evenly_spaced, padding_of, spaces, spread, unpadded_width }
-import ./terms { is_gap_code, is_word, width_of, words_in }
+import ./terms { is_gap_code, is_word, spaces, spread, unpadded_width, width_of, words_in }
 import ./words { Width, Word, are_measured, codes_of, measure }
+import ./wrap_rules { Frame, body, is_evenly_spaced, padding_of }
 
 // A number of spaces that justifying adds to a line.
 pub type Padding = Int where 0 <= it

@@ -7,8 +7,7 @@ import ./mail_rules {
   Part, after_first_mark, depth_of, has_mark, is_shallow_indent, part_of, quoted_parts, text_of,
   with_line, without_blank_end,
 }
-import ./rules
-import ./terms { codes_by_line, is_marker_word, width_of, words_in }
+import ./terms { codes_by_line, is_marker_word, spaces, width_of, words_in }
 import ./words {
   Width, are_measured, codes_of, cut_run, first_paragraph, is_marker, measure, starts_run,
   without_trailing_gap,
@@ -306,7 +305,7 @@ fn format_for(
   claim if bullet is some(item) {
     start = utf8_chars(old marks) + utf8_chars(item.indent)
     utf8_chars(result.first.text) == start + utf8_chars(item.marker) + [Int(' ')]
-      and utf8_chars(result.hanging.text) == start + rules.spaces(item.marker.size + 1)
+      and utf8_chars(result.hanging.text) == start + spaces(item.marker.size + 1)
   } else {
     result.first.text == old marks and result.hanging.text == old marks
   }

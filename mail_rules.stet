@@ -11,10 +11,10 @@ part proofs/mail_size
 import ./clean_rules { clean_lines_in, is_begun, is_clean, is_line_break_code, is_tidy }
 import ./fill_rules { Style, is_one_piece }
 import ./mail { Kind }
-import ./rules { spaces, spread, unpadded_width }
 import ./short_rules { Filling, Flow, Margin, are_breaks, sent_lines }
 import ./terms {
-  codes_by_line, is_gap_code, is_marker_word, is_tied_word, size_of, trimmed, width_of, words_in,
+  codes_by_line, is_gap_code, is_marker_word, is_tied_word, size_of, spaces, spread, trimmed,
+  unpadded_width, width_of, words_in,
 }
 import ./words { Width }
 

@@ -3,11 +3,11 @@
 part proofs/margin_rules, proofs/round_trip
 
 import ./reflow { Layout }
-import ./rules { body, frame_of }
 import ./terms {
   is_blank_text, is_gap_code, paragraphs_from, paragraphs_in, trimmed_bytes, words_in,
 }
 import ./words { Width }
+import ./wrap_rules { body, frame_of }
 
 pub spec fn starts_with_word(text: [u8]) -> Bool {
   utf8_chars(text).first() is some(code) and not is_gap_code(code)

@@ -4,8 +4,8 @@ import ./fill_rules { Style }
 import ./mail_rules
 import ./margin_rules { bare_text }
 import ./reflow { Layout, Width }
-import ./rules
 import ./terms { codes_by_line, paragraphs_in }
+import ./wrap_rules
 
 // How a caller makes one text of some lines.
 pub data Endings { has_carriage_return: Bool, ends_last_line: Bool }
@@ -41,8 +41,8 @@ fn refilling_changes_nothing(
     layout,
     char_width,
   )
-  proof rules.only_one_wrapping(wrapped_again, wrapped, layout, char_width)
-  proof rules.only_one_wrapping(refilled_again, refilled, layout, char_width)
+  proof wrap_rules.only_one_wrapping(wrapped_again, wrapped, layout, char_width)
+  proof wrap_rules.only_one_wrapping(refilled_again, refilled, layout, char_width)
   wrapped_again == wrapped and refilled_again == refilled
 }
 
@@ -72,7 +72,7 @@ fn refilling_is_like_wrapping(
     layout,
     old_char_width,
   )
-  proof rules.only_one_wrapping(refilled, wrapped, resized, char_width)
+  proof wrap_rules.only_one_wrapping(refilled, wrapped, resized, char_width)
   refilled == wrapped
 }
 
@@ -88,7 +88,7 @@ fn only_paragraphs_matter(
   a_lines = reflow.wrap(a, layout, char_width)
   b_lines = reflow.wrap(b, layout, char_width)
   prove if paragraphs_in(a) == paragraphs_in(b) { a_lines == b_lines } by {
-    rules.only_one_wrapping(a_lines, b_lines, layout, char_width)
+    wrap_rules.only_one_wrapping(a_lines, b_lines, layout, char_width)
   }
 
   a_lines == b_lines

@@ -12,10 +12,10 @@ import ./mail
 import ./mail_rules { parts_of, parts_to_write, quoted_words, words_at_depth, written }
 import ./margin_rules { bare_text }
 import ./margins
-import ./rules
 import ./terms { codes_by_line, paragraphs_in, size_of, width_of, words_in }
 import ./words { first_paragraph, measure }
 import ./wrap_lines
+import ./wrap_rules
 
 // A width in any unit that you like, such as columns or printer dots.
 pub type Width = words.Width
@@ -37,50 +37,51 @@ pub data Layout {
 // blank line comes out between each paragraph and the next.
 pub fn wrap(text: Str, layout: Layout, char_width: pure fn(Char) -> Width) -> List<Text> {
   // Every word comes out intact, once and in order.
-  claim rules.words_of(result, layout) == words_in(utf8_chars(text))
+  claim wrap_rules.words_of(result, layout) == words_in(utf8_chars(text))
 
   // Paragraphs are never joined or split, and the only blank lines are one between each two.
-  claim rules.words_by_paragraph(result, layout) == paragraphs_in(text)
+  claim wrap_rules.words_by_paragraph(result, layout) == paragraphs_in(text)
 
   // A blank line is the trimmed prefix, or is empty if that's too wide.
-  claim rules.are_separated(result, layout, char_width)
+  claim wrap_rules.are_separated(result, layout, char_width)
 
   // No line has a line break in it.
-  claim every line in result { rules.is_one_line(line) }
+  claim every line in result { wrap_rules.is_one_line(line) }
 
   // No line is too wide, unless it has just one word.
-  claim every line in result { rules.fits(line, layout, char_width) }
+  claim every line in result { wrap_rules.fits(line, layout, char_width) }
 
   // Each line has the right margin, and is as full as it can be. Its gaps are spaces, and are only
   // padded to justify it.
-  claim rules.are_wrapped(result, layout, char_width)
+  claim wrap_rules.are_wrapped(result, layout, char_width)
 
   claim terminates
 
   first = "{layout.prefix}{layout.first_indent}"
   hanging = "{layout.prefix}{layout.hanging_indent}"
   format = Format(first, hanging, layout.width, layout.justify, char_width)
-  prove format.frame() == rules.frame_of(layout)
+  prove format.frame() == wrap_rules.frame_of(layout)
   separator = blank_line(layout, char_width)
 
   var lines = List<Text>(), rest = text
-  proof rules.one_paragraph(lines, layout, char_width)
+  proof wrap_rules.one_paragraph(lines, layout, char_width)
   loop {
-    invariant rules.words_of(lines, layout) + words_in(utf8_chars(rest))
+    invariant wrap_rules.words_of(lines, layout) + words_in(utf8_chars(rest))
       == words_in(utf8_chars(text))
-    invariant rules.words_by_paragraph(lines, layout) + paragraphs_in(rest) == paragraphs_in(text)
-    invariant rules.are_separated(lines, layout, char_width)
-    invariant every line in lines { rules.is_one_line(line) }
-    invariant every line in lines { rules.fits(line, layout, char_width) }
-    invariant rules.are_wrapped(lines, layout, char_width)
+    invariant wrap_rules.words_by_paragraph(lines, layout) + paragraphs_in(rest)
+      == paragraphs_in(text)
+    invariant wrap_rules.are_separated(lines, layout, char_width)
+    invariant every line in lines { wrap_rules.is_one_line(line) }
+    invariant every line in lines { wrap_rules.fits(line, layout, char_width) }
+    invariant wrap_rules.are_wrapped(lines, layout, char_width)
     decreases rest.size
 
     (words, after) = first_paragraph(rest, char_width)
     if words.is_empty() { return lines }
 
     paragraph = wrap_lines.fill(words, format, char_width)
-    proof rules.one_paragraph(paragraph, layout, char_width)
-    proof rules.around_blank_line(lines, separator, paragraph, layout, char_width)
+    proof wrap_rules.one_paragraph(paragraph, layout, char_width)
+    proof wrap_rules.around_blank_line(lines, separator, paragraph, layout, char_width)
     if not lines.is_empty() { lines.push(separator) }
     lines.append(paragraph)
     rest = after
@@ -91,7 +92,7 @@ pub fn wrap(text: Str, layout: Layout, char_width: pure fn(Char) -> Width) -> Li
 // pass `wrap` the result of `strip_margins` with the old layout.
 pub fn refill(text: Str, layout: Layout, char_width: pure fn(Char) -> Width) -> List<Text> {
   // Every word that follows the margins comes out, by all the rules of `wrap`.
-  claim rules.is_wrapping_of(result, bare_text(text, layout), layout, char_width)
+  claim wrap_rules.is_wrapping_of(result, bare_text(text, layout), layout, char_width)
 
   claim terminates
 
@@ -186,8 +187,8 @@ pub fn refill_mail(
 // The line between two paragraphs has the prefix without its trailing spaces, tabs and form feeds.
 // But only a word may make a line too wide, so it's left empty if even that doesn't fit.
 fn blank_line(layout: Layout, char_width: pure fn(Char) -> Width) -> Str {
-  claim result == rules.separator_of(layout, char_width)
-  claim result.size <= layout.prefix.size and rules.is_one_line(result)
+  claim result == wrap_rules.separator_of(layout, char_width)
+  claim result.size <= layout.prefix.size and wrap_rules.is_one_line(result)
   claim width_of(utf8_chars(result), char_width) <= layout.width
 
   trimmed = layout.prefix.trim_end()

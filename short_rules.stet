@@ -7,8 +7,7 @@ part proofs/short_rules, proofs/short_again, proofs/short_breaks
 import ./fill_rules {
   Style, are_words, can_break, is_one_piece, is_text_of, padding_for, piece_size,
 }
-import ./rules { spread, unpadded_width }
-import ./terms { width_of }
+import ./terms { spread, unpadded_width, width_of }
 import ./words { Width }
 
 pub spec fn are_breaks(breaks: [Int], word_count: Int) -> Bool {

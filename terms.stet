@@ -100,3 +100,20 @@ pub spec fn trimmed_bytes(text: [u8]) -> List<u8> {
 
   if text.size == 0 or is_blank_text(text) { [] } else { [text[0]] + trimmed_bytes(text[1..]) }
 }
+
+// The width of some words with one space between each and the next.
+pub spec fn unpadded_width(words: [List<Int>], char_width: fn(Char) -> Width) -> Int {
+  words.sum(word => width_of(word, char_width)) + (words.size - 1) * char_width(' ')
+}
+
+pub spec fn spaces(count: Int) -> List<Int> { repeated_byte(' ', count).map(_ => Int(' ')) }
+
+// The words, with this many spaces shared evenly among their gaps. Each gap's share is rounded
+// down, starting from the right, so the leftmost get what's left over.
+pub spec fn spread(words: [List<Int>], space_count: Int) -> List<Int> {
+  if words.size == 0 { return [] }
+  gaps = words.size - 1
+  if gaps == 0 { return words[0] }
+  last_gap = space_count / gaps
+  spread(words[..gaps], space_count - last_gap) + spaces(last_gap) + words[gaps]
+}

@@ -1,9 +1,9 @@
 // Decides where the lines of `wrap` end. Each takes as many words as will fit.
 
 import ./lines { Format, fit_words, line_reads_back, padding_to_justify, write_line }
-import ./rules { body }
 import ./terms { words_in }
 import ./words { Width, Word, are_measured, codes_of }
+import ./wrap_rules { body }
 
 // Returns the lines of one paragraph.
 pub fn fill(words: [Word], format: Format, char_width: pure fn(Char) -> Width) -> List<Text> {

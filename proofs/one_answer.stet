@@ -1,6 +1,6 @@
 // Shows that the rules leave no choice: some paragraphs can only be wrapped in one way.
 
-part of rules
+part of wrap_rules
 
 // A good line doesn't stop short of another one, since its next word would then have fitted.
 proof fn takes_as_many(

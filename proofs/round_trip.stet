@@ -130,14 +130,14 @@ proof fn lines_strip_back(
   char_width: fn(Char) -> Width,
 ) {
   require are_copies(written, lines)
-  require rules.are_wrapped(lines, layout, char_width),
-    rules.are_separated(lines, layout, char_width)
+  require wrap_rules.are_wrapped(lines, layout, char_width),
+    wrap_rules.are_separated(lines, layout, char_width)
   decreases lines.size
   claim paragraphs_from(bare_words(written, layout))
-    == rules.words_by_paragraph(lines, layout).filter(words => words.size > 0)
+    == wrap_rules.words_by_paragraph(lines, layout).filter(words => words.size > 0)
 
   end = lines.find_where(line => line.size <= layout.prefix.size) else lines.size
-  prove rules.paragraphs_of(lines, layout)[0] == lines[..end]
+  prove wrap_rules.paragraphs_of(lines, layout)[0] == lines[..end]
   paragraph_strips_back(written[..end], lines[..end], none, layout, char_width)
   terms.paragraph_of_run(bare_words(written[..end], layout))
   first = frame_of(layout).words_on(lines[..end])
@@ -145,12 +145,13 @@ proof fn lines_strip_back(
     == [first].filter(words => words.size > 0)
   if end < lines.size {
     rest = lines[end + 1..]
-    prove rules.paragraphs_of(lines, layout) == [lines[..end]] + rules.paragraphs_of(rest, layout)
+    prove wrap_rules.paragraphs_of(lines, layout)
+      == [lines[..end]] + wrap_rules.paragraphs_of(rest, layout)
     lines_strip_back(written[end + 1..], rest, layout, char_width)
     prove written == written[..end] + [written[end]] + written[end + 1..]
     bare_around_blank(written[..end], written[end], written[end + 1..], layout)
-    prove rules.words_by_paragraph(lines, layout)
-      == [first] + if rest.size == 0 { [[]] } else { rules.words_by_paragraph(rest, layout) }
+    prove wrap_rules.words_by_paragraph(lines, layout)
+      == [first] + if rest.size == 0 { [[]] } else { wrap_rules.words_by_paragraph(rest, layout) }
   }
 }
 
@@ -182,14 +183,14 @@ proof fn joined_lines_strip_back(
   layout: Layout,
   char_width: fn(Char) -> Width,
 ) {
-  require rules.are_wrapped(lines, layout, char_width),
-    rules.are_separated(lines, layout, char_width)
-  require every line in lines { rules.is_one_line(line) }
+  require wrap_rules.are_wrapped(lines, layout, char_width),
+    wrap_rules.are_separated(lines, layout, char_width)
+  require every line in lines { wrap_rules.is_one_line(line) }
   require is_copy(carriage, []), is_copy(tail, [])
 
   spec written = (lines.join(carriage + ['\n']) + tail).parts('\n')
   claim paragraphs_from(bare_words(written, layout))
-    == rules.words_by_paragraph(lines, layout).filter(words => words.size > 0)
+    == wrap_rules.words_by_paragraph(lines, layout).filter(words => words.size > 0)
 
   if lines.size > 0 {
     joined_lines_are_copies(lines, carriage, tail)
@@ -218,7 +219,7 @@ pub proof fn text_strips_back(
   layout: Layout,
   char_width: fn(Char) -> Width,
 ) {
-  require rules.is_wrapping_of(lines, text, layout, char_width)
+  require wrap_rules.is_wrapping_of(lines, text, layout, char_width)
   require ending == ['\n'] or ending == ['\r', '\n'], last_ending == ending or last_ending == []
   claim paragraphs_in(bare_text(lines.join(ending) + last_ending, layout)) == paragraphs_in(text)
 

@@ -1,9 +1,10 @@
-// Says what a well wrapped paragraph is, by reading its lines back. It's only for the claims.
+// Says what the lines of `wrap` and `refill` have to be, by reading them back. It's only for the
+// claims.
 
-part proofs/rules, proofs/one_answer
+part proofs/wrap_rules, proofs/one_answer
 
 import ./reflow { Layout }
-import ./terms { is_gap_code, is_word, paragraphs_in, width_of, words_in }
+import ./terms { is_gap_code, is_word, paragraphs_in, spread, unpadded_width, width_of, words_in }
 import ./words { Width }
 
 // A layout, with the prefix joined to each indent.
@@ -31,23 +32,6 @@ pub spec fn Frame.words_on(self, lines: [List<u8>]) -> List<List<Int>> {
   if lines.size == 0 { return [] }
   last = lines.size - 1
   @words_on(lines[..last]) + words_in(body(lines[last], @margin(last)))
-}
-
-// The width of some words with one space between each and the next.
-pub spec fn unpadded_width(words: [List<Int>], char_width: fn(Char) -> Width) -> Int {
-  words.sum(word => width_of(word, char_width)) + (words.size - 1) * char_width(' ')
-}
-
-pub spec fn spaces(count: Int) -> List<Int> { repeated_byte(' ', count).map(_ => Int(' ')) }
-
-// The words, with this many spaces shared evenly among their gaps. Each gap's share is rounded
-// down, starting from the right, so the leftmost get what's left over.
-pub spec fn spread(words: [List<Int>], space_count: Int) -> List<Int> {
-  if words.size == 0 { return [] }
-  gaps = words.size - 1
-  if gaps == 0 { return words[0] }
-  last_gap = space_count / gaps
-  spread(words[..gaps], space_count - last_gap) + spaces(last_gap) + words[gaps]
 }
 
 // The number of spaces in a line's body, beyond one for each gap.

@@ -1,5 +1,5 @@
-// Tries the rules on generated texts, layouts and fonts, through the package's public calls. The
-// helpers here are slow and plain, and share no code with the package.
+// Tries the rules of `wrap` and `refill` on generated texts, layouts and fonts. The helpers here
+// are slow and plain, and share no code with the package.
 
 import reflow { Layout }
 import ./helpers/fonts { Font }

@@ -1,10 +1,10 @@
-// Refills generated mails that `wrap` didn't write, whose margins have been trimmed, changed or
+// Tries `strip_margins` and `refill` on generated texts whose margins have been trimmed, changed or
 // lost on the way. The plain version here follows NOTES.md, and shares no code with the package.
 
 import reflow { Layout }
 
 // These are also the pieces of the words, so that a word often looks like a margin.
-table Mark   | text: Str {
+table Sign   | text: Str {
   nothing    | ""
   quote      | ">"
   dash       | "-"
@@ -27,22 +27,22 @@ table Ending | text: Str {
   both       | "\r\n"
 }
 
-data Margin { mark: Mark, gap: Gap }
+data SentMargin { sign: Sign, gap: Gap }
 
-// What's left of a margin when the mail arrives.
+// What's left of a margin when the text arrives.
 type Fate = intact | with_gap(Gap) | lost
 
-fn Margin.after(self, fate: Fate) -> Text {
+fn SentMargin.after(self, fate: Fate) -> Text {
   match fate {
-    :intact => "{@mark.text}{@gap.text}"
-    :with_gap(gap) => "{@mark.text}{gap.text}"
+    :intact => "{@sign.text}{@gap.text}"
+    :with_gap(gap) => "{@sign.text}{gap.text}"
     :lost => ""
   }
 }
 
 type LineWidth = Int where 0 <= it <= 24
 
-data Style { width: LineWidth, prefix: Margin, first: Margin, hanging: Margin }
+data Style { width: LineWidth, prefix: SentMargin, first: SentMargin, hanging: SentMargin }
 
 fn Style.layout(self) -> Layout {
   Layout {
@@ -53,20 +53,20 @@ fn Style.layout(self) -> Layout {
   }
 }
 
-type Body = List<(Mark, Gap)> where it.size <= 2
+type Body = List<(Sign, Gap)> where it.size <= 2
 
 // A line may have the indent that belongs to the other place in a paragraph.
 data Line { prefix: Fate, has_first_indent: Bool, indent: Fate, body: Body, ending: Ending }
 
-fn Style.mail(self, lines: [Line]) -> Text {
-  var mail = ""
+fn Style.text_of(self, lines: [Line]) -> Text {
+  var received = ""
   for line in lines {
     indent = if line.has_first_indent { @first } else { @hanging }
-    body = line.body.map(((mark, gap)) => "{mark.text}{gap.text}").join("")
-    mail.add("{@prefix.after(line.prefix)}{indent.after(line.indent)}{body}{line.ending.text}")
+    body = line.body.map(((sign, gap)) => "{sign.text}{gap.text}").join("")
+    received.add("{@prefix.after(line.prefix)}{indent.after(line.indent)}{body}{line.ending.text}")
   }
 
-  mail
+  received
 }
 
 fn is_gap(c: Char) -> Bool { c is ' ' | '\t' | '\r' | '\u{3000}' }
@@ -100,11 +100,11 @@ fn plain_strip(text: Str, layout: Layout) -> Text {
 
 test "stripping and refilling agree with a plain version" (style: Style, lines: List<Line>) {
   layout = style.layout()
-  whole = style.mail(lines)
-  for mail in [whole[..], whole.trim_end()] {
-    bare = plain_strip(mail, layout)
-    expect reflow.strip_margins(mail, layout) == bare
-    expect reflow.refill(mail, layout, _ => 1) == reflow.wrap(bare, layout, _ => 1)
+  whole = style.text_of(lines)
+  for received in [whole[..], whole.trim_end()] {
+    bare = plain_strip(received, layout)
+    expect reflow.strip_margins(received, layout) == bare
+    expect reflow.refill(received, layout, _ => 1) == reflow.wrap(bare, layout, _ => 1)
   }
 }
 
@@ -113,20 +113,20 @@ type WordCount = Int where 0 <= it <= 2
 // This needs no plain version, since it knows what the sender wrote. Its words are numbered, so
 // none can be taken for a margin.
 test "a damaged prefix costs no word or paragraph break, and adds none" (
-  prefix: Margin,
+  prefix: SentMargin,
   width: LineWidth,
   lines: List<(Fate, WordCount, Ending)>,
 ) {
-  var sent = "", mail = ""
+  var sent = "", received = ""
   for number, (fate, word_count, ending) in lines {
     words = "w{number} ".repeat(word_count)
     sent.add("{words}\n")
 
-    // A mark that has run into the first word is a part of it.
+    // A sign that has run into the first word is a part of it.
     runs_into_word = fate == :with_gap(:nothing) and word_count > 0
-    mail.add("{prefix.after(if runs_into_word { :intact } else { fate })}{words}{ending.text}")
+    received.add("{prefix.after(if runs_into_word { :intact } else { fate })}{words}{ending.text}")
   }
 
   layout = Layout { width, prefix: prefix.after(:intact) }
-  expect reflow.refill(mail, layout, _ => 1) == reflow.wrap(sent, layout, _ => 1)
+  expect reflow.refill(received, layout, _ => 1) == reflow.wrap(sent, layout, _ => 1)
 }

@@ -1,6 +1,6 @@
 // Shows that good lines make a good paragraph, and that good paragraphs make a good text.
 
-part of rules
+part of wrap_rules
 
 proof fn good_line_is_one(
   frame: Frame,
