@@ -4,9 +4,8 @@
 
 part proofs/mail_lines
 
-import ./fill_rules { can_break, piece_size }
+import ./fill_rules { Filling, Flow, MarginAndRoom, are_breaks, can_break, piece_size }
 import ./lines { Format, Padding, Room, fit_words, padding_to_justify, span, write_line }
-import ./short_rules { Filling, Flow, Margin, are_breaks }
 import ./terms { codes_by_line }
 import ./words { TextWidth, Width, Word, codes_of, is_tied }
 
@@ -63,8 +62,8 @@ pub spec fn Passage.flow(self) -> Flow {
 pub spec fn Passage.filling(self, format: Format) -> Filling {
   Filling {
     flow: @flow(),
-    first: Margin { text: utf8_chars(format.first.text), room: format.first.room },
-    hanging: Margin { text: utf8_chars(format.hanging.text), room: format.hanging.room },
+    first: MarginAndRoom { text: utf8_chars(format.first.text), room: format.first.room },
+    hanging: MarginAndRoom { text: utf8_chars(format.hanging.text), room: format.hanging.room },
     justify: format.justify,
   }
 }
@@ -197,7 +196,7 @@ fn Passage.early_end(self, at: Position, room: Room) -> Size? {
   claim if result == full { flow.is_short(at.word, full, at.word == 0) }
 
   start = at.word
-  proof short_rules.passed_lines_end_nothing(flow, @breaks, at.sent_line, start, full)
+  proof fill_rules.passed_lines_end_nothing(flow, @breaks, at.sent_line, start, full)
   var spare = room + @space_width, end = start
   for line in at.sent_line..@breaks.size {
     invariant end == (if line == at.sent_line { start } else { @breaks[line - 1] }) and start <= end
@@ -206,10 +205,10 @@ fn Passage.early_end(self, at: Position, room: Room) -> Size? {
 
     joint = end
     end = @breaks[line]
-    proof short_rules.widths_add_up(flow, start, joint, end)
-    proof short_rules.full_line_reaches(flow, start, end, room)
+    proof fill_rules.widths_add_up(flow, start, joint, end)
+    proof fill_rules.full_line_reaches(flow, start, end, room)
     proof if flow.width(start, end) > room {
-      short_rules.distant_lines_end_nothing(flow, @breaks, line, start, room)
+      fill_rules.distant_lines_end_nothing(flow, @breaks, line, start, room)
     }
 
     spare = try @room_after(joint, end, spare)
@@ -223,8 +222,8 @@ fn Passage.early_end(self, at: Position, room: Room) -> Size? {
     if joint > start and not is_tied(@words[joint].text) {
       next = end + first_piece_size(@words[end..])
       prove codes_of(@words[end..]) == flow.words[end..]
-      proof short_rules.widths_add_up(flow, start, end, next)
-      proof short_rules.next_piece_decides(flow, start, end, room)
+      proof fill_rules.widths_add_up(flow, start, end, next)
+      proof fill_rules.next_piece_decides(flow, start, end, room)
       return if @room_after(end, next, spare) is none { none } else { joint }
     }
   }

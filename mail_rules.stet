@@ -9,9 +9,9 @@ part proofs/mail_short_lines
 part proofs/mail_size
 
 import ./clean_rules { clean_lines_in, is_begun, is_clean, is_line_break_code, is_tidy }
-import ./fill_rules { Style, is_one_piece }
+import ./fill_rules { Filling, Flow, MarginAndRoom, Style, are_breaks, is_one_piece, sent_lines }
 import ./mail { Kind }
-import ./short_rules { Filling, Flow, Margin, are_breaks, sent_lines }
+import ./no_limit_rules
 import ./terms {
   codes_by_line, is_gap_code, is_marker_word, is_tied_word, size_of, spaces, spread, trimmed,
   unpadded_width, width_of, words_in,
@@ -173,8 +173,8 @@ pub spec fn Part.filling(self, style: Style, char_width: fn(Char) -> Width) -> F
       space_width: char_width(' '),
       short_limit: style.short_limit,
     },
-    first: Margin { text: first, room: style.width - width_of(first, char_width) },
-    hanging: Margin { text: hanging, room: style.width - width_of(hanging, char_width) },
+    first: MarginAndRoom { text: first, room: style.width - width_of(first, char_width) },
+    hanging: MarginAndRoom { text: hanging, room: style.width - width_of(hanging, char_width) },
     justify: style.justify,
   }
 }
@@ -243,7 +243,8 @@ pub spec fn all_fit(lines: [List<Int>], width: Int, char_width: fn(Char) -> Widt
 pub spec fn Part.plain_lines(self, style: Style, char_width: fn(Char) -> Width) -> List<List<Int>> {
   if not @is_filled() { return @lines(style, char_width) }
   filling = @filling(style, char_width)
-  style.filled(filling.flow.words, filling.first.text, filling.hanging.text, char_width)
+  (first, hanging) = (filling.first.text, filling.hanging.text)
+  no_limit_rules.filled(style, filling.flow.words, first, hanging, char_width)
 }
 
 // Whether the part that's read back still has the break after each short line. An item may lose one

@@ -52,7 +52,7 @@ proof fn part_is_written_again(
 
   if each.is_filled() {
     filling = each.filling(style, char_width)
-    short_rules.same_lines(filling, each.breaks)
+    fill_rules.same_lines(filling, each.breaks)
   }
 }
 

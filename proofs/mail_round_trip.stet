@@ -89,7 +89,7 @@ proof fn later_lines_read_back(
     line = filling.line(start, end)
     text = line[filling.hanging.text.size..]
     longer = open.with_words(words[start..end])
-    short_rules.line_reads_back(filling, breaks, start, width, char_width)
+    fill_rules.line_reads_back(filling, breaks, start, width, char_width)
     words_read_back(open.depth, indent, text, words[start..end])
     prove part_of(open.depth, indent + text, open.kind)
       == Part { depth: open.depth, kind: :prose, kept: [], words: words[start..end] }
@@ -142,7 +142,7 @@ proof fn paragraph_reads_back(
   line = filling.line(0, end)
   text = line[marks_for(next.depth).size..]
   open = Part { ..next, words: next.words[..end], breaks: [] }
-  short_rules.line_reads_back(filling, next.breaks, 0, style.width, char_width)
+  fill_rules.line_reads_back(filling, next.breaks, 0, style.width, char_width)
   words_read_back(next.depth, [], text, open.words)
   prove part_of(next.depth, text, above) == open
   prove with_line(parts_of(lines), line, as_reply: false) == parts_of(lines) + [open]
@@ -214,7 +214,7 @@ proof fn item_reads_back(
     line = filling.line(0, end)
     text = line[filling.first.text.size..]
     open = Part { ..next, words: next.words[..end + 1], breaks: [] }
-    short_rules.line_reads_back(filling, next.breaks, 0, style.width, char_width)
+    fill_rules.line_reads_back(filling, next.breaks, 0, style.width, char_width)
     marker_comes_first(marker, text, words[..end])
     marker_reads_back(lines, next, marker + [Int(' ')] + text, end + 1)
     prove line == start + (marker + [Int(' ')] + text)

@@ -6,7 +6,7 @@ proof fn sent_line_is_listed(words: [List<Int>], breaks: [Int], from: Int, line:
   require are_breaks(breaks, words.size), 0 <= from <= line <= breaks.size
   decreases line - from
   claim sent_lines(words, breaks, from)
-    .has(words[short_rules.start_of(breaks, line)..short_rules.end_of(breaks, line, words.size)])
+    .has(words[fill_rules.start_of(breaks, line)..fill_rules.end_of(breaks, line, words.size)])
 
   if from < line { sent_line_is_listed(words, breaks, from + 1, line) }
 }
@@ -19,13 +19,13 @@ proof fn paragraph_is_kept(each: Part, above: Kind, style: Style, char_width: fn
   prove each.words.size > 0 and are_breaks(each.breaks, each.words.size)
   prove every at in each.breaks { fill_rules.can_break(each.words, at) }
   prove every line in 0..=each.breaks.size { filling.can_keep(each.breaks, line) } by {
-    start = short_rules.start_of(each.breaks, line)
-    end = short_rules.end_of(each.breaks, line, each.words.size)
+    start = fill_rules.start_of(each.breaks, line)
+    end = fill_rules.end_of(each.breaks, line, each.words.size)
     sent_line_is_listed(each.words, each.breaks, 0, line)
-    short_rules.width_is_measured(filling, start, end, style.width, char_width)
+    fill_rules.width_is_measured(filling, start, end, style.width, char_width)
   }
 
-  short_rules.lines_are_kept(filling, each.breaks, 0)
+  fill_rules.lines_are_kept(filling, each.breaks, 0)
 }
 
 proof fn part_keeps_promises(each: Part, above: Kind, style: Style, char_width: fn(Char) -> Width) {
@@ -45,7 +45,7 @@ proof fn part_keeps_promises(each: Part, above: Kind, style: Style, char_width: 
     filling = each.filling(style, char_width)
     flow = filling.flow
     if style.short_limit == 0 {
-      short_rules.no_limit_fills_plainly(filling, each.breaks, 0, style, char_width)
+      no_limit_rules.no_limit_fills_plainly(filling, each.breaks, 0, style, char_width)
     }
 
     prove every line in 0..each.breaks.size {
@@ -56,7 +56,7 @@ proof fn part_keeps_promises(each: Part, above: Kind, style: Style, char_width: 
     } by {
       if flow.was_short(each.breaks, line)
           and (each.kind is :prose or flow.stands_alone(each.breaks, line)) {
-        short_rules.short_break_stays(filling, each.breaks, line, 0)
+        fill_rules.short_break_stays(filling, each.breaks, line, 0)
       }
     }
   }

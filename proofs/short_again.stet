@@ -1,6 +1,6 @@
 // Shows that filling makes the same choices from the lines that it wrote as from the sender's.
 
-part of short_rules
+part of fill_rules
 
 // A line goes no further than one of the sender's that would end it.
 proof fn ends_by(flow: Flow, breaks: [Int], from: Int, line: Int, start: Int, full: Int) {

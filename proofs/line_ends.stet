@@ -1,6 +1,6 @@
 // Shows how far a line can reach, and which of the sender's lines can end it early.
 
-part of short_rules
+part of fill_rules
 
 pub proof fn widths_add_up(flow: Flow, start: Int, at: Int, end: Int) {
   require flow.has_widths(), 0 <= start <= at <= end <= flow.words.size
@@ -133,5 +133,5 @@ pub proof fn line_reads_back(
   padding = filling.padding(start, end)
   width_is_measured(filling, start, end, width, char_width)
   full_line_reaches(flow, start, end, room)
-  fill_rules.spread_reads_back(flow.words[start..end], end - start - 1 + padding, char_width)
+  spread_reads_back(flow.words[start..end], end - start - 1 + padding, char_width)
 }
