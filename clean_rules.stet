@@ -72,8 +72,9 @@ pub spec fn clean_lines_in(mail: [u8]) -> List<List<Int>> {
   codes_by_line(mail.replace("\u{feff}", "").line_list()).map(line => cleaned(line))
 }
 
-// Whether there's no byte order mark or line break, and no no-break space at an end or by a gap.
-pub spec fn is_tidy(codes: [Int]) -> Bool {
+// A stray is a byte order mark, a line break, or a no-break space at an end or by a gap. This can
+// be asked of any piece of a line, such as a word.
+pub spec fn has_no_strays(codes: [Int]) -> Bool {
   every at in 0..codes.size {
     codes[at] != 0xfeff
       and not is_line_break_code(codes[at])
@@ -87,8 +88,8 @@ pub spec fn is_tidy(codes: [Int]) -> Bool {
   }
 }
 
-// Whether a line is tidy, and has no no-break space among the `>` signs that it begins with.
-pub spec fn is_clean(line: [Int]) -> Bool {
-  is_tidy(line)
+// Whether a line has no strays, and no no-break space among the `>` signs that it begins with.
+pub spec fn is_clean_line(line: [Int]) -> Bool {
+  has_no_strays(line)
     and every at in 0..line.size { not is_no_break_code(line[at]) or has_content(line, at) }
 }

@@ -16,7 +16,7 @@ pub fn clean_lines(mail: Str) -> List<Text> {
   lines = mail.replace("\u{feff}", "").lines().map(line => clean(line))
   prove codes_by_line(lines) == clean_lines_in(mail)
   prove every at in 0..lines.size { not lines[at].has('\n') } by {
-    prove clean_rules.is_clean(codes_by_line(lines)[at])
+    prove clean_rules.is_clean_line(codes_by_line(lines)[at])
     terms.ascii_is_a_character(lines[at], '\n')
   }
 

@@ -8,7 +8,9 @@ part proofs/mail_again
 part proofs/mail_short_lines
 part proofs/mail_size
 
-import ./clean_rules { clean_lines_in, is_begun, is_clean, is_line_break_code, is_tidy }
+import ./clean_rules {
+  clean_lines_in, has_no_strays, is_clean_line, is_clean_with_content, is_line_break_code,
+}
 import ./fill_rules { Filling, Flow, MarginAndRoom, Style, are_breaks, is_one_piece, sent_lines }
 import ./mail { Kind }
 import ./no_limit_rules

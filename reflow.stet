@@ -4,7 +4,7 @@ pub module
 
 must not panic
 
-import ./clean_rules { clean_lines_in, is_clean, is_line_break_code }
+import ./clean_rules { clean_lines_in, is_clean_line, is_line_break_code }
 import ./cleaning
 import ./fill_rules { Style }
 import ./lines { Format }
@@ -140,7 +140,7 @@ pub fn refill_mail(
   claim every line in codes_by_line(result) { not line.any(is_line_break_code) }
 
   // No byte order mark or no-break space is left where it could hide a quote or a blank line.
-  claim every line in codes_by_line(result) { is_clean(line) }
+  claim every line in codes_by_line(result) { is_clean_line(line) }
 
   // A small mail can't give a huge result. Only justifying, to the caller's width, adds more.
   claim if not justify { size_of(codes_by_line(result)) <= 50 * utf8_chars(text).size }

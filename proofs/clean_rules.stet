@@ -2,26 +2,26 @@
 
 part of clean_rules
 
-proof fn tidy_run_is_joined_after(line: [Int], at: Int) {
-  require is_tidy(line), 0 <= at < line.size, not is_gap_code(line[at])
+proof fn inner_run_is_joined_after(line: [Int], at: Int) {
+  require has_no_strays(line), 0 <= at < line.size, not is_gap_code(line[at])
   decreases line.size - at
   claim is_joined_after(line, at)
 
-  if is_no_break_code(line[at]) { tidy_run_is_joined_after(line, at + 1) }
+  if is_no_break_code(line[at]) { inner_run_is_joined_after(line, at + 1) }
 }
 
 pub proof fn clean_line_stays(line: [Int]) {
-  require is_clean(line)
+  require is_clean_line(line)
   claim cleaned(line) == line
 
   prove every at in 0..line.size { read_at(line, at) == line[at] } by {
-    if is_no_break_code(line[at]) { tidy_run_is_joined_after(line, at) }
+    if is_no_break_code(line[at]) { inner_run_is_joined_after(line, at) }
   }
 }
 
 proof fn cleaned_line_is_clean(line: [Int]) {
   require not line.has(0xfeff)
-  claim is_clean(cleaned(line))
+  claim is_clean_line(cleaned(line))
 
   unbroken = without_line_breaks(line)
   read = cleaned(line)
@@ -88,13 +88,13 @@ proof fn lines_have_the_rest(text: [u8], code: Int) {
 
 pub proof fn lines_are_clean(mail: [u8]) {
   require is_utf8(mail)
-  claim every line in clean_lines_in(mail) { is_clean(line) }
+  claim every line in clean_lines_in(mail) { is_clean_line(line) }
 
   rest = mail.replace("\u{feff}", "")
   lines = codes_by_line(rest.line_list())
   byte_order_marks_go(mail)
   lines_have_the_rest(rest, 0xfeff)
-  prove every at in 0..lines.size { is_clean(cleaned(lines[at])) } by {
+  prove every at in 0..lines.size { is_clean_line(cleaned(lines[at])) } by {
     cleaned_line_is_clean(lines[at])
   }
 }
@@ -102,7 +102,7 @@ pub proof fn lines_are_clean(mail: [u8]) {
 pub proof fn clean_mail_stays(mail: [u8]) {
   spec lines = codes_by_line(mail.line_list())
 
-  require is_utf8(mail), every line in lines { is_clean(line) }
+  require is_utf8(mail), every line in lines { is_clean_line(line) }
 
   claim clean_lines_in(mail) == lines
 
@@ -116,14 +116,17 @@ pub proof fn clean_mail_stays(mail: [u8]) {
 }
 
 // Whether a line is clean so far, and has the content that a no-break space needs before it.
-pub spec fn is_begun(line: [Int]) -> Bool { is_clean(line) and has_content(line, line.size) }
+pub spec fn is_clean_with_content(line: [Int]) -> Bool {
+  is_clean_line(line) and has_content(line, line.size)
+}
 
 pub proof fn plain_is_clean(line: [Int]) {
   require every code in line { ' ' <= code <= '~' }
-  claim is_clean(line)
+  claim is_clean_line(line)
 }
 
 pub proof fn joined_is_clean(a: [Int], b: [Int]) {
-  require is_clean(a), is_tidy(b), is_begun(a) or is_clean(b)
-  claim is_clean(a + b) and is_begun(a + b) == (is_begun(a) or is_begun(b))
+  require is_clean_line(a), has_no_strays(b), is_clean_with_content(a) or is_clean_line(b)
+  claim is_clean_line(a + b)
+    and is_clean_with_content(a + b) == (is_clean_with_content(a) or is_clean_with_content(b))
 }

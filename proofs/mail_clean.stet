@@ -2,37 +2,37 @@
 
 part of mail_rules
 
-spec fn are_tidy(words: [List<Int>]) -> Bool {
-  every word in words { is_tidy(word) }
+spec fn have_no_strays(words: [List<Int>]) -> Bool {
+  every word in words { has_no_strays(word) }
 }
 
-spec fn Part.is_clean(self) -> Bool { is_clean(@kept) and are_tidy(@words) }
+spec fn Part.is_clean(self) -> Bool { is_clean_line(@kept) and have_no_strays(@words) }
 
 proof fn text_is_clean(line: [Int]) {
-  require is_clean(line)
+  require is_clean_line(line)
   decreases line.size
-  claim is_clean(text_of(line))
+  claim is_clean_line(text_of(line))
 
   if has_mark(line) { text_is_clean(after_first_mark(line)) }
 }
 
-proof fn words_are_tidy(text: [Int]) {
-  require is_tidy(text)
+proof fn words_have_no_strays(text: [Int]) {
+  require has_no_strays(text)
   decreases text.size
-  claim are_tidy(words_in(text))
+  claim have_no_strays(words_in(text))
 
-  if text.find_where(is_gap_code) is some(end) { words_are_tidy(text[end + 1..]) }
+  if text.find_where(is_gap_code) is some(end) { words_have_no_strays(text[end + 1..]) }
 }
 
 proof fn part_is_clean(depth: Int, text: [Int], above: Kind) {
-  require is_clean(text)
+  require is_clean_line(text)
   claim part_of(depth, text, above).is_clean()
 
-  words_are_tidy(text)
+  words_have_no_strays(text)
 }
 
 proof fn line_keeps_parts_clean(parts: [Part], line: [Int], as_reply: Bool) {
-  require is_clean(line), every each in parts { each.is_clean() }
+  require is_clean_line(line), every each in parts { each.is_clean() }
   claim every each in with_line(parts, line, as_reply) { each.is_clean() }
 
   depth = depth_of(line) + Int(as_reply)
@@ -41,7 +41,7 @@ proof fn line_keeps_parts_clean(parts: [Part], line: [Int], as_reply: Bool) {
 }
 
 proof fn parts_are_clean(lines: [List<Int>], as_reply: Bool) {
-  require every line in lines { is_clean(line) }
+  require every line in lines { is_clean_line(line) }
   decreases lines.size
   claim every each in quoted_parts(lines, as_reply) { each.is_clean() }
 
@@ -59,11 +59,11 @@ proof fn marks_are_plain(depth: Int) {
   if depth > 0 { marks_are_plain(depth - 1) }
 }
 
-// After some content, any tidy words leave a line clean.
+// After some content, any words without strays leave a line clean.
 proof fn spread_is_clean(margin: [Int], words: [List<Int>], space_count: Int) {
-  require words.size > 0, are_tidy(words), is_begun(margin + words[0])
+  require words.size > 0, have_no_strays(words), is_clean_with_content(margin + words[0])
   decreases words.size
-  claim is_begun(margin + spread(words, space_count))
+  claim is_clean_with_content(margin + spread(words, space_count))
 
   gaps = words.size - 1
   if gaps > 0 {
@@ -76,19 +76,19 @@ proof fn spread_is_clean(margin: [Int], words: [List<Int>], space_count: Int) {
 
 // A word with only `>` signs before its no-break space is tied, so it never begins a line.
 proof fn word_begins_line(margin: [Int], word: [Int]) {
-  require is_clean(margin), is_tidy(word), terms.is_word(word)
+  require is_clean_line(margin), has_no_strays(word), terms.is_word(word)
   require is_marker_word(word) or not is_tied_word(word)
-  claim is_begun(margin + word)
+  claim is_clean_with_content(margin + word)
 }
 
 proof fn filled_lines_are_clean(filling: Filling, breaks: [Int], start: Int) {
   spec words = filling.flow.words
 
-  require are_tidy(words), fill_rules.are_words(words), is_clean(filling.hanging.text)
-  require 0 <= start < words.size, is_begun(filling.margin(start).text + words[start])
+  require have_no_strays(words), fill_rules.are_words(words), is_clean_line(filling.hanging.text)
+  require 0 <= start < words.size, is_clean_with_content(filling.margin(start).text + words[start])
   decreases words.size - start
 
-  claim every line in filling.lines(breaks, start) { is_clean(line) }
+  claim every line in filling.lines(breaks, start) { is_clean_line(line) }
 
   end = filling.end(breaks, start)
   spread_is_clean(
@@ -104,9 +104,9 @@ proof fn filled_lines_are_clean(filling: Filling, breaks: [Int], start: Int) {
 }
 
 proof fn item_is_written_clean(each: Part, style: Style, char_width: fn(Char) -> Width) {
-  require each.kind is :item, each.is_clean(), is_clean(marks_for(each.depth) + each.kept)
+  require each.kind is :item, each.is_clean(), is_clean_line(marks_for(each.depth) + each.kept)
   require each.words.size > 0, fill_rules.are_words(each.words), is_marker_word(each.words[0])
-  claim every line in each.lines(style, char_width) { is_clean(line) }
+  claim every line in each.lines(style, char_width) { is_clean_line(line) }
 
   start = marks_for(each.depth) + each.kept
   marker = each.words[0]
@@ -125,7 +125,7 @@ proof fn part_is_written_clean(
   char_width: fn(Char) -> Width,
 ) {
   require each.can_follow(above), each.is_clean()
-  claim every line in each.lines(style, char_width) { is_clean(line) }
+  claim every line in each.lines(style, char_width) { is_clean_line(line) }
 
   marks = marks_for(each.depth)
   marks_are_plain(each.depth)
@@ -144,7 +144,7 @@ proof fn part_is_written_clean(
 proof fn parts_are_written_clean(parts: [Part], style: Style, char_width: fn(Char) -> Width) {
   require are_in_order(parts), every each in parts { each.is_clean() }
   decreases parts.size
-  claim every line in written(parts, style, char_width) { is_clean(line) }
+  claim every line in written(parts, style, char_width) { is_clean_line(line) }
 
   if parts.size > 0 {
     last = parts.size - 1
@@ -167,7 +167,7 @@ pub proof fn mail_is_written_clean(
   require is_utf8(text)
 
   spec lines = written(parts_to_write(text, as_reply), style, char_width)
-  claim every line in lines { is_clean(line) }
+  claim every line in lines { is_clean_line(line) }
   claim every line in lines { not line.any(is_line_break_code) }
 
   clean_rules.lines_are_clean(text)
