@@ -53,7 +53,6 @@ pub spec fn depth_of(line: [Int]) -> Int {
 pub spec fn text_of(line: [Int]) -> [Int] {
   decreases line.size
   claim not has_mark(result)
-  claim line.has('\n') or not result.has('\n')
 
   if has_mark(line) { text_of(after_first_mark(line)) } else { line }
 }
@@ -219,11 +218,6 @@ pub spec fn words_at_depth(lines: [List<Int>]) -> List<(Int, List<Int>)> {
 
 pub spec fn quoted_words(words: [(Int, List<Int>)], as_reply: Bool) -> List<(Int, List<Int>)> {
   words.map(each => (each.0 + if as_reply { 1 } else { 0 }, each.1))
-}
-
-// Whether a line ending after this line would be found just where it was put.
-pub spec fn is_whole_line(line: [Int]) -> Bool {
-  not line.has('\n') and (line.size == 0 or line[line.size - 1] != '\r')
 }
 
 // Whether the line has at most one unbreakable piece behind its marks, indent and marker.

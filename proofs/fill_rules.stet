@@ -13,7 +13,6 @@ pub spec fn is_text_of(text: [Int], words: [List<Int>]) -> Bool {
     and text.size > 0
     and not is_gap_code(text[0])
     and not is_gap_code(text[text.size - 1])
-    and not text.has('\n')
 }
 
 pub proof fn spaces_are_gaps(count: Int, char_width: fn(Char) -> Width) {

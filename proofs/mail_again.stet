@@ -4,19 +4,18 @@ part of mail_rules
 
 spec fn is_ending(ending: [u8]) -> Bool { ending == ['\n'] or ending == ['\r', '\n'] }
 
-spec fn are_whole(lines: [List<u8>]) -> Bool {
-  every line in lines {
-    not line.has('\n') and (line.size == 0 or line[line.size - 1] != '\r')
-  }
-}
+spec fn has_no_ending(line: [u8]) -> Bool { not line.has('\n') and not line.has('\r') }
 
-proof fn line_is_whole(line: [u8]) {
-  require is_utf8(line), is_whole_line(utf8_chars(line))
-  claim not line.has('\n') and (line.size == 0 or line[line.size - 1] != '\r')
+proof fn clean_line_has_no_ending(line: [u8]) {
+  require is_utf8(line), not utf8_chars(line).any(is_line_break_code)
+  claim has_no_ending(line)
+
+  terms.ascii_is_a_character(line, '\n')
+  terms.ascii_is_a_character(line, '\r')
 }
 
 proof fn line_is_cut_off(line: [u8], ending: [u8], rest: [u8]) {
-  require are_whole([line]), is_ending(ending)
+  require has_no_ending(line), is_ending(ending)
   claim (line + ending + rest).line_list() == [line] + rest.line_list()
 
   text = line + ending + rest
@@ -25,7 +24,8 @@ proof fn line_is_cut_off(line: [u8], ending: [u8], rest: [u8]) {
 }
 
 proof fn joined_lines_are_cut_apart(lines: [List<u8>], ending: [u8], last_ending: [u8]) {
-  require lines.size > 0, lines[lines.size - 1].size > 0, are_whole(lines)
+  require lines.size > 0, lines[lines.size - 1].size > 0
+  require every line in lines { has_no_ending(line) }
   require is_ending(ending), last_ending == ending or last_ending == []
   decreases lines.size
   claim (lines.join(ending) + last_ending).line_list() == lines
@@ -103,14 +103,14 @@ pub proof fn mail_has_the_same_parts(
   parts_are_written_again(parts, style, char_width)
   prove not has_blank_end(again, as_reply: false)
   if lines.size > 0 {
-    prove every at in 0..lines.size { are_whole([lines[at]]) } by {
-      prove is_whole_line(codes[at])
-      line_is_whole(lines[at])
+    mail_is_written_clean(text, as_reply, style, char_width)
+    prove every at in 0..lines.size { has_no_ending(lines[at]) } by {
+      prove not codes[at].any(is_line_break_code)
+      clean_line_has_no_ending(lines[at])
     }
 
     if lines[lines.size - 1].size == 0 { empty_line_is_a_blank_end(codes) }
     joined_lines_are_cut_apart(lines, ending, last_ending)
-    mail_is_written_clean(text, as_reply, style, char_width)
     clean_rules.clean_mail_stays(joined)
   } else if last_ending != [] {
     line_is_cut_off([], ending, [])

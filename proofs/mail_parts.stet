@@ -8,7 +8,7 @@ spec fn Part.can_follow(self, above: Kind) -> Bool {
 
   has_words =
     @words.size > 0 and fill_rules.are_words(@words) and are_breaks(@breaks, @word_count())
-  @depth >= 0 and not @kept.has('\n') and match @kind {
+  @depth >= 0 and match @kind {
     :blank | :signature | :code => @words.size == 0
       and not has_mark(@kept)
       and (is_dashes(@kept) or trimmed(@kept) == @kept)
@@ -72,7 +72,7 @@ proof fn trimming_keeps_the_rest(text: [Int]) {
 }
 
 proof fn part_can_follow(depth: Int, text: [Int], above: Kind) {
-  require depth >= 0, not has_mark(text), not text.has('\n')
+  require depth >= 0, not has_mark(text)
 
   spec next = part_of(depth, text, above)
   claim next.words + words_in(next.kept) == words_in(text)
@@ -92,7 +92,7 @@ proof fn part_can_follow(depth: Int, text: [Int], above: Kind) {
 }
 
 proof fn line_keeps_order(parts: [Part], line: [Int], as_reply: Bool) {
-  require are_in_order(parts), not line.has('\n')
+  require are_in_order(parts)
 
   spec depth = depth_of(line) + Int(as_reply)
   spec more = with_line(parts, line, as_reply)
@@ -115,7 +115,6 @@ proof fn line_keeps_order(parts: [Part], line: [Int], as_reply: Bool) {
 }
 
 proof fn lines_are_in_order(lines: [List<Int>], as_reply: Bool) {
-  require every line in lines { not line.has('\n') }
   decreases lines.size
 
   spec parts = quoted_parts(lines, as_reply)

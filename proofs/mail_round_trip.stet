@@ -9,7 +9,6 @@ proof fn marks_read_back(depth: Int, text: [Int]) {
 
   spec line = marks_for(depth) + text
   claim depth_of(line) == depth and text_of(line) == text
-  claim not marks_for(depth).has('\n')
 
   if depth > 0 { marks_read_back(depth - 1, text) }
 }
@@ -20,18 +19,17 @@ proof fn bare_marks_read_back(depth: Int) {
 
   spec line = marks_for(depth)[..2 * depth - 1]
   claim depth_of(line) == depth and text_of(line) == []
-  claim not line.has('\n') and line[line.size - 1] == '>'
 
   if depth > 1 { bare_marks_read_back(depth - 1) }
 }
 
 // A line of words only has the marks that it was given, unless its first word begins with one.
 proof fn words_read_back(depth: Int, indent: [Int], text: [Int], words: [List<Int>]) {
-  require depth >= 0, indent.all(is_gap_code), not indent.has('\n')
+  require depth >= 0, indent.all(is_gap_code)
   require fill_rules.is_text_of(text, words), is_marker_word(words[0]) or not is_tied_word(words[0])
 
   spec line = marks_for(depth) + indent + text
-  claim depth_of(line) == depth and text_of(line) == indent + text and is_whole_line(line)
+  claim depth_of(line) == depth and text_of(line) == indent + text
   claim words_in(indent + text) == words and indent_of(indent + text) == indent
   claim not is_dashes(indent + text)
 
@@ -66,7 +64,7 @@ proof fn later_lines_read_back(
 
   require parts_of(lines) == front + [open], 0 <= open.depth <= 30
   require open.kind is :item or (open.kind is :prose and indent.size == 0)
-  require indent.all(is_gap_code), not indent.has('\n')
+  require indent.all(is_gap_code)
   require filling.is_measured(width, char_width),
     filling.hanging.text == marks_for(open.depth) + indent
   require fill_rules.are_words(words), 0 < start <= words.size, fill_rules.can_break(words, start)
@@ -81,7 +79,6 @@ proof fn later_lines_read_back(
   }
 
   claim parts_of(lines + later) == front + [whole]
-  claim every line in later { is_whole_line(line) }
   claim if all_fit(lines, width, char_width) { all_fit(lines + later, width, char_width) }
 
   if start < words.size {
@@ -116,7 +113,6 @@ proof fn later_lines_read_back(
 // Whether these lines, written after the others, add just this part to the mail.
 spec fn adds_part(lines: [List<Int>], added: [List<Int>], next: Part) -> Bool {
   parts_of(lines + added) == parts_of(lines) + [next]
-    and every line in added { is_whole_line(line) }
 }
 
 proof fn paragraph_reads_back(
@@ -200,7 +196,7 @@ proof fn item_reads_back(
   }
 
   prove next.words.size > 0 and fill_rules.are_words(next.words) and next.depth >= 0
-  prove next.kept.all(is_gap_code) and not next.kept.has('\n')
+  prove next.kept.all(is_gap_code)
 
   start = marks_for(next.depth) + next.kept
   marker = next.words[0]
@@ -260,7 +256,6 @@ pub proof fn parts_read_back(parts: [Part], style: Style, char_width: fn(Char) -
 
   spec lines = written(parts, style, char_width)
   claim parts_of(lines) == parts.map(each => each.refilled(style, char_width))
-  claim every line in lines { is_whole_line(line) }
   claim all_fit(lines, style.width, char_width)
 
   if parts.size > 0 {
@@ -288,7 +283,6 @@ pub proof fn rules_hold(text: [u8], as_reply: Bool, style: Style, char_width: fn
 
   spec lines = written(parts_to_write(text, as_reply), style, char_width)
   claim words_at_depth(lines) == quoted_words(words_at_depth(clean_lines_in(text)), as_reply)
-  claim every line in lines { is_whole_line(line) }
   claim all_fit(lines, style.width, char_width)
   claim are_in_order(parts_to_write(text, as_reply))
   claim parts_of(lines)
