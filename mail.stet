@@ -93,7 +93,7 @@ pub fn read(lines: [Text], as_reply: Bool, char_width: pure fn(Char) -> Width) -
   from lines
   spec parts = quoted_parts(codes_by_line(lines), as_reply)
 
-  // As a `proved require`, this would make each importer prove that its function never panics.
+  // This is a premise, and not a `proved require`, for the reason given in `wrap_lines.fill`.
   spec are_lines = every line in lines { not line.has('\n') }
   claim if are_lines { as_parts(result) == without_blank_end(parts, as_reply) }
   claim every block in result { block.is_measured(char_width) }

@@ -14,7 +14,8 @@ pub type Body {
   pub readonly words: List<Word>,
   pub readonly breaks: List<Int>,  // How many of the words come before each line but the first.
 }
-  // As a `proved require`, this would make each importer prove that its function never panics.
+  // Filling relies on the breaks being in order. The type says so, because `Block.lines` takes the
+  // importer's width function, and so mustn't have a `proved require` (see `wrap_lines.fill`).
   claim are_breaks(@breaks, @words.size)
 
 pub fn Body.of_line(take words: List<Word>) -> Body { Body { words, breaks: [] } }

@@ -57,8 +57,9 @@ pub spec fn text_of(line: [Int]) -> [Int] {
   if has_mark(line) { text_of(after_first_mark(line)) } else { line }
 }
 
-// `kept` is a kept line's text, or an item's indent. An item's first word is its marker. `breaks`
-// says how many words came before each of the part's lines but the first, not counting a marker.
+// A block as the claims see it. `kept` is what's copied after the marks, which is all of a kept
+// line and the indent of an item. An item's first word is its marker. `breaks` says how many words
+// came before each of the part's lines but the first, not counting a marker.
 pub spec data Part {
   depth: Int,
   kind: Kind,

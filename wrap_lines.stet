@@ -7,7 +7,9 @@ import ./wrap_rules { body }
 
 // Returns the lines of one paragraph.
 pub fn fill(words: [Word], format: Format, char_width: pure fn(Char) -> Width) -> List<Text> {
-  // As a `proved require`, this would make each importer prove that its function never panics.
+  // Keep this a premise of the claim, and don't make it a `proved require`. An importer's release
+  // would prove that again for the importer's own width function, and could only do so if that
+  // function were proved never to panic. slow/importer.sh catches this mistake.
   spec is_measured = format.is_measured(char_width) and are_measured(words, char_width)
   claim if is_measured {
     format.frame().words_on(result) == codes_of(words)

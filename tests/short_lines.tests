@@ -92,7 +92,8 @@ test "a negative limit is a caller's mistake, like a negative width" {
   expect tasks.isolated(() => refilled("", width, short_limit)) fails tasks.StopReport { .. }
 }
 
-// In the rest of these, always following the ticket would let a second refill change the mail.
+// The rest of these show README.md's three exceptions for short lines, which stop a second refill
+// from changing the mail.
 
 test "a short line begins a new line, if joining the one above would lose its break" {
   lines: List<Text> = ["Please send it to:", "Ann Lee", "UK"]

@@ -161,7 +161,7 @@ test "short lines agree with the plain version, and keep every word at its depth
   }
 }
 
-test "the ticket only gives way where a second refill would change its answer" (
+test "an exception for short lines only applies where a second refill would change the answer" (
   opening: Opening,
   sent: Sent,
   settings: Settings,
@@ -169,10 +169,10 @@ test "the ticket only gives way where a second refill would change its answer" (
   mail = passage_of(opening, sent)
   for tried in settings.at_every_limit() {
     refilled = tried.refill(mail, as_reply: false)
-    asked = plain_refill(mail, tried, as_reply: false, :ticket_only)
-    asked_again = plain_refill(asked.join("\n"), tried, as_reply: false, :ticket_only)
+    simple = plain_refill(mail, tried, as_reply: false, :no_exceptions)
+    simple_again = plain_refill(simple.join("\n"), tried, as_reply: false, :no_exceptions)
     expect tried.refill(refilled.join("\n"), as_reply: false) == refilled
-    expect refilled == asked or asked_again != asked
+    expect refilled == simple or simple_again != simple
   }
 }
 

@@ -95,8 +95,9 @@ fn is_short_line(words: [Text], settings: Settings) -> Bool {
   settings.font.width(words.join(" ")) < settings.short_limit
 }
 
-// `ticket_only` leaves out the exceptions that stop a second refill from changing a mail.
-pub type Rules = ticket_only | all
+// `no_exceptions` always keeps the break after a short line, and leaves out README.md's three
+// exceptions, which stop a second refill from changing a mail.
+pub type Rules = no_exceptions | all
 
 // Tries each piece on the end of the line, and measures the whole line again. `sent` has the words
 // of each of the sender's lines, and they begin with `marker` if there is one.
@@ -127,7 +128,7 @@ fn plain_fill(
     is_short = is_short_line(if lines.is_empty() { words[..end] } else { line }, settings)
     is_full = not settings.fits("{margin}{words[start..piece_ends[at + 1]].join(" ")}")
     short_start = short_starts_by_end.get(end)
-    if short_start is not none and (is_short or rules is :ticket_only) {
+    if short_start is not none and (is_short or rules is :no_exceptions) {
       lines.push("{margin}{line.join(" ")}")
     } else if is_full and (not settings.justify or (is_short and rules is :all)) {
       lines.push("{margin}{line.join(" ")}")
