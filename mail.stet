@@ -234,7 +234,6 @@ fn cut_marks(line: Str) -> (Size, Str) {
     text = rest
   }
 
-  proof terms.ascii_is_a_character(line, '\n')
   (depth, text)
 }
 

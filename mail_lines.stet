@@ -97,7 +97,6 @@ pub fn Passage.fill(self, format: Format) -> List<Text> {
 
   var filled = List<Text>(), start = @position_of(0, from_line: 0)
   while start.word < @words.size {
-    invariant @has_position(start)
     invariant codes_by_line(filled) + filling.lines(@breaks, start.word)
       == filling.lines(@breaks, 0)
     decreases @words.size - start.word
@@ -126,7 +125,6 @@ fn Passage.plan_line(self, at: Position, format: Format) -> (Size, Padding) {
 
   (count, spare) = fit_pieces(@words[start..], room, @space_width)
   proof longest_line_is_chosen(self, start, count, @words.size, room)
-  proof span_is_width(self, start, count)
   end = start + count
 
   // A second refill would keep the break after a short line, and take its padding out.
@@ -208,6 +206,8 @@ fn Passage.early_end(self, at: Position, room: Room) -> Size? {
     end = @breaks[line]
     proof fill_rules.widths_add_up(flow, start, joint, end)
     proof fill_rules.full_line_reaches(flow, start, end, room)
+
+    // The search can stop at the first of the sender's lines that doesn't fit.
     proof if flow.width(start, end) > room {
       fill_rules.distant_lines_end_nothing(flow, @breaks, line, start, room)
     }

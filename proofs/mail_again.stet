@@ -9,18 +9,11 @@ spec fn has_no_ending(line: [u8]) -> Bool { not line.has('\n') and not line.has(
 proof fn clean_line_has_no_ending(line: [u8]) {
   require is_utf8(line), not utf8_chars(line).any(is_line_break_code)
   claim has_no_ending(line)
-
-  terms.ascii_is_a_character(line, '\n')
-  terms.ascii_is_a_character(line, '\r')
 }
 
 proof fn line_is_cut_off(line: [u8], ending: [u8], rest: [u8]) {
   require has_no_ending(line), is_ending(ending)
   claim (line + ending + rest).line_list() == [line] + rest.line_list()
-
-  text = line + ending + rest
-  end = line.size + ending.size - 1
-  skip_to_is(text, 0, '\n', end)
 }
 
 proof fn joined_lines_are_cut_apart(lines: [List<u8>], ending: [u8], last_ending: [u8]) {
