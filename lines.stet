@@ -62,8 +62,11 @@ pub fn Format.margin(self, is_first: Bool) -> read LineStart {
 // always taken, and leaves nothing if it doesn't fit.
 pub fn fit_words(words: [Word], room: Room, space_width: Width) -> (Size, Width) {
   require not words.is_empty()
+
+  // `stet add` can only use this bound to clear a caller's guards if it names `result` itself.
+  claim 1 <= result.0 <= words.size
+
   spec count = result.0
-  claim 1 <= count <= words.size
   spec unpadded = span(words[..count], space_width)
   claim count == 1 or unpadded <= room
   claim count == words.size or unpadded + space_width + words[count].width > room
